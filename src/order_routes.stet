@@ -1,0 +1,42 @@
+// The routes for customers.
+import json { Json }
+import server/http { Created, Reply, Request, Response, SignedIn }
+import server/verbs { Verbs }
+import ./grid { Cell }
+import ./order { Order, Priority, SpanDays, Terms }
+import ./state { database }
+
+pub fn add_routes(edit router: http.Router<Text>) {
+  router.with(http.Options { max_body: 1 << 20 }, group => group.write("POST /orders", place))
+}
+
+type Region = List<Cell> where 1 <= it.size <= 2_500, "must have 1 to 2,500 cells"
+data NewOrder is Json { cells: Region, span_days: SpanDays, priority: Priority = 1 }
+
+data OrderView is Json {
+  id: Text,
+  span_days: SpanDays,
+  priority: Priority,
+  placed_at: Moment,
+  cells: List<Cell>,
+}
+
+fn view(id: Str, order: Order) -> OrderView {
+  Terms { region, span_days, priority, placed_at } = order.terms
+  OrderView { id, span_days, priority, placed_at, cells: region.keys() }
+}
+
+fn place(caller: SignedIn<Text>, request: Request, new: NewOrder) -> Response {
+  database.write(request, caller, (state, tx) => {
+    id = tx.new_id()
+    order = Order(Terms {
+      region: Set.of(new.cells),
+      span_days: new.span_days,
+      priority: new.priority,
+      placed_at: tx.now,
+    })
+
+    state.orders.insert((tx.user_id, id), order)
+    Created(view(id, order)).respond()
+  })
+}

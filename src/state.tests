@@ -1,0 +1,38 @@
+// These tests break each rule in `State.rules` on purpose. The routes never do, so nothing else
+// would notice if a rule were weakened or removed.
+import ./grid { Cell }
+import ./order { Terms }
+
+fn small_order(span_days: Int = 3) -> Order {
+  region = Set.of([Cell { x: 0, y: 0 }, Cell { x: 0, y: 1 }])
+  Order(Terms { region, span_days, priority: 1, placed_at: Moment.epoch() })
+}
+
+fn with_anns_order() -> State {
+  var state = State {}
+  state.orders.insert(("ann", "1"), small_order())
+  state
+}
+
+// Returns whether the rules let `user_id` make this edit.
+fn is_allowed(before: State, user_id: Str, make_edit: fn(edit State)) -> Bool {
+  var after = copy before, tx = saved_state.fake_tx(user_id, Moment.epoch())
+  make_edit(edit after)
+  saved_state.run_rules(before, after, edit tx)
+  tx.broken_rule is none
+}
+
+test "only its customer can place, alter or remove an order" {
+  before = with_anns_order()
+  expect is_allowed(before, "ann", state => state.orders.remove(("ann", "1")))
+  expect not is_allowed(before, "bo", state => state.orders.remove(("ann", "1")))
+  expect not is_allowed(before, "bo", state => state.orders.put(("ann", "1"), small_order(9)))
+  expect not is_allowed(before, "bo", state => state.orders.put(("ann", "2"), small_order()))
+}
+
+test "a removed member's orders are deleted, and nobody else's are" {
+  var state = with_anns_order(), tx = saved_state.fake_tx("ann", Moment.epoch())
+  state.orders.insert(("bo", "2"), small_order())
+  state.remove_member(edit tx, "ann")
+  expect state.orders.all().keys() == [("bo", "2")]
+}
