@@ -28,3 +28,23 @@ test "an order outside the limits is refused" with scenarios {
     expect scenes.place(ann, List.filled_by(2_501, y => Cell { x: 0, y })).status() == 400
   })
 }
+
+test "a customer reads, lists and removes their own orders" with scenarios {
+  with_server(() => {
+    (ann, bo) = (sign_up("ann"), sign_up("bo"))
+    ids = [1, 2, 3].map(x => scenes.place(ann, column(x, [0])).text_at("id"))
+    expect ann.get("/orders/{ids[1]}").int_at("cells.0.x") == 2
+
+    first_page = ann.get("/orders?limit=2")
+    expect first_page.text_at("orders.0.id") == ids[0] and first_page.int_at("orders.size") == 2
+    expect ann.get("/orders?from={first_page.text_at("next")}").text_at("orders.0.id") == ids[2]
+
+    expect bo.get("/orders").int_at("orders.size") == 0
+    expect bo.get("/orders/{ids[0]}").status() == 404
+    expect bo.delete("/orders/{ids[0]}").status() == 404
+
+    expect ann.delete("/orders/{ids[0]}").status() == 204
+    expect ann.get("/orders/{ids[0]}").status() == 404
+    expect ann.get("/orders").int_at("orders.size") == 2
+  })
+}
