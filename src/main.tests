@@ -2,12 +2,17 @@
 import server/access_test { Customer }
 import server/request_search
 import server/scenarios { day, wait }
-import ./scenes { column, log_in, place, sign_up, with_server }
+import ./scenes { column, log_in, place, customer, with_server }
 
 fn set_up_customer(name: Str) -> Customer {
-  (owner, spare) = (sign_up(name), log_in(name))
+  (owner, spare) = (customer(name), log_in(name))
   _ = place(owner, column(0, [0, 1]))
-  Customer { people: [owner], leavers: [(spare, spare.new_request("POST", "/logout", ""))] }
+  Customer {
+    people: [owner],
+    staff: [scenes.admin()],
+    staff_only: ["/members/*"],
+    leavers: [(spare, spare.new_request("POST", "/logout", ""))],
+  }
 }
 
 test "each route keeps customers apart" with scenarios {
@@ -23,7 +28,7 @@ test "no sequence of requests breaks a rule" (seed: request_search.Seed) with sc
 
 test "an old session needs the password to delete the account" with scenarios {
   with_server(() => {
-    ann = sign_up("ann")
+    ann = customer("ann")
     wait(day)
     expect ann.delete("/me").status() == 403
     expect ann.call("DELETE", "/me", `{"password":"ann password"}`).status() == 204

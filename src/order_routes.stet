@@ -1,8 +1,9 @@
 // The routes for customers.
 import error
 import json { Json }
-import server/http { Created, Reply, Request, Response, SignedIn }
+import server/http { Created, Reply, Request, Response }
 import server/verbs { Verbs }
+import ./access { Customer }
 import ./grid { Cell }
 import ./order { Order, Priority, SpanDays, Terms }
 import ./paging { Paging }
@@ -31,8 +32,8 @@ fn view(id: Str, order: Order) -> OrderView {
   OrderView { id, span_days, priority, placed_at, cells: region.keys() }
 }
 
-fn place(caller: SignedIn<Text>, request: Request, new: NewOrder) -> Response {
-  database.write(request, caller, (state, tx) => {
+fn place(customer: Customer, request: Request, new: NewOrder) -> Response {
+  database.write(request, customer.member, (state, tx) => {
     id = tx.new_id()
     order = Order(Terms {
       region: Set.of(new.cells),
@@ -46,8 +47,8 @@ fn place(caller: SignedIn<Text>, request: Request, new: NewOrder) -> Response {
   })
 }
 
-fn show(caller: SignedIn<Text>, request: Request, id: Str) -> OrderView {
-  database.read(request, state => view(id, error.found(state.orders.get((caller.id, id)))))
+fn show(customer: Customer, request: Request, id: Str) -> OrderView {
+  database.read(request, state => view(id, error.found(state.orders.get((customer.member.id, id)))))
 }
 
 data OrderSummary is Json { id: Text, placed_at: Moment, cell_count: Int }
@@ -57,16 +58,16 @@ fn summary(id: Str, order: Order) -> OrderSummary {
   OrderSummary { id, placed_at: order.terms.placed_at, cell_count: order.terms.region.size }
 }
 
-fn list(caller: SignedIn<Text>, request: Request, paging: Paging) -> OrderList {
+fn list(customer: Customer, request: Request, paging: Paging) -> OrderList {
   database.read(request, state => {
-    rows = state.orders.all().under(caller.id)
+    rows = state.orders.all().under(customer.member.id)
     page = rows.page(paging.from, paging.limit, ((_, id), order) => summary(id, order))
     OrderList { orders: page.items, next: page.next }
   })
 }
 
-fn remove(caller: SignedIn<Text>, request: Request, id: Str) -> Response {
-  database.write(request, caller, (state, tx) => {
+fn remove(customer: Customer, request: Request, id: Str) -> Response {
+  database.write(request, customer.member, (state, tx) => {
     if not state.orders.has((tx.user_id, id)) { fail error.not_found() }
     state.orders.remove((tx.user_id, id))
     http.empty(204)

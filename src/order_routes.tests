@@ -1,9 +1,9 @@
 import server/scenarios
-import ./scenes { column, sign_up, with_server }
+import ./scenes { column, customer, with_server }
 
 test "an order keeps its terms, and counts a repeated cell once" with scenarios {
   with_server(() => {
-    placed = scenes.place(sign_up("ann"), column(4, [7, 8, 7]), span_days: 5, priority: 2)
+    placed = scenes.place(customer("ann"), column(4, [7, 8, 7]), span_days: 5, priority: 2)
     expect placed.status() == 201
     expect placed.json_at("cells") == `[{"x":4,"y":7},{"x":4,"y":8}]`
     expect placed.int_at("span_days") == 5 and placed.int_at("priority") == 2
@@ -12,7 +12,7 @@ test "an order keeps its terms, and counts a repeated cell once" with scenarios 
 
 test "an order outside the limits is refused" with scenarios {
   with_server(() => {
-    ann = sign_up("ann")
+    ann = customer("ann")
     for body in [
       `{"cells":[],"span_days":3}`,
       `{"cells":[{"x":0,"y":0}]}`,
@@ -31,7 +31,7 @@ test "an order outside the limits is refused" with scenarios {
 
 test "a customer reads, lists and removes their own orders" with scenarios {
   with_server(() => {
-    (ann, bo) = (sign_up("ann"), sign_up("bo"))
+    (ann, bo) = (customer("ann"), customer("bo"))
     ids = [1, 2, 3].map(x => scenes.place(ann, column(x, [0])).text_at("id"))
     expect ann.get("/orders/{ids[1]}").int_at("cells.0.x") == 2
 

@@ -4,10 +4,22 @@ import server/scenarios { Reply, TestClient, anonymous, as_user }
 import ./grid { Cell }
 import ./main
 
-pub fn with_server(scene: fn()) { scenarios.run(main.main, scene) }
+pub fn with_server(scene: fn()) {
+  scenarios.run(main.main, settings: ["ADMIN_NAME=boss", "ADMIN_PASSWORD=boss password"], scene)
+}
 
-pub fn sign_up(name: Str) -> TestClient {
-  as_user(name).with_login(anonymous().post("/join", "name={name}&password={name}+password", :form))
+pub fn join(name: Str) -> Reply {
+  anonymous().post("/join", "name={name}&password={name}+password", :form)
+}
+
+pub fn admin() -> TestClient { log_in("boss") }
+
+pub fn customer(name: Str) -> TestClient { approved(name, `{"role":"customer"}`) }
+
+fn approved(name: Str, approval: Str) -> TestClient {
+  joined = join(name)
+  expect admin().post("/members/{joined.text_at("id")}/approval", approval).status() == 204
+  as_user(name).with_login(joined)
 }
 
 pub fn log_in(name: Str) -> TestClient {
@@ -18,7 +30,7 @@ pub fn log_in(name: Str) -> TestClient {
 // Returns these rows of one column of the grid.
 pub fn column(x: Int, rows: [Int]) -> List<Cell> { rows.map(y => Cell { x, y }) }
 
-pub fn place(customer: TestClient, cells: [Cell], span_days: Int = 3, priority: Int = 1) -> Reply {
+pub fn place(client: TestClient, cells: [Cell], span_days: Int = 3, priority: Int = 1) -> Reply {
   body = json.object().put("cells", cells).put("span_days", span_days).put("priority", priority)
-  customer.post("/orders", body.finish())
+  client.post("/orders", body.finish())
 }

@@ -1,0 +1,32 @@
+import server/scenarios { anonymous, as_user }
+import ./scenes { admin, column, join, place, with_server }
+
+test "a member can order only once an admin has made them a customer" with scenarios {
+  with_server(() => {
+    joined = join("ann")
+    (ann, approval) =
+      (as_user("ann").with_login(joined), "/members/{joined.text_at("id")}/approval")
+    expect place(anonymous(), column(0, [0])).status() == 401
+    expect place(ann, column(0, [0])).status() == 403
+    expect admin().get("/members").text_at("members.1.role") == "applicant"
+
+    expect ann.post(approval, `{"role":"customer"}`).status() == 403
+    expect admin().post(approval, `{"role":"admin"}`).status() == 400
+    expect admin().post("/members/nobody/approval", `{"role":"customer"}`).status() == 404
+    expect admin().post(approval, `{"role":"customer"}`).status() == 204
+    expect admin().post(approval, `{"role":"operator"}`).status() == 409
+
+    expect place(ann, column(0, [0])).status() == 201
+    expect place(admin(), column(0, [0])).status() == 403
+  })
+}
+
+test "a removed member is shut out" with scenarios {
+  with_server(() => {
+    ann = scenes.customer("ann")
+    id = admin().get("/members").text_at("members.1.id")
+    expect admin().delete("/members/{id}").status() == 204
+    expect ann.get("/orders").status() == 401
+    expect admin().delete("/members/{id}").status() == 404
+  })
+}
