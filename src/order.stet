@@ -1,4 +1,4 @@
-// One customer's order for a cloud-free mosaic of a region.
+// One customer's order, and the clear pictures that it collects until they make a mosaic.
 import server/store
 import ./grid { Cell }
 
@@ -8,7 +8,203 @@ pub type Priority = Int where 1 <= it <= 10
 // What the customer asked for, which never changes.
 pub data Terms { region: Set<Cell>, span_days: SpanDays, priority: Priority, placed_at: Moment }
 
-pub type Order { pub readonly terms: Terms }
+pub fn Terms.span(self) -> Duration { 24h * @span_days }
+
+// The cells that one pass saw clear. `image` is the operator's name for where the pixels are.
+pub data Picture { pass_id: Text, satellite: Text, image: Text, taken_at: Moment, cells: Set<Cell> }
+
+// An open order keeps every picture that it's credited with, newest first, since a report that
+// comes late may fit with a cell's older picture and not its newer one. A complete order keeps only
+// its mosaic's sources.
+pub type Order {
+  pub readonly terms: Terms,
+  pub readonly pictures: List<Picture> = [],
+  pub readonly completed_at: Moment? = none,
+}
+  // allow(slow-guard): only the store reads an Order, and it has one picture for each pass.
+  claim counts_each_once(@pictures)
+  // allow(slow-guard): a region has a few thousand cells at most, and no more sources than cells.
+  claim if @completed_at is not none { is_mosaic(@pictures, @terms) }
+
 pub Order is store.Row, Equal
 
-pub fn Order.new(take terms: Terms) -> Order { Order { terms } }
+pub fn Order.new(take terms: Terms) -> Order {
+  claim result.is_open() and result.pictures.is_empty()
+
+  Order { terms }
+}
+
+pub fn Order.is_open(self) -> Bool { @completed_at is none }
+
+// Returns the cells that a mosaic whose last picture is taken at `end` would still lack.
+pub fn Order.gaps(self, end: Moment) -> Set<Cell> {
+  claim every cell: Cell {
+    result.has(cell) == (@terms.region.has(cell) and not has_fresh(@pictures, cell, end, @terms))
+  }
+
+  var covered = Set<Cell>()
+  for at, picture in @pictures {
+    invariant every cell: Cell {
+      covered.has(cell) == has_fresh(@pictures[..at], cell, end, @terms)
+    }
+
+    if @terms.fits(picture, end) { covered.add_all(picture.cells) }
+  }
+
+  @terms.region.difference(covered)
+}
+
+fn Terms.fits(self, picture: Picture, end: Moment) -> Bool {
+  0s <= end - picture.taken_at <= @span()
+}
+
+pub fn Order.can_use(self, picture: Picture) -> Bool {
+  @is_open()
+    and picture.taken_at >= @terms.placed_at
+    and @terms.region.has_any(picture.cells)
+    and @pictures.all(held => held.pass_id != picture.pass_id)
+}
+
+// Credits the order with its part of a picture, and completes it if that makes a mosaic.
+pub fn Order.credit(edit self, picture: Picture, now: Moment) {
+  claim identical(@terms, old @terms)
+  claim if not (old self).is_open() { identical(self, old self) }
+
+  // No cell is credited that wasn't seen clear.
+  claim every held in @pictures {
+    is_part_of(held, picture) or any earlier in old @pictures { is_part_of(held, earlier) }
+  }
+
+  // An order isn't left open when its pictures make a mosaic.
+  claim if @is_open() and not could_finish(old @pictures, @terms) {
+    not could_finish(@pictures, @terms)
+  }
+
+  if not @can_use(picture) { return }
+  spec earlier = @pictures
+  part = Picture { ..picture, cells: @terms.region.intersection(picture.cells) }
+  place = @pictures.find_where(held => held.taken_at <= picture.taken_at) else @pictures.size
+  @pictures.insert(place, part)
+
+  if @end_of_mosaic_with(picture) is some(end) {
+    @pictures = sources(@pictures, @terms, end)
+    @completed_at = now
+  } else {
+    proof a_new_mosaic_has_the_new_picture(earlier, place, @pictures[place], @terms)
+  }
+}
+
+// Returns the date of the last picture in the newest mosaic that this picture could be part of.
+fn Order.end_of_mosaic_with(self, picture: Picture) -> Moment? {
+  claim if result is some(end) { is_covered(@pictures, end, @terms) }
+  claim if result is none {
+    every last in @pictures {
+      not (is_fresh(picture, last.taken_at, @terms)
+        and is_covered(@pictures, last.taken_at, @terms))
+    }
+  }
+
+  for last in @pictures {
+    if @terms.fits(picture, last.taken_at) and @gaps(last.taken_at).is_empty() {
+      return last.taken_at
+    }
+  }
+
+  none
+}
+
+// Gives each cell to the first picture that has it and fits a mosaic that ends at `end`.
+fn sources(pictures: [Picture], terms: Terms, end: Moment) -> List<Picture> {
+  proved require counts_each_once(pictures)
+  claim counts_each_once(result)
+  claim every cell: Cell {
+    source_count(result, cell) == if has_fresh(pictures, cell, end, terms) { 1 } else { 0 }
+  }
+
+  claim every source in result {
+    is_fresh(source, end, terms) and any picture in pictures { is_part_of(source, picture) }
+  }
+
+  var chosen = List<Picture>(), covered = Set<Cell>()
+  for at, picture in pictures {
+    invariant counts_each_once(chosen)
+    invariant every cell: Cell {
+      covered.has(cell) == has_fresh(pictures[..at], cell, end, terms)
+    }
+
+    invariant every cell: Cell {
+      source_count(chosen, cell) == if covered.has(cell) { 1 } else { 0 }
+    }
+
+    invariant every source in chosen {
+      is_fresh(source, end, terms) and any i in 0..at { is_part_of(source, pictures[i]) }
+    }
+
+    if not terms.fits(picture, end) { continue }
+    cells = picture.cells.difference(covered)
+    if cells.is_empty() { continue }
+    covered.add_all(cells)
+    chosen.push(Picture { ..picture, cells })
+  }
+
+  chosen
+}
+
+spec fn counts_each_once(pictures: [Picture]) -> Bool {
+  every j in 0..pictures.size {
+    every i in 0..j { pictures[i].pass_id != pictures[j].pass_id }
+  }
+}
+
+// Every cell has exactly one source, and no two sources are further apart than the span.
+spec fn is_mosaic(pictures: [Picture], terms: Terms) -> Bool {
+  every cell in terms.region { source_count(pictures, cell) == 1 } and every a in pictures {
+    every b in pictures {
+      a.taken_at.micros() - b.taken_at.micros() <= span_micros(terms)
+    }
+  }
+}
+
+spec fn source_count(pictures: [Picture], cell: Cell) -> Int {
+  pictures.count(picture => picture.cells.has(cell))
+}
+
+spec fn span_micros(terms: Terms) -> Int { terms.span_days * 86_400_000_000 }
+
+spec fn is_fresh(picture: Picture, end: Moment, terms: Terms) -> Bool {
+  0 <= end.micros() - picture.taken_at.micros() <= span_micros(terms)
+}
+
+spec fn has_fresh(pictures: [Picture], cell: Cell, end: Moment, terms: Terms) -> Bool {
+  any picture in pictures { picture.cells.has(cell) and is_fresh(picture, end, terms) }
+}
+
+spec fn is_covered(pictures: [Picture], end: Moment, terms: Terms) -> Bool {
+  every cell in terms.region { has_fresh(pictures, cell, end, terms) }
+}
+
+spec fn could_finish(pictures: [Picture], terms: Terms) -> Bool {
+  any last in pictures { is_covered(pictures, last.taken_at, terms) }
+}
+
+spec fn is_part_of(part: Picture, whole: Picture) -> Bool {
+  part.pass_id == whole.pass_id
+    and part.satellite == whole.satellite
+    and part.image == whole.image
+    and part.taken_at == whole.taken_at
+    and every cell in part.cells { whole.cells.has(cell) }
+}
+
+proof fn a_new_mosaic_has_the_new_picture(
+  earlier: [Picture],
+  place: Int,
+  new: Picture,
+  terms: Terms,
+) {
+  require 0 <= place <= earlier.size
+  claim every end: Moment {
+    if is_covered(earlier[..place] + [new] + earlier[place..], end, terms) {
+      is_fresh(new, end, terms) or is_covered(earlier, end, terms)
+    }
+  }
+}

@@ -1,0 +1,76 @@
+fn at_hour(hour: Int) -> Moment { Moment.epoch() + 1h * hour }
+
+fn cells(rows: [Int]) -> Set<Cell> { Set.of(rows.map(y => Cell { x: 0, y })) }
+
+// An order for three cells within two days, which is placed at hour 0.
+fn new_order() -> Order {
+  Order(Terms { region: cells([0, 1, 2]), span_days: 2, priority: 1, placed_at: at_hour(0) })
+}
+
+fn Order.receive(edit self, pass_id: Str, taken_at: Moment, rows: [Int]) {
+  @credit(Picture { pass_id, satellite: "s", image: "i", taken_at, cells: cells(rows) }, taken_at)
+}
+
+fn Order.sources(self) -> List<(Text, List<Int>)> {
+  @pictures.map(picture => (copy picture.pass_id, picture.cells.map(cell => Int(cell.y)).sorted()))
+}
+
+test "an order is complete once every cell is clear, and takes each from its newest picture" {
+  var order = new_order()
+  order.receive("a", at_hour(1), [0])
+  order.receive("b", at_hour(2), [0, 1, 7])
+  expect order.is_open() and order.gaps(at_hour(2)) == cells([2])
+
+  order.receive("c", at_hour(3), [1, 2])
+  expect order.completed_at == at_hour(3)
+  expect order.sources() == [("c", [1, 2]), ("b", [0])]
+}
+
+test "dates may be the whole span apart, and no more" (is_late: Bool) {
+  var order = new_order()
+  order.receive("a", at_hour(0), [0, 1])
+  order.receive("b", at_hour(48) + if is_late { 1us } else { 0s }, [2])
+  expect order.is_open() == is_late
+}
+
+test "a late report completes a mosaic from pictures that have since been retaken" {
+  var order = new_order()
+  order.receive("a", at_hour(0), [0, 1])
+  order.receive("c", at_hour(50), [0])
+  order.receive("b", at_hour(47), [2])
+  expect not order.is_open() and order.sources() == [("b", [2]), ("a", [0, 1])]
+}
+
+test "a picture counts once, and not if it's elsewhere or older than the order" {
+  var order = new_order()
+  order.receive("a", at_hour(1), [0])
+  order.receive("a", at_hour(1), [0, 1, 2])
+  order.receive("elsewhere", at_hour(1), [9])
+  order.receive("early", at_hour(-1), [0, 1, 2])
+  expect order.is_open() and order.sources() == [("a", [0])]
+}
+
+test "a finished mosaic doesn't change" {
+  var order = new_order()
+  order.receive("a", at_hour(1), [0, 1, 2])
+  order.receive("b", at_hour(2), [0, 1, 2])
+  expect order.completed_at == at_hour(1) and order.sources() == [("a", [0, 1, 2])]
+}
+
+type Row = Int where 0 <= it <= 3
+type Day = Int where 0 <= it <= 7
+
+test "an order completes just when one picture can be picked for each cell within the span" (
+  shots: List<(Day, Row)>,
+) {
+  var order = new_order(), days: [List<Int>; 4] = [[], [], [], []]
+  for number, (day, row) in shots {
+    order.receive("{number}", at_hour(24 * day), [row])
+    days[row].push(day)
+    can_pick = days[0].any(a => {
+      days[1].any(b => days[2].any(c => max(a, max(b, c)) - min(a, min(b, c)) <= 2))
+    })
+
+    expect order.is_open() == not can_pick
+  }
+}
