@@ -1,27 +1,51 @@
 // The stored data, and the rules that every change to it has to pass.
 import server/saved_state { Tx }
 import server/store
+import ./grid { Cell }
 import ./order { Order }
+import ./pass { Pass }
 
 // The id of the member who owns a row, and then the row's own id.
 pub type RowKey = (Text, Text)
 
-pub type State { pub orders: store.Table<RowKey, Order> = store.Table() }
+pub data OrderIndexes { is_open: store.Index<Bool> }
+
+pub OrderIndexes is store.Indexes<RowKey, Order> {
+  fn add_keys(edit self, _key: RowKey, order: Order) { @is_open.add(order.is_open()) }
+}
+
+pub data PassIndexes { promised: store.Index<Cell> }
+
+pub PassIndexes is store.Indexes<RowKey, Pass> {
+  fn add_keys(edit self, _key: RowKey, pass: Pass) {
+    // The store refuses any change that would promise a cell to two passes.
+    for cell in pass.targets { @promised.add_unique(cell) }
+  }
+}
+
+pub type State {
+  pub orders: store.Table<RowKey, Order, store.InMemory, OrderIndexes> = store.Table(),
+  pub passes: store.Table<RowKey, Pass, store.InMemory, PassIndexes> = store.Table(),
+}
+
 pub State is store.Tables
+
+pub fn State.is_promised(self, cell: Cell) -> Bool { @passes.count_by(it => it.promised, cell) > 0 }
 
 pub const database = saved_state.Database<State>.new()
 
 // Deletes a removed member's rows. The library calls it as that member.
 pub fn State.remove_member(edit self, edit tx: Tx, _member_id: Str) {
-  State { orders: _ } = self  // A new table won't compile until it's listed here.
+  State { orders: _, passes: _ } = self  // A new table won't compile until it's listed here.
   _ = @orders.remove_range(:under(tx.user_id))
+  _ = @passes.remove_range(:under(tx.user_id))
 }
 
 pub State is saved_state.Stored {
   keeps_members = true
 
   fn rules(before: State, after: State, edit tx: Tx) {
-    State { orders } = after  // A new table won't compile until it's listed here.
+    State { orders, passes: _ } = after  // A new table won't compile until it's listed here.
 
     only_own_orders = orders.all_changes(before.orders, ((owner, _), old_order, new_order) => {
       owner == tx.user_id or old_order?.terms == new_order?.terms

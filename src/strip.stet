@@ -90,7 +90,7 @@ spec fn is_allowed(strip: [Offer], reach: [Offer], heading: Heading, max_length:
     and every i in 1..strip.size { is_next(strip[i - 1].cell, strip[i].cell, heading) }
 }
 
-spec fn is_next(from: Cell, to: Cell, heading: Heading) -> Bool {
+pub spec fn is_next(from: Cell, to: Cell, heading: Heading) -> Bool {
   match heading {
     :north_south => to.x == from.x and to.y == from.y + 1
     :east_west => to.y == from.y and to.x == from.x + 1

@@ -1,0 +1,44 @@
+// One satellite pass, from the claim of its strip to its report.
+import ./grid { Cell, Heading }
+import ./strip { MaxLength, Offer, Worth }
+
+// A claim keeps its cells from other passes, so it can't be made far ahead.
+pub const max_lead_time = 24h
+
+pub type Percent = Int where 0 <= it <= 100
+
+// What a pass could do. `clouds` has each cell in its reach, with the chance that it's cloudy.
+pub data Opportunity {
+  satellite: Text,
+  at: Moment,
+  heading: Heading,
+  max_length: MaxLength,
+  clouds: Map<Cell, Percent>,
+}
+
+// `targets` are the cells that the strip was chosen for. It only crosses the others.
+pub data Pass { satellite: Text, at: Moment, strip: List<Cell>, targets: List<Cell> }
+
+// Returns none if nothing that's in demand could be seen clear.
+pub fn plan(opportunity: Opportunity, demand: Map<Cell, Worth>) -> Pass? {
+  claim if result is some(planned) {
+    1 <= planned.strip.size <= opportunity.max_length
+      and every cell in planned.strip { opportunity.clouds.has(cell) }
+      and every i in 1..planned.strip.size {
+        strip.is_next(planned.strip[i - 1], planned.strip[i], opportunity.heading)
+      }
+  }
+
+  offers = opportunity.clouds.map((cell, cloud) => {
+    Offer { cell, worth: (demand.get(cell) else 0) * (100 - cloud) }
+  })
+
+  chosen = strip.best(offers, opportunity.heading, opportunity.max_length)
+  if chosen.is_empty() { return none }
+  Pass {
+    satellite: opportunity.satellite,
+    at: opportunity.at,
+    strip: chosen.map(offer => offer.cell),
+    targets: chosen.filter(offer => offer.worth > 0).map(offer => offer.cell),
+  }
+}
