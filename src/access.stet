@@ -29,3 +29,14 @@ pub Customer is verbs.Caller<Text> {
     Customer { member: by }
   }
 }
+
+pub check Operator { pub member: SignedIn<Text> }
+
+pub Operator is verbs.Caller<Text> {
+  checks = ["operator"]
+
+  fn admit(take by: SignedIn<Text>, _given: (), edit _tx: NoDatabase) -> Operator {
+    if by.role != Role.operator.rank { fail error.forbidden("only an operator may do this") }
+    Operator { member: by }
+  }
+}

@@ -13,12 +13,14 @@ import ./access { Role }
 import ./accounts
 import ./admin_routes
 import ./order_routes
+import ./pass_routes
 import ./state { database }
 
 fn add_routes(edit router: http.Router<Text>) {
   accounts.add_routes(edit router)
   admin_routes.add_routes(edit router)
   order_routes.add_routes(edit router)
+  pass_routes.add_routes(edit router)
   router.health("/healthz", () => true)
 }
 

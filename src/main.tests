@@ -6,9 +6,18 @@ import ./scenes { column, log_in, place, customer, with_server }
 
 fn set_up_customer(name: Str) -> Customer {
   (owner, spare) = (customer(name), log_in(name))
-  _ = place(owner, column(0, [0, 1]))
+  pilot = scenes.operator("{name}_pilot")
+  region = column(0, [0, 1, 2, 3])
+  _ = place(owner, region)
+  reach = `[{"x":0,"y":0,"cloud":5},{"x":0,"y":1,"cloud":5}]`
+  _ = pilot.post(
+    "/passes",
+    `{"satellite":"Heron","heading":"east_west","max_length":1,"reach":` + reach + "}",
+  )
+  _ = scenes.claim_strip(pilot, region, max_length: 1)
   Customer {
-    people: [owner],
+    people: [owner, pilot],
+    refused: [(owner, "/passes/*"), (pilot, "/orders/*")],
     staff: [scenes.admin()],
     staff_only: ["/members/*"],
     leavers: [(spare, spare.new_request("POST", "/logout", ""))],

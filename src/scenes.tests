@@ -16,6 +16,8 @@ pub fn admin() -> TestClient { log_in("boss") }
 
 pub fn customer(name: Str) -> TestClient { approved(name, `{"role":"customer"}`) }
 
+pub fn operator(name: Str) -> TestClient { approved(name, `{"role":"operator"}`) }
+
 fn approved(name: Str, approval: Str) -> TestClient {
   joined = join(name)
   expect admin().post("/members/{joined.text_at("id")}/approval", approval).status() == 204
@@ -33,4 +35,22 @@ pub fn column(x: Int, rows: [Int]) -> List<Cell> { rows.map(y => Cell { x, y }) 
 pub fn place(client: TestClient, cells: [Cell], span_days: Int = 3, priority: Int = 1) -> Reply {
   body = json.object().put("cells", cells).put("span_days", span_days).put("priority", priority)
   client.post("/orders", body.finish())
+}
+
+data Forecast is json.Json { x: Int, y: Int, cloud: Int }
+
+// Claims a strip for a pass that can reach these cells, with a clear forecast.
+pub fn claim_strip(
+  client: TestClient,
+  reach: [Cell],
+  max_length: Int = 10,
+  at: Moment? = none,
+) -> Reply {
+  forecasts = reach.map(cell => Forecast { x: cell.x, y: cell.y, cloud: 0 })
+  body = json.object().put("satellite", "Heron").put("at", at).put("max_length", max_length)
+  client.post("/passes", body.put("reach", forecasts).finish())
+}
+
+pub fn cells_at(reply: Reply, path: Str) -> List<Cell> {
+  json.try_decode<List<Cell>>(reply.json_at(path)) else panic("that isn't a list of cells")
 }

@@ -45,12 +45,15 @@ pub State is saved_state.Stored {
   keeps_members = true
 
   fn rules(before: State, after: State, edit tx: Tx) {
-    State { orders, passes: _ } = after  // A new table won't compile until it's listed here.
+    State { orders, passes } = after  // A new table won't compile until it's listed here.
 
     only_own_orders = orders.all_changes(before.orders, ((owner, _), old_order, new_order) => {
       owner == tx.user_id or old_order?.terms == new_order?.terms
     })
 
     tx.guard_rule("only its customer can place, alter or remove an order", only_own_orders)
+
+    only_own_passes = passes.all_changes(before.passes, ((owner, _), _, _) => owner == tx.user_id)
+    tx.guard_rule("only its operator can claim, report or remove a pass", only_own_passes)
   }
 }

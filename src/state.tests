@@ -30,9 +30,34 @@ test "only its customer can place, alter or remove an order" {
   expect not is_allowed(before, "bo", state => state.orders.put(("ann", "2"), small_order()))
 }
 
-test "a removed member's orders are deleted, and nobody else's are" {
+fn small_pass(y: Int = 0) -> Pass {
+  Pass {
+    satellite: "s",
+    at: Moment.epoch(),
+    strip: [Cell { x: 0, y }],
+    targets: [Cell { x: 0, y }],
+  }
+}
+
+test "only its operator can claim, report or remove a pass" {
+  var before = State {}
+  before.passes.insert(("op", "1"), small_pass())
+  expect is_allowed(before, "op", state => state.passes.remove(("op", "1")))
+  expect not is_allowed(before, "bo", state => state.passes.remove(("op", "1")))
+  expect not is_allowed(before, "bo", state => state.passes.put(("op", "2"), small_pass(1)))
+}
+
+test "the store won't promise a cell to two passes" {
+  var state = State {}
+  state.passes.insert(("op", "1"), small_pass())
+  expect state.passes.has_conflict(("bo", "2"), small_pass())
+}
+
+test "a removed member's rows are deleted, and nobody else's are" {
   var state = with_anns_order(), tx = saved_state.fake_tx("ann", Moment.epoch())
   state.orders.insert(("bo", "2"), small_order())
+  state.passes.insert(("ann", "3"), small_pass(0))
+  state.passes.insert(("bo", "4"), small_pass(1))
   state.remove_member(edit tx, "ann")
-  expect state.orders.all().keys() == [("bo", "2")]
+  expect state.orders.all().keys() == [("bo", "2")] and state.passes.all().keys() == [("bo", "4")]
 }

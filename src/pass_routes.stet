@@ -1,0 +1,99 @@
+// The routes for satellite operators.
+import error
+import json { Json }
+import server/http { Created, Reply, Request, Response }
+import server/verbs { Verbs }
+import ./access { Operator }
+import ./dispatch
+import ./grid { Cell, Coordinate, Heading }
+import ./paging { Paging }
+import ./pass { Opportunity, Pass, Percent }
+import ./state { database }
+import ./strip { MaxLength }
+
+pub fn add_routes(edit router: http.Router<Text>) {
+  router.with(http.Options { max_body: 8 << 20, cpu: 2s }, group => {
+    group.write("POST /passes", claim_strip)
+  })
+
+  router.read("GET /passes", list)
+  router.read("GET /passes/:id", show)
+  router.write("DELETE /passes/:id", remove)
+}
+
+type Name = Text where 1 <= it.size <= 100, "must have 1 to 100 bytes"
+data Forecast { x: Coordinate, y: Coordinate, cloud: Percent }
+type Reach = List<Forecast> where 1 <= it.size <= 50_000, "must have 1 to 50,000 cells"
+
+data NewPass is Json {
+  satellite: Name,
+  at: Moment?,
+  heading: Heading = :north_south,
+  max_length: MaxLength,
+  reach: Reach,
+}
+
+data PassView is Json {
+  id: Text,
+  satellite: Text,
+  at: Moment,
+  strip: List<Cell>,
+  targets: List<Cell>,
+}
+
+fn view(id: Str, shown: Pass) -> PassView {
+  PassView {
+    id,
+    satellite: shown.satellite,
+    at: shown.at,
+    strip: shown.strip,
+    targets: shown.targets,
+  }
+}
+
+fn claim_strip(operator: Operator, request: Request, new: NewPass) -> Response {
+  clouds = Map.of(new.reach, forecast => (Cell { x: forecast.x, y: forecast.y }, forecast.cloud))
+  error.check(clouds.size == new.reach.size, "a cell is in the reach twice", code: "repeated_cell")
+
+  database.write(request, operator.member, (state, tx) => {
+    at = new.at else tx.now
+    if not (tx.now <= at <= tx.now + pass.max_lead_time) {
+      fail error.bad_request("the pass has to be within the next 24 hours", code: "bad_time")
+    }
+
+    id = tx.new_id()
+    NewPass { satellite, heading, max_length, .. } = new
+    opportunity = Opportunity { satellite, at, heading, max_length, clouds }
+    match dispatch.assign(edit state, (tx.user_id, id), opportunity) {
+      some(assigned) => Created(view(id, assigned)).respond()
+      none => http.empty(204)
+    }
+  })
+}
+
+fn show(operator: Operator, request: Request, id: Str) -> PassView {
+  database.read(request, state => view(id, error.found(state.passes.get((operator.member.id, id)))))
+}
+
+data PassSummary is Json { id: Text, satellite: Text, at: Moment }
+data PassList is Json { passes: List<PassSummary>, next: Text? }
+
+fn summary(id: Str, shown: Pass) -> PassSummary {
+  PassSummary { id, satellite: shown.satellite, at: shown.at }
+}
+
+fn list(operator: Operator, request: Request, paging: Paging) -> PassList {
+  database.read(request, state => {
+    rows = state.passes.all().under(operator.member.id)
+    page = rows.page(paging.from, paging.limit, ((_, id), shown) => summary(id, shown))
+    PassList { passes: page.items, next: page.next }
+  })
+}
+
+fn remove(operator: Operator, request: Request, id: Str) -> Response {
+  database.write(request, operator.member, (state, tx) => {
+    if not state.passes.has((tx.user_id, id)) { fail error.not_found() }
+    state.passes.remove((tx.user_id, id))
+    http.empty(204)
+  })
+}
