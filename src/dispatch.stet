@@ -1,6 +1,8 @@
 // Where passes meet orders. This is the only code that looks at every customer's orders.
+import error
 import ./grid { Cell }
-import ./pass { Opportunity, Pass }
+import ./order { Picture }
+import ./pass { Opportunity, Pass, Report }
 import ./state { RowKey, State }
 import ./strip { Worth }
 
@@ -31,4 +33,36 @@ fn demand(state: State, opportunity: Opportunity) -> Map<Cell, Worth> {
 
   worths.retain((cell, _) => not state.is_promised(cell))
   worths
+}
+
+// Credits the clear cells to every open order that wants them, whether or not the strip was chosen
+// for it. The pass stops waiting, so its cloudy cells are on offer again.
+pub fn settle(edit state: State, key: RowKey, report: Report, now: Moment) -> Pass {
+  var flown = error.found(state.passes.get(key))
+  if flown.refusal(report, now) is some(refusal) { fail refusal.to_error() }
+  flown.status = :reported(report)
+  state.passes.put(key, flown)
+
+  picture = Picture {
+    pass_id: key.1,
+    satellite: flown.satellite,
+    image: report.image,
+    taken_at: flown.at,
+    cells: report.clear,
+  }
+
+  for order_key in orders_served(state, picture) {
+    _ = state.orders.update(order_key, order => order.credit(picture, now))
+  }
+
+  flown
+}
+
+fn orders_served(state: State, picture: Picture) -> List<RowKey> {
+  var keys = List<RowKey>()
+  for row in state.orders.all_with_key(it => it.is_open, true) {
+    if row.value().can_use(picture) { keys.push(row.key()) }
+  }
+
+  keys
 }

@@ -4,17 +4,17 @@ import server/request_search
 import server/scenarios { day, wait }
 import ./scenes { column, log_in, place, customer, with_server }
 
+// Each customer orders a column of their own, so that their operator always finds work.
 fn set_up_customer(name: Str) -> Customer {
-  (owner, spare) = (customer(name), log_in(name))
-  pilot = scenes.operator("{name}_pilot")
-  region = column(0, [0, 1, 2, 3])
-  _ = place(owner, region)
-  reach = `[{"x":0,"y":0,"cloud":5},{"x":0,"y":1,"cloud":5}]`
-  _ = pilot.post(
-    "/passes",
-    `{"satellite":"Heron","heading":"east_west","max_length":1,"reach":` + reach + "}",
-  )
-  _ = scenes.claim_strip(pilot, region, max_length: 1)
+  (owner, spare, pilot) = (customer(name), log_in(name), scenes.operator("{name}_pilot"))
+  (small, large) = (column(name.size, [0]), column(name.size, [0, 1, 2, 3, 4]))
+  _ = place(owner, small)
+  _ = place(owner, large)
+
+  flown = scenes.claim_strip(pilot, small).text_at("id")
+  _ = scenes.report(pilot, flown, small, image: "{name}.tif")
+  _ = scenes.claim_strip(pilot, large, max_length: 1, at: Clock.now() + 20h)
+  _ = scenes.claim_strip(pilot, large, max_length: 1)
   Customer {
     people: [owner, pilot],
     refused: [(owner, "/passes/*"), (pilot, "/orders/*")],

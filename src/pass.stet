@@ -1,4 +1,5 @@
 // One satellite pass, from the claim of its strip to its report.
+import error
 import ./grid { Cell, Heading }
 import ./strip { MaxLength, Offer, Worth }
 
@@ -16,8 +17,17 @@ pub data Opportunity {
   clouds: Map<Cell, Percent>,
 }
 
+pub data Report { image: Text, clear: Set<Cell> }
+pub type Status = waiting | reported(Report)
+
 // `targets` are the cells that the strip was chosen for. It only crosses the others.
-pub data Pass { satellite: Text, at: Moment, strip: List<Cell>, targets: List<Cell> }
+pub data Pass {
+  satellite: Text,
+  at: Moment,
+  strip: List<Cell>,
+  targets: List<Cell>,
+  status: Status = :waiting,
+}
 
 // Returns none if nothing that's in demand could be seen clear.
 pub fn plan(opportunity: Opportunity, demand: Map<Cell, Worth>) -> Pass? {
@@ -40,5 +50,26 @@ pub fn plan(opportunity: Opportunity, demand: Map<Cell, Worth>) -> Pass? {
     at: opportunity.at,
     strip: chosen.map(offer => offer.cell),
     targets: chosen.filter(offer => offer.worth > 0).map(offer => offer.cell),
+  }
+}
+
+pub type Refusal = already_reported | not_flown_yet | outside_strip
+
+// Returns why the pass can't make this report, if it can't.
+pub fn Pass.refusal(self, report: Report, now: Moment) -> Refusal? {
+  claim (result is none)
+    == (@status is :waiting and @at <= now and every cell in report.clear { @strip.has(cell) })
+
+  if @status is :reported(_) { return :already_reported }
+  if now < @at { return :not_flown_yet }
+  if not Set.of(@strip).has_all(report.clear) { return :outside_strip }
+  none
+}
+
+pub fn Refusal.to_error(self) -> error.Error {
+  match self {
+    :already_reported => error.conflict("this pass has been reported", code: "already_reported")
+    :not_flown_yet => error.conflict("this pass hasn't happened yet", code: "not_flown_yet")
+    :outside_strip => error.bad_request("a clear cell isn't in the strip", code: "outside_strip")
   }
 }

@@ -7,7 +7,7 @@ import ./access { Operator }
 import ./dispatch
 import ./grid { Cell, Coordinate, Heading }
 import ./paging { Paging }
-import ./pass { Opportunity, Pass, Percent }
+import ./pass { Opportunity, Pass, Percent, Report }
 import ./state { database }
 import ./strip { MaxLength }
 
@@ -16,6 +16,10 @@ pub fn add_routes(edit router: http.Router<Text>) {
     group.write("POST /passes", claim_strip)
   })
 
+  router.with(
+    http.Options { cpu: 2s },
+    group => group.write("POST /passes/:id/report", send_report),
+  )
   router.read("GET /passes", list)
   router.read("GET /passes/:id", show)
   router.write("DELETE /passes/:id", remove)
@@ -35,20 +39,33 @@ data NewPass is Json {
 
 data PassView is Json {
   id: Text,
+  status: Text,
   satellite: Text,
   at: Moment,
   strip: List<Cell>,
   targets: List<Cell>,
+  image: Text?,
+  clear: List<Cell>?,
 }
 
 fn view(id: Str, shown: Pass) -> PassView {
+  Pass { satellite, at, strip: cells, targets, status } = shown
+  report: read Report? = if status is :reported(sent) { sent } else { none }
   PassView {
     id,
-    satellite: shown.satellite,
-    at: shown.at,
-    strip: shown.strip,
-    targets: shown.targets,
+    status: status_name(status),
+    satellite,
+    at,
+    strip: cells,
+    targets,
+    image: report?.image,
+    clear: report.map(sent => sent.clear.keys()),
   }
+}
+
+table status_name(status: pass.Status) -> Str {
+  :waiting     => "waiting"
+  :reported(_) => "reported"
 }
 
 fn claim_strip(operator: Operator, request: Request, new: NewPass) -> Response {
@@ -71,15 +88,25 @@ fn claim_strip(operator: Operator, request: Request, new: NewPass) -> Response {
   })
 }
 
+type Image = Text where 1 <= it.size <= 500, "must have 1 to 500 bytes"
+data NewReport is Json { image: Image, clear: List<Cell> }
+
+fn send_report(operator: Operator, request: Request, id: Str, new: NewReport) -> Response {
+  report = Report { image: new.image, clear: Set.of(new.clear) }
+  database.write(request, operator.member, (state, tx) => {
+    http.json_of(200, view(id, dispatch.settle(edit state, (tx.user_id, id), report, tx.now)))
+  })
+}
+
 fn show(operator: Operator, request: Request, id: Str) -> PassView {
   database.read(request, state => view(id, error.found(state.passes.get((operator.member.id, id)))))
 }
 
-data PassSummary is Json { id: Text, satellite: Text, at: Moment }
+data PassSummary is Json { id: Text, status: Text, satellite: Text, at: Moment }
 data PassList is Json { passes: List<PassSummary>, next: Text? }
 
 fn summary(id: Str, shown: Pass) -> PassSummary {
-  PassSummary { id, satellite: shown.satellite, at: shown.at }
+  PassSummary { id, status: status_name(shown.status), satellite: shown.satellite, at: shown.at }
 }
 
 fn list(operator: Operator, request: Request, paging: Paging) -> PassList {

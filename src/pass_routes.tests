@@ -63,3 +63,30 @@ test "passes that claim at the same time get different cells" with scenarios {
     expect replies.flat_map(reply => cells_at(reply, "targets")).sorted() == region
   })
 }
+
+test "a report puts its cloudy cells back on offer" with scenarios {
+  with_server(() => {
+    (op, region) = (operator("op"), column(0, [0, 1, 2]))
+    _ = place(customer("ann"), region)
+    reported = scenes.report(op, scenes.claim_strip(op, region).text_at("id"), column(0, [1]))
+    expect reported.text_at("status") == "reported"
+      and cells_at(reported, "clear") == column(0, [1])
+    expect cells_at(scenes.claim_strip(op, region), "targets") == column(0, [0, 2])
+  })
+}
+
+test "a pass is reported once, by its operator, after it flies and within its strip"
+    with scenarios {
+  with_server(() => {
+    (op, region) = (operator("op"), column(0, [0, 1]))
+    _ = place(customer("ann"), region)
+    id = scenes.claim_strip(op, region, max_length: 1, at: Clock.now() + hour).text_at("id")
+    expect scenes.report(op, id, []).text_at("error") == "not_flown_yet"
+
+    scenarios.wait(hour)
+    expect scenes.report(operator("other"), id, []).status() == 404
+    expect scenes.report(op, id, region).text_at("error") == "outside_strip"
+    expect scenes.report(op, id, []).status() == 200
+    expect scenes.report(op, id, column(0, [0])).text_at("error") == "already_reported"
+  })
+}

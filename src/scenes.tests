@@ -48,9 +48,14 @@ pub fn claim_strip(
 ) -> Reply {
   forecasts = reach.map(cell => Forecast { x: cell.x, y: cell.y, cloud: 0 })
   body = json.object().put("satellite", "Heron").put("at", at).put("max_length", max_length)
-  client.post("/passes", body.put("reach", forecasts).finish())
+  client.post("/passes", body.put("heading", "north_south").put("reach", forecasts).finish())
 }
 
 pub fn cells_at(reply: Reply, path: Str) -> List<Cell> {
   json.try_decode<List<Cell>>(reply.json_at(path)) else panic("that isn't a list of cells")
+}
+
+pub fn report(client: TestClient, pass_id: Str, clear: [Cell], image: Str = "scene.tif") -> Reply {
+  body = json.object().put("image", image).put("clear", clear)
+  client.post("/passes/{pass_id}/report", body.finish())
 }

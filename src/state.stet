@@ -18,6 +18,8 @@ pub data PassIndexes { promised: store.Index<Cell> }
 
 pub PassIndexes is store.Indexes<RowKey, Pass> {
   fn add_keys(edit self, _key: RowKey, pass: Pass) {
+    if pass.status is not :waiting { return }
+
     // The store refuses any change that would promise a cell to two passes.
     for cell in pass.targets { @promised.add_unique(cell) }
   }
@@ -55,5 +57,17 @@ pub State is saved_state.Stored {
 
     only_own_passes = passes.all_changes(before.passes, ((owner, _), _, _) => owner == tx.user_id)
     tx.guard_rule("only its operator can claim, report or remove a pass", only_own_passes)
+
+    mosaics_last = orders.all_changes(before.orders, (_, old_order, new_order) => {
+      new_order is none or old_order?.completed_at is none
+    })
+
+    tx.guard_rule("a finished mosaic never changes", mosaics_last)
+
+    reports_last = passes.all_changes(before.passes, (_, old_pass, new_pass) => {
+      new_pass is none or old_pass?.status is none | some(:waiting)
+    })
+
+    tx.guard_rule("a pass is reported only once", reports_last)
   }
 }

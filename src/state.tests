@@ -1,7 +1,8 @@
 // These tests break each rule in `State.rules` on purpose. The routes never do, so nothing else
 // would notice if a rule were weakened or removed.
 import ./grid { Cell }
-import ./order { Terms }
+import ./order { Picture, Terms }
+import ./pass { Report }
 
 fn small_order(span_days: Int = 3) -> Order {
   region = Set.of([Cell { x: 0, y: 0 }, Cell { x: 0, y: 1 }])
@@ -45,6 +46,27 @@ test "only its operator can claim, report or remove a pass" {
   expect is_allowed(before, "op", state => state.passes.remove(("op", "1")))
   expect not is_allowed(before, "bo", state => state.passes.remove(("op", "1")))
   expect not is_allowed(before, "bo", state => state.passes.put(("op", "2"), small_pass(1)))
+}
+
+test "a finished mosaic never changes" {
+  var before = with_anns_order(), finished = small_order()
+  (taken_at, cells) = (Moment.epoch(), finished.terms.region)
+  finished.credit(Picture { pass_id: "1", satellite: "s", image: "i", taken_at, cells }, taken_at)
+  expect is_allowed(before, "op", state => state.orders.put(("ann", "1"), finished))
+
+  before.orders.put(("ann", "1"), finished)
+  expect not is_allowed(before, "ann", state => state.orders.put(("ann", "1"), small_order()))
+  expect is_allowed(before, "ann", state => state.orders.remove(("ann", "1")))
+}
+
+test "a pass is reported only once" {
+  var before = State {}
+  reported = Pass { ..small_pass(), status: :reported(Report { image: "i", clear: Set() }) }
+  before.passes.insert(("op", "1"), small_pass())
+  expect is_allowed(before, "op", state => state.passes.put(("op", "1"), reported))
+
+  before.passes.put(("op", "1"), reported)
+  expect not is_allowed(before, "op", state => state.passes.put(("op", "1"), small_pass()))
 }
 
 test "the store won't promise a cell to two passes" {
