@@ -5,7 +5,7 @@ import server/http { Created, Reply, Request, Response }
 import server/verbs { Verbs }
 import ./access { Customer }
 import ./grid { Cell }
-import ./order { Order, Priority, SpanDays, Terms }
+import ./order { Order, Picture, Priority, SpanDays, Terms }
 import ./paging { Paging }
 import ./state { database }
 
@@ -19,17 +19,54 @@ pub fn add_routes(edit router: http.Router<Text>) {
 type Region = List<Cell> where 1 <= it.size <= 2_500, "must have 1 to 2,500 cells"
 data NewOrder is Json { cells: Region, span_days: SpanDays, priority: Priority = 1 }
 
-data OrderView is Json {
-  id: Text,
-  span_days: SpanDays,
-  priority: Priority,
-  placed_at: Moment,
+type Status = open | complete
+
+fn status_of(order: Order) -> Status {
+  if order.is_open() { :open } else { :complete }
+}
+
+data PictureView {
+  pass_id: Text,
+  satellite: Text,
+  image: Text,
+  taken_at: Moment,
   cells: List<Cell>,
 }
 
-fn view(id: Str, order: Order) -> OrderView {
+// An open order has `missing` and `pictures`. A complete one has `completed_at` and `sources`.
+data OrderView is Json {
+  id: Text,
+  status: Status,
+  span_days: SpanDays,
+  priority: Priority,
+  placed_at: Moment,
+  completed_at: Moment?,
+  cells: List<Cell>,
+  missing: List<Cell>?,
+  pictures: List<PictureView>?,
+  sources: List<PictureView>?,
+}
+
+fn view(id: Str, order: Order, now: Moment) -> OrderView {
   Terms { region, span_days, priority, placed_at } = order.terms
-  OrderView { id, span_days, priority, placed_at, cells: region.keys() }
+  pictures = order.pictures.map(picture_view)
+  OrderView {
+    id,
+    status: status_of(order),
+    span_days,
+    priority,
+    placed_at,
+    completed_at: order.completed_at,
+    cells: region.keys().sorted(),
+    missing: if order.is_open() { order.gaps(now).keys().sorted() } else { none },
+    pictures: if order.is_open() { pictures } else { none },
+    sources: if order.is_open() { none } else { pictures },
+  }
+}
+
+fn picture_view(picture: Picture) -> PictureView {
+  Picture { pass_id, satellite, image, taken_at, cells } = picture
+  PictureView { pass_id, satellite, image, taken_at, cells: cells.keys().sorted() }
 }
 
 fn place(customer: Customer, request: Request, new: NewOrder) -> Response {
@@ -43,19 +80,27 @@ fn place(customer: Customer, request: Request, new: NewOrder) -> Response {
     })
 
     state.orders.insert((tx.user_id, id), order)
-    Created(view(id, order)).respond()
+    Created(view(id, order, tx.now)).respond()
   })
 }
 
 fn show(customer: Customer, request: Request, id: Str) -> OrderView {
-  database.read(request, state => view(id, error.found(state.orders.get((customer.member.id, id)))))
+  now = Clock.now()
+  database.read(request, state => {
+    view(id, error.found(state.orders.get((customer.member.id, id))), now)
+  })
 }
 
-data OrderSummary is Json { id: Text, placed_at: Moment, cell_count: Int }
+data OrderSummary is Json { id: Text, status: Status, placed_at: Moment, cell_count: Int }
 data OrderList is Json { orders: List<OrderSummary>, next: Text? }
 
 fn summary(id: Str, order: Order) -> OrderSummary {
-  OrderSummary { id, placed_at: order.terms.placed_at, cell_count: order.terms.region.size }
+  OrderSummary {
+    id,
+    status: status_of(order),
+    placed_at: order.terms.placed_at,
+    cell_count: order.terms.region.size,
+  }
 }
 
 fn list(customer: Customer, request: Request, paging: Paging) -> OrderList {

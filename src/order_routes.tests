@@ -1,5 +1,5 @@
 import server/scenarios
-import ./scenes { column, customer, with_server }
+import ./scenes { cells_at, column, customer, with_server }
 
 test "an order keeps its terms, and counts a repeated cell once" with scenarios {
   with_server(() => {
@@ -46,5 +46,47 @@ test "a customer reads, lists and removes their own orders" with scenarios {
     expect ann.delete("/orders/{ids[0]}").status() == 204
     expect ann.get("/orders/{ids[0]}").status() == 404
     expect ann.get("/orders").int_at("orders.size") == 2
+  })
+}
+
+test "a mosaic fills in over two passes, and lists both as its sources" with scenarios {
+  with_server(() => {
+    (ann, op, region) = (customer("ann"), scenes.operator("op"), column(0, [0, 1, 2]))
+    path = "/orders/{scenes.place(ann, region).text_at("id")}"
+    first = scenes.claim_strip(op, region)
+    _ = scenes.report(op, first.text_at("id"), column(0, [2, 0]), image: "monday.tif")
+    partial = ann.get(path)
+    expect partial.text_at("status") == "open" and not partial.contains("sources")
+    expect cells_at(partial, "missing") == column(0, [1])
+    expect cells_at(partial, "pictures.0.cells") == column(0, [0, 2])
+
+    scenarios.wait(scenarios.day)
+    second = scenes.claim_strip(op, region)
+    _ = scenes.report(op, second.text_at("id"), column(0, [1]), image: "tuesday.tif")
+    done = ann.get(path)
+    expect done.text_at("status") == "complete" and done.int_at("sources.size") == 2
+    expect done.text_at("sources.0.image") == "tuesday.tif"
+    expect cells_at(done, "sources.0.cells") == column(0, [1])
+    expect done.text_at("sources.1.pass_id") == first.text_at("id")
+    expect done.text_at("sources.1.taken_at") == first.text_at("at")
+    expect done.text_at("sources.1.satellite") == "Heron"
+    expect ann.get("/orders").text_at("orders.0.status") == "complete"
+    expect scenes.claim_strip(op, region).status() == 204
+  })
+}
+
+test "one picture serves every order that was placed before it was taken" with scenarios {
+  with_server(() => {
+    (ann, bo, op) = (customer("ann"), customer("bo"), scenes.operator("op"))
+    anns = scenes.place(ann, column(0, [0, 1])).text_at("id")
+    claimed = scenes.claim_strip(op, column(0, [0, 1]), at: Clock.now() + 1h).text_at("id")
+    in_time = scenes.place(bo, column(0, [1, 2])).text_at("id")
+    scenarios.wait(2h)
+    too_late = scenes.place(bo, column(0, [1])).text_at("id")
+
+    _ = scenes.report(op, claimed, column(0, [0, 1]))
+    expect ann.get("/orders/{anns}").text_at("sources.0.pass_id") == claimed
+    expect cells_at(bo.get("/orders/{in_time}"), "pictures.0.cells") == column(0, [1])
+    expect bo.get("/orders/{too_late}").int_at("pictures.size") == 0
   })
 }
