@@ -12,6 +12,7 @@ import server/saved_state
 import ./access { Role }
 import ./accounts
 import ./admin_routes
+import ./expiry
 import ./order_routes
 import ./pass_routes
 import ./state { database }
@@ -21,6 +22,7 @@ fn add_routes(edit router: http.Router<Text>) {
   admin_routes.add_routes(edit router)
   order_routes.add_routes(edit router)
   pass_routes.add_routes(edit router)
+  expiry.add_jobs(edit router)
   router.health("/healthz", () => true)
 }
 

@@ -6,6 +6,12 @@ import ./strip { MaxLength, Offer, Worth }
 // A claim keeps its cells from other passes, so it can't be made far ahead.
 pub const max_lead_time = 24h
 
+// How long after a pass its report may come.
+pub const report_window = 24h
+
+// How long after a pass its operator can look at it. A mosaic doesn't need it to be kept.
+const kept_for = 720h
+
 pub type Percent = Int where 0 <= it <= 100
 
 // What a pass could do. `clouds` has each cell in its reach, with the chance that it's cloudy.
@@ -18,7 +24,7 @@ pub data Opportunity {
 }
 
 pub data Report { image: Text, clear: Set<Cell> }
-pub type Status = waiting | reported(Report)
+pub type Status = waiting | reported(Report) | lapsed
 
 // `targets` are the cells that the strip was chosen for. It only crosses the others.
 pub data Pass {
@@ -53,15 +59,30 @@ pub fn plan(opportunity: Opportunity, demand: Map<Cell, Worth>) -> Pass? {
   }
 }
 
-pub type Refusal = already_reported | not_flown_yet | outside_strip
+pub fn Pass.report_by(self) -> Moment { @at + report_window }
+
+// Returns when the pass lapses if it's still waiting, and otherwise when it's forgotten.
+pub fn Pass.expires_at(self) -> Moment {
+  if @status is :waiting { @report_by() } else { @at + kept_for }
+}
+
+// Returns what's left of the pass once it has expired.
+pub fn Pass.expired(self) -> Pass? {
+  if @status is :waiting { Pass { ..self, status: :lapsed } } else { none }
+}
+
+pub type Refusal = already_reported | not_flown_yet | too_late | outside_strip
 
 // Returns why the pass can't make this report, if it can't.
 pub fn Pass.refusal(self, report: Report, now: Moment) -> Refusal? {
   claim (result is none)
-    == (@status is :waiting and @at <= now and every cell in report.clear { @strip.has(cell) })
+    == (@status is :waiting
+      and @at <= now < @at + 24h
+      and every cell in report.clear { @strip.has(cell) })
 
   if @status is :reported(_) { return :already_reported }
   if now < @at { return :not_flown_yet }
+  if @status is :lapsed or now >= @report_by() { return :too_late }
   if not Set.of(@strip).has_all(report.clear) { return :outside_strip }
   none
 }
@@ -70,6 +91,7 @@ pub fn Refusal.to_error(self) -> error.Error {
   match self {
     :already_reported => error.conflict("this pass has been reported", code: "already_reported")
     :not_flown_yet => error.conflict("this pass hasn't happened yet", code: "not_flown_yet")
+    :too_late => error.conflict("the time for this pass's report is over", code: "too_late")
     :outside_strip => error.bad_request("a clear cell isn't in the strip", code: "outside_strip")
   }
 }

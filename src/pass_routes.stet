@@ -42,6 +42,7 @@ data PassView is Json {
   status: Text,
   satellite: Text,
   at: Moment,
+  report_by: Moment,
   strip: List<Cell>,
   targets: List<Cell>,
   image: Text?,
@@ -56,6 +57,7 @@ fn view(id: Str, shown: Pass) -> PassView {
     status: status_name(status),
     satellite,
     at,
+    report_by: shown.report_by(),
     strip: cells,
     targets,
     image: report?.image,
@@ -66,6 +68,7 @@ fn view(id: Str, shown: Pass) -> PassView {
 table status_name(status: pass.Status) -> Str {
   :waiting     => "waiting"
   :reported(_) => "reported"
+  :lapsed      => "lapsed"
 }
 
 fn claim_strip(operator: Operator, request: Request, new: NewPass) -> Response {

@@ -14,10 +14,11 @@ pub OrderIndexes is store.Indexes<RowKey, Order> {
   fn add_keys(edit self, _key: RowKey, order: Order) { @is_open.add(order.is_open()) }
 }
 
-pub data PassIndexes { promised: store.Index<Cell> }
+pub data PassIndexes { promised: store.Index<Cell>, expires: store.Due }
 
 pub PassIndexes is store.Indexes<RowKey, Pass> {
   fn add_keys(edit self, _key: RowKey, pass: Pass) {
+    @expires.add(pass.expires_at())
     if pass.status is not :waiting { return }
 
     // The store refuses any change that would promise a cell to two passes.
@@ -55,7 +56,11 @@ pub State is saved_state.Stored {
 
     tx.guard_rule("only its customer can place, alter or remove an order", only_own_orders)
 
-    only_own_passes = passes.all_changes(before.passes, ((owner, _), _, _) => owner == tx.user_id)
+    only_own_passes = passes.all_changes(before.passes, ((owner, _), old_pass, new_pass) => {
+      owner == tx.user_id
+        or (old_pass is some(due) and due.expires_at() <= tx.now and new_pass == due.expired())
+    })
+
     tx.guard_rule("only its operator can claim, report or remove a pass", only_own_passes)
 
     mosaics_last = orders.all_changes(before.orders, (_, old_order, new_order) => {

@@ -16,8 +16,13 @@ fn with_anns_order() -> State {
 }
 
 // Returns whether the rules let `user_id` make this edit.
-fn is_allowed(before: State, user_id: Str, make_edit: fn(edit State)) -> Bool {
-  var after = copy before, tx = saved_state.fake_tx(user_id, Moment.epoch())
+fn is_allowed(
+  before: State,
+  user_id: Str,
+  make_edit: fn(edit State),
+  after_start: Duration = 0s,
+) -> Bool {
+  var after = copy before, tx = saved_state.fake_tx(user_id, Moment.epoch() + after_start)
   make_edit(edit after)
   saved_state.run_rules(before, after, edit tx)
   tx.broken_rule is none
@@ -46,6 +51,15 @@ test "only its operator can claim, report or remove a pass" {
   expect is_allowed(before, "op", state => state.passes.remove(("op", "1")))
   expect not is_allowed(before, "bo", state => state.passes.remove(("op", "1")))
   expect not is_allowed(before, "bo", state => state.passes.put(("op", "2"), small_pass(1)))
+}
+
+test "a pass can lapse without its operator, but not early" {
+  var before = State {}
+  before.passes.insert(("op", "1"), small_pass())
+  lapsed = Pass { ..small_pass(), status: :lapsed }
+  expect is_allowed(before, "", state => state.passes.put(("op", "1"), lapsed), 24h)
+  expect not is_allowed(before, "", state => state.passes.put(("op", "1"), lapsed), 23h)
+  expect not is_allowed(before, "", state => state.passes.remove(("op", "1")), 24h)
 }
 
 test "a finished mosaic never changes" {

@@ -1,0 +1,37 @@
+import server/scenarios { day, kill, minute, start, wait }
+import ./scenes { cells_at, claim_strip, column, customer, operator, place, report, with_server }
+
+test "a pass that's never reported gives up its cells after a day, even across a restart"
+    with scenarios {
+  with_server(() => {
+    (op, region) = (operator("op"), column(0, [0, 1]))
+    _ = place(customer("ann"), region)
+    id = claim_strip(op, region).text_at("id")
+    wait(day - minute)
+    expect claim_strip(op, region).status() == 204
+
+    kill()
+    wait(2 * minute)
+    start([])
+    wait(5s)
+    expect op.get("/passes/{id}").text_at("status") == "lapsed"
+    expect report(op, id, region).text_at("error") == "too_late"
+    expect cells_at(claim_strip(op, region), "targets") == region
+  })
+}
+
+test "a pass is forgotten after 30 days, but stays a mosaic's source" with scenarios {
+  with_server(() => {
+    (ann, op, region) = (customer("ann"), operator("op"), column(0, [0]))
+    path = "/orders/{place(ann, region).text_at("id")}"
+    id = claim_strip(op, region).text_at("id")
+    _ = report(op, id, region)
+    finished = ann.get(path).body
+    wait(29 * day)
+    expect op.get("/passes/{id}").status() == 200
+
+    wait(2 * day)
+    expect scenes.log_in("op").get("/passes/{id}").status() == 404
+    expect scenes.log_in("ann").get(path).body == finished
+  })
+}
