@@ -1,6 +1,7 @@
 // One customer's order, and the clear pictures that it collects until they make a mosaic.
 import server/store
 import ./grid { Cell }
+import ./pass
 
 pub type SpanDays = Int where 1 <= it <= 30
 pub type Priority = Int where 1 <= it <= 10
@@ -19,6 +20,7 @@ pub data Picture { pass_id: Text, satellite: Text, image: Text, taken_at: Moment
 pub type Order {
   pub readonly terms: Terms,
   pub readonly pictures: List<Picture> = [],
+  pub readonly retired_count: Int = 0,
   pub readonly completed_at: Moment? = none,
 }
   // allow(slow-guard): only the store reads an Order, and it has one picture for each pass.
@@ -148,6 +150,43 @@ fn sources(pictures: [Picture], terms: Terms, end: Moment) -> List<Picture> {
   }
 
   chosen
+}
+
+// A picture outlasts the span by as long as a report may take, since a pass that flew within the
+// span could still finish a mosaic with it.
+fn Terms.picture_life(self) -> Duration { @span() + pass.report_window }
+
+pub fn Order.next_retirement(self) -> Moment? {
+  if not @is_open() { return none }
+  oldest = try @pictures.map(picture => picture.taken_at).min()
+  oldest + @terms.picture_life()
+}
+
+// Drops an open order's pictures that have grown too old.
+pub fn Order.retire(edit self, now: Moment) {
+  claim identical(@terms, old @terms) and @completed_at == old @completed_at
+  claim if not @is_open() { identical(self, old self) }
+  claim if @is_open() {
+    identical(@pictures, (old @pictures).filter(picture => not is_too_old(picture, now, @terms)))
+  }
+
+  // No picture is lost that could share a mosaic with one that may yet be reported.
+  claim every picture in old @pictures {
+    every flown: pass.Pass {
+      if now < flown.report_by() and flown.at - picture.taken_at <= @terms.span() {
+        any kept in @pictures { identical(kept, picture) }
+      }
+    }
+  }
+
+  if not @is_open() { return }
+  held_count = @pictures.size
+  @pictures.retain(picture => now - picture.taken_at < @terms.picture_life())
+  @retired_count += held_count - @pictures.size
+}
+
+spec fn is_too_old(picture: Picture, now: Moment, terms: Terms) -> Bool {
+  now.micros() - picture.taken_at.micros() >= span_micros(terms) + 86_400_000_000
 }
 
 spec fn counts_each_once(pictures: [Picture]) -> Bool {

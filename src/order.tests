@@ -57,6 +57,19 @@ test "a finished mosaic doesn't change" {
   expect order.completed_at == at_hour(1) and order.sources() == [("a", [0, 1, 2])]
 }
 
+test "pictures are retired one by one, a day after their span" {
+  var order = new_order()
+  order.receive("a", at_hour(0), [0])
+  order.receive("b", at_hour(5), [1])
+  expect order.next_retirement() == at_hour(72)
+
+  order.retire(at_hour(72) - 1us)
+  expect order.retired_count == 0
+  order.retire(at_hour(72))
+  expect order.retired_count == 1 and order.sources() == [("b", [1])]
+  expect order.next_retirement() == at_hour(77)
+}
+
 type Row = Int where 0 <= it <= 3
 type Day = Int where 0 <= it <= 7
 

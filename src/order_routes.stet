@@ -45,6 +45,7 @@ data OrderView is Json {
   missing: List<Cell>?,
   pictures: List<PictureView>?,
   sources: List<PictureView>?,
+  retired_count: Int,
 }
 
 fn view(id: Str, order: Order, now: Moment) -> OrderView {
@@ -61,6 +62,7 @@ fn view(id: Str, order: Order, now: Moment) -> OrderView {
     missing: if order.is_open() { order.gaps(now).keys().sorted() } else { none },
     pictures: if order.is_open() { pictures } else { none },
     sources: if order.is_open() { none } else { pictures },
+    retired_count: order.retired_count,
   }
 }
 

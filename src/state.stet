@@ -8,10 +8,13 @@ import ./pass { Pass }
 // The id of the member who owns a row, and then the row's own id.
 pub type RowKey = (Text, Text)
 
-pub data OrderIndexes { is_open: store.Index<Bool> }
+pub data OrderIndexes { is_open: store.Index<Bool>, retires: store.Due }
 
 pub OrderIndexes is store.Indexes<RowKey, Order> {
-  fn add_keys(edit self, _key: RowKey, order: Order) { @is_open.add(order.is_open()) }
+  fn add_keys(edit self, _key: RowKey, order: Order) {
+    @is_open.add(order.is_open())
+    @retires.add(order.next_retirement())
+  }
 }
 
 pub data PassIndexes { promised: store.Index<Cell>, expires: store.Due }
