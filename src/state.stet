@@ -8,11 +8,16 @@ import ./pass { Pass }
 // The id of the member who owns a row, and then the row's own id.
 pub type RowKey = (Text, Text)
 
-pub data OrderIndexes { is_open: store.Index<Bool>, retires: store.Due }
+pub data OrderIndexes {
+  is_open: store.Index<Bool>,
+  open_cells: store.Index<Text>,  // by customer
+  retires: store.Due,
+}
 
 pub OrderIndexes is store.Indexes<RowKey, Order> {
-  fn add_keys(edit self, _key: RowKey, order: Order) {
-    @is_open.add(order.is_open())
+  fn add_keys(edit self, key: RowKey, order: Order) {
+    @is_open.add_amount(order.is_open(), order.terms.region.size)
+    if order.is_open() { @open_cells.add_amount(key.0, order.terms.region.size) }
     @retires.add(order.next_retirement())
   }
 }
@@ -77,5 +82,34 @@ pub State is saved_state.Stored {
     })
 
     tx.guard_rule("a pass is reported only once", reports_last)
+
+    guard_quotas(before, after, edit tx)
   }
+}
+
+// A request may run into these, so each has a message, which is sent with a 409.
+fn guard_quotas(before: State, after: State, edit tx: Tx) {
+  if after.orders.size() > before.orders.size() {
+    tx.guard_rule(
+      "a customer's orders are within their quota",
+      after.orders.count_under(tx.user_id) <= 2_000
+        and after.orders.sum_by(it => it.open_cells, tx.user_id) <= 100_000,
+      message: "You may keep 2,000 orders, with 100,000 cells in the open ones.",
+    )
+
+    // A claim or a report looks at every open order in one change, so this bounds how long it
+    // takes.
+    tx.guard_rule(
+      "the open orders are within the service's capacity",
+      after.orders.count_by(it => it.is_open, true) <= 10_000
+        and after.orders.sum_by(it => it.is_open, true) <= 500_000,
+      message: "The service has all the open orders that it can take.",
+    )
+  }
+
+  tx.guard_rule(
+    "an operator's passes are within their quota",
+    after.passes.count_under(tx.user_id) <= 50_000,
+    message: "You may keep 50,000 passes.",
+  )
 }

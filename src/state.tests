@@ -97,3 +97,38 @@ test "a removed member's rows are deleted, and nobody else's are" {
   state.remove_member(edit tx, "ann")
   expect state.orders.all().keys() == [("bo", "2")] and state.passes.all().keys() == [("bo", "4")]
 }
+
+fn add_orders(edit state: State, owner: Str, count: Int, cell_count: Int) {
+  region = Set.of(List.filled_by(cell_count, y => Cell { x: 0, y }))
+  order = Order(Terms { region, span_days: 1, priority: 1, placed_at: Moment.epoch() })
+  for number in 0..count { state.orders.insert((owner, "{cell_count}-{number}"), order) }
+}
+
+test "a customer can fill their quota, and no more" {
+  (count, cell_count) = each((2_000, 1), (40, 2_500))
+  var full = State {}
+  add_orders(edit full, "ann", count, cell_count)
+  expect is_allowed(State {}, "ann", state => add_orders(edit state, "ann", count, cell_count))
+  expect not is_allowed(full, "ann", state => add_orders(edit state, "ann", 1, 2))
+  expect is_allowed(full, "bo", state => add_orders(edit state, "bo", 1, 2))
+}
+
+test "the service takes open orders up to its capacity" {
+  (count, cell_count) = each((2_000, 1), (40, 2_500))
+  var state = State {}
+  for owner in ["a", "b", "c", "d"] { add_orders(edit state, owner, count, cell_count) }
+  expect is_allowed(state, "e", next => add_orders(edit next, "e", count, cell_count))
+
+  add_orders(edit state, "e", count, cell_count)
+  expect not is_allowed(state, "f", next => add_orders(edit next, "f", 1, 1))
+}
+
+test "an operator keeps at most 50,000 passes" {
+  var full = State {}
+  lapsed = Pass { ..small_pass(), status: :lapsed }
+  for number in 1..50_000 { full.passes.insert(("op", "{number}"), lapsed) }
+  expect is_allowed(full, "op", state => state.passes.insert(("op", "last"), small_pass()))
+
+  full.passes.insert(("op", "last"), lapsed)
+  expect not is_allowed(full, "op", state => state.passes.insert(("op", "extra"), small_pass()))
+}
