@@ -14,9 +14,9 @@ pub fn Terms.span(self) -> Duration { 24h * @span_days }
 // The cells that one pass saw clear. `image` is the operator's name for where the pixels are.
 pub data Picture { pass_id: Text, satellite: Text, image: Text, taken_at: Moment, cells: Set<Cell> }
 
-// An open order keeps every picture that it's credited with, newest first, since a report that
-// comes late may fit with a cell's older picture and not its newer one. A complete order keeps only
-// its mosaic's sources.
+// Pictures are kept newest first. An open order may have several of one cell, since a report that
+// comes late may fit with an older one and not the newest. A complete order keeps only its mosaic's
+// sources.
 pub type Order {
   pub readonly terms: Terms,
   pub readonly pictures: List<Picture> = [],
@@ -82,18 +82,104 @@ pub fn Order.credit(edit self, picture: Picture, now: Moment) {
     not could_finish(@pictures, @terms)
   }
 
+  // Until it's complete, an order loses nothing that it had, and gains what it can use.
+  claim if @is_open() {
+    every cell: Cell {
+      every end: Moment {
+        has_fresh(@pictures, cell, end, @terms)
+          == (has_fresh(old @pictures, cell, end, @terms)
+            or (is_news(picture, old @pictures, @terms)
+              and @terms.region.has(cell)
+              and picture.cells.has(cell)
+              and is_fresh(picture, end, @terms)))
+      }
+    }
+  }
+
   if not @can_use(picture) { return }
-  spec earlier = @pictures
   part = Picture { ..picture, cells: @terms.region.intersection(picture.cells) }
+  @pictures = thinned(@pictures, part, @terms)
   place = @pictures.find_where(held => held.taken_at <= picture.taken_at) else @pictures.size
   @pictures.insert(place, part)
+  prove every last in @pictures {
+    if is_covered(@pictures, last.taken_at, @terms)
+        and not is_fresh(picture, last.taken_at, @terms) {
+      could_finish(old @pictures, @terms)
+    }
+  } by {
+    if is_covered(@pictures, last.taken_at, @terms)
+        and not is_fresh(picture, last.taken_at, @terms) {
+      prove any earlier in old @pictures { earlier.taken_at == last.taken_at }
+      prove is_covered(old @pictures, last.taken_at, @terms)
+    }
+  }
 
   if @end_of_mosaic_with(picture) is some(end) {
     @pictures = sources(@pictures, @terms, end)
     @completed_at = now
-  } else {
-    proof a_new_mosaic_has_the_new_picture(earlier, place, @pictures[place], @terms)
   }
+}
+
+// A cell's picture is never needed if it lies between two others that are within the span of each
+// other, since any mosaic that it fits has room for one of those. Dropping it keeps an order small,
+// however often its ground is retaken.
+fn thinned(pictures: [Picture], new: Picture, terms: Terms) -> List<Picture> {
+  proved require counts_each_once(pictures)
+  claim counts_each_once(result)
+  claim every rest in result {
+    any picture in pictures { is_part_of(rest, picture) }
+  }
+
+  claim every cell: Cell {
+    every end: Moment {
+      if has_fresh(pictures, cell, end, terms) {
+        has_fresh(result, cell, end, terms) or (new.cells.has(cell) and is_fresh(new, end, terms))
+      }
+    }
+  }
+
+  var kept = List<Picture>(), first_seen = Map<Cell, Moment>()
+  for at, picture in reverse pictures {
+    invariant counts_each_once(kept)
+    invariant every rest in kept {
+      any i in at..pictures.size { is_part_of(rest, pictures[i]) }
+    }
+
+    invariant every cell, date in first_seen {
+      new.cells.has(cell) and any rest in kept {
+        rest.cells.has(cell) and rest.taken_at == date and is_fresh(rest, new.taken_at, terms)
+      }
+    }
+
+    invariant every cell: Cell {
+      every end: Moment {
+        if has_fresh(pictures[at..], cell, end, terms) {
+          has_fresh(kept, cell, end, terms) or (new.cells.has(cell) and is_fresh(new, end, terms))
+        }
+      }
+    }
+
+    var rest = copy picture
+    if terms.fits(picture, new.taken_at) {
+      rest.cells.retain(
+        cell => not (first_seen.get(cell) is some(date) and date <= picture.taken_at)
+      )
+      spec seen_before = first_seen
+      for cell in rest.cells {
+        invariant every other, date in first_seen {
+          seen_before.get(other) == date
+            or (date == picture.taken_at and rest.cells.has(other) and new.cells.has(other))
+        }
+
+        if new.cells.has(cell) { first_seen[cell] = picture.taken_at }
+      }
+    }
+
+    if not rest.cells.is_empty() { kept.push(rest) }
+  }
+
+  kept.reverse()
+  kept
 }
 
 // Returns the date of the last picture in the newest mosaic that this picture could be part of.
@@ -218,6 +304,10 @@ spec fn has_fresh(pictures: [Picture], cell: Cell, end: Moment, terms: Terms) ->
   any picture in pictures { picture.cells.has(cell) and is_fresh(picture, end, terms) }
 }
 
+spec fn is_news(picture: Picture, held: [Picture], terms: Terms) -> Bool {
+  picture.taken_at >= terms.placed_at and every other in held { other.pass_id != picture.pass_id }
+}
+
 spec fn is_covered(pictures: [Picture], end: Moment, terms: Terms) -> Bool {
   every cell in terms.region { has_fresh(pictures, cell, end, terms) }
 }
@@ -232,18 +322,4 @@ spec fn is_part_of(part: Picture, whole: Picture) -> Bool {
     and part.image == whole.image
     and part.taken_at == whole.taken_at
     and every cell in part.cells { whole.cells.has(cell) }
-}
-
-proof fn a_new_mosaic_has_the_new_picture(
-  earlier: [Picture],
-  place: Int,
-  new: Picture,
-  terms: Terms,
-) {
-  require 0 <= place <= earlier.size
-  claim every end: Moment {
-    if is_covered(earlier[..place] + [new] + earlier[place..], end, terms) {
-      is_fresh(new, end, terms) or is_covered(earlier, end, terms)
-    }
-  }
 }

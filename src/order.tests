@@ -41,6 +41,15 @@ test "a late report completes a mosaic from pictures that have since been retake
   expect not order.is_open() and order.sources() == [("b", [2]), ("a", [0, 1])]
 }
 
+test "ground that's retaken every hour keeps only a few pictures" {
+  var order = new_order()
+  for hour in 0..500 {
+    order.retire(at_hour(hour))
+    order.receive("{hour}", at_hour(hour), [0, 1])
+    expect order.pictures.size <= 4
+  }
+}
+
 test "a picture counts once, and not if it's elsewhere or older than the order" {
   var order = new_order()
   order.receive("a", at_hour(1), [0])
