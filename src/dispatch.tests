@@ -71,3 +71,46 @@ test "a strip may cross another's cells, but isn't promised them" {
   expect spots(second.strip) == [(0, 0), (0, 1), (0, 2)]
   expect spots(second.targets) == [(0, 0), (0, 2)]
 }
+
+fn clear_rows(rows: [Int]) -> Report {
+  Report { image: "i", clear: Set.of(rows.map(y => Cell { x: 0, y })) }
+}
+
+fn State.open_count(self) -> Int { @orders.count_by(it => it.is_open, true) }
+
+fn State.deliver_more(edit self, pass_id: Str) {
+  delivery = @deliveries.get(pass_id) else panic("the delivery has ended")
+  deliver(edit self, delivery, Moment.epoch(), budget: 1)
+}
+
+test "a large report is credited in parts, and its cells aren't offered meanwhile" {
+  var state = State {}
+  for id in ["a", "b", "c", "d"] { state.add_order(id, 0, [0]) }
+  _ = state.claim_over("p", [0], 1)
+  _ = settle(edit state, ("op", "p"), clear_rows([0]), Moment.epoch(), budget: 1)
+  expect state.open_count() == 3 and state.next_strip([0], 1) == []
+
+  state.orders.remove(("ann", "b"))
+  state.passes.remove(("op", "p"))
+  state.deliver_more("p")
+  expect state.open_count() == 1
+
+  state.deliver_more("p")
+  expect state.open_count() == 0 and state.deliveries.size() == 0
+}
+
+test "a picture isn't retired while the one that finishes its mosaic is on the way" {
+  var state = State {}
+  for id in ["a", "b"] { state.add_order(id, 0, [0, 1]) }
+  _ = state.claim_over("first", [0], 2)
+  _ = settle(edit state, ("op", "first"), clear_rows([0]), Moment.epoch())
+  _ = state.claim_over("second", [0], 2)
+  _ = settle(edit state, ("op", "second"), clear_rows([1]), Moment.epoch(), budget: 1)
+  expect state.open_count() == 1
+
+  retire_pictures(edit state, ("ann", "a"), Moment.epoch() + 100h)
+  expect state.open_count() == 0
+
+  state.deliver_more("second")
+  expect state.orders.all().values().all(order => order.pictures.size == 2)
+}

@@ -1,7 +1,8 @@
-// What happens by itself as time goes by.
+// The changes that the server makes by itself, when their time comes.
 import server/http
 import server/jobs
 import server/saved_state { Tx }
+import ./dispatch
 import ./state { database, RowKey, State }
 
 pub fn add_jobs(edit router: http.Router<Text>) {
@@ -12,10 +13,19 @@ pub fn add_jobs(edit router: http.Router<Text>) {
   router.background(() => {
     jobs.when_due(database, s => s.orders.times(it => it.retires), retire_pictures)
   })
+
+  router.background(() => {
+    jobs.when_due(database, s => s.deliveries.times(it => it.due), go_on_delivering)
+  })
 }
 
 fn retire_pictures(edit state: State, edit tx: Tx, key: RowKey) {
-  _ = state.orders.update(key, order => order.retire(tx.now))
+  dispatch.retire_pictures(edit state, key, tx.now)
+}
+
+fn go_on_delivering(edit state: State, edit tx: Tx, pass_id: Str) {
+  delivery = state.deliveries.get(pass_id) else panic("a delivery that's due is there")
+  dispatch.deliver(edit state, delivery, tx.now)
 }
 
 fn expire_pass(edit state: State, edit _tx: Tx, key: RowKey) {

@@ -2,7 +2,7 @@
 import server/saved_state { Tx }
 import server/store
 import ./grid { Cell }
-import ./order { Order }
+import ./order { Order, Picture }
 import ./pass { Pass }
 
 // The id of the member who owns a row, and then the row's own id.
@@ -34,9 +34,19 @@ pub PassIndexes is store.Indexes<RowKey, Pass> {
   }
 }
 
+// A reported picture, and the orders that are still to be credited with it. Most reports need none,
+// since they're credited in the change that saves them.
+pub data Delivery { picture: Picture, order_keys: List<RowKey>, due_at: Moment }
+pub data DeliveryIndexes { due: store.Due }
+
+pub DeliveryIndexes is store.Indexes<Text, Delivery> {
+  fn add_keys(edit self, _pass_id: Text, delivery: Delivery) { @due.add(delivery.due_at) }
+}
+
 pub type State {
   pub orders: store.Table<RowKey, Order, store.InMemory, OrderIndexes> = store.Table(),
   pub passes: store.Table<RowKey, Pass, store.InMemory, PassIndexes> = store.Table(),
+  pub deliveries: store.Table<Text, Delivery, store.InMemory, DeliveryIndexes> = store.Table(),
 }
 
 pub State is store.Tables
@@ -45,9 +55,11 @@ pub fn State.is_promised(self, cell: Cell) -> Bool { @passes.count_by(it => it.p
 
 pub const database = saved_state.Database<State>.new()
 
-// Deletes a removed member's rows. The library calls it as that member.
+// Deletes a removed member's rows. The library calls it as that member. A picture that they've
+// reported is still delivered.
 pub fn State.remove_member(edit self, edit tx: Tx, _member_id: Str) {
-  State { orders: _, passes: _ } = self  // A new table won't compile until it's listed here.
+  // A new table won't compile until it's listed here.
+  State { orders: _, passes: _, deliveries: _ } = self
   _ = @orders.remove_range(:under(tx.user_id))
   _ = @passes.remove_range(:under(tx.user_id))
 }
@@ -56,7 +68,8 @@ pub State is saved_state.Stored {
   keeps_members = true
 
   fn rules(before: State, after: State, edit tx: Tx) {
-    State { orders, passes } = after  // A new table won't compile until it's listed here.
+    // A new table won't compile until it's listed here.
+    State { orders, passes, deliveries: _ } = after
 
     only_own_orders = orders.all_changes(before.orders, ((owner, _), old_order, new_order) => {
       owner == tx.user_id or old_order?.terms == new_order?.terms
