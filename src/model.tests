@@ -1,6 +1,7 @@
 // Compares the server with a slow, plain model that's written from NOTES.md. The model keeps every
 // picture for good, and tries every strip and every window of dates.
 import json
+import random
 import time
 import server/scenarios { Reply, TestClient, kill, start, wait }
 import ./grid { Cell }
@@ -144,8 +145,7 @@ fn Model.check_order(self, client: TestClient, order: ModelOrder) {
   expect dates.all(a => dates.all(b => a - b <= order.span))
 }
 
-test "the server agrees with a plain model" (rounds: Rounds) with scenarios {
-  set_time_limit(120s)
+fn play(rounds: [Round]) {
   with_server(() => {
     (ann, op) = (customer("ann"), operator("op"))
     var model = Model {}
@@ -171,4 +171,30 @@ test "the server agrees with a plain model" (rounds: Rounds) with scenarios {
       for order in model.orders { model.check_order(ann, order) }
     }
   })
+}
+
+test "the server agrees with a plain model" (rounds: Rounds) with scenarios {
+  set_time_limit(120s)
+  play(rounds)
+}
+
+// Generated runs are mostly too short for pictures to age. These last about two weeks.
+test "the server agrees with the model over long, cloudy runs" with scenarios {
+  set_time_limit(120s)
+  var rng = random.new(each(0..12)), rounds = List<Round>()
+  for _ in 0..48 {
+    order: (Mask, Few, Few) = (rng.below(64), rng.between(1, 2), rng.between(1, 3))
+    rounds.push(Round {
+      order: if rng.chance(0.25) { order } else { none },
+      overcast: rng.below(64),
+      max_length: rng.between(1, 3),
+      lead: rng.between(1, 3),
+      pause: rng.between(1, 3),
+      is_report_late: rng.chance(0.3),
+      cloudy: rng.below(64) & rng.below(64),
+      crashes: rng.chance(0.05),
+    })
+  }
+
+  play(rounds)
 }
