@@ -38,11 +38,17 @@ pub data Pass {
 // Returns none if nothing that's in demand could be seen clear.
 pub fn plan(opportunity: Opportunity, demand: Map<Cell, Worth>) -> Pass? {
   claim if result is some(planned) {
-    1 <= planned.strip.size <= opportunity.max_length
-      and every cell in planned.strip { opportunity.clouds.has(cell) }
-      and every i in 1..planned.strip.size {
-        strip.is_next(planned.strip[i - 1], planned.strip[i], opportunity.heading)
-      }
+    planned.at == opportunity.at
+      and planned.strip.size > 0
+      and can_fly(planned.strip, opportunity)
+      and every cell in planned.targets { planned.strip.has(cell) and demand.has(cell) }
+  }
+
+  claim every rival: List<Cell> {
+    if can_fly(rival, opportunity) {
+      worth_of(rival, opportunity, demand)
+        <= if result is some(planned) { worth_of(planned.strip, opportunity, demand) } else { 0 }
+    }
   }
 
   offers = opportunity.clouds.map((cell, cloud) => {
@@ -50,6 +56,19 @@ pub fn plan(opportunity: Opportunity, demand: Map<Cell, Worth>) -> Pass? {
   })
 
   chosen = strip.best(offers, opportunity.heading, opportunity.max_length)
+  prove strip.has_no_repeats(offers)
+  prove worth_of(chosen.map(offer => offer.cell), opportunity, demand) == strip.total(chosen)
+  prove every rival: List<Cell> {
+    if can_fly(rival, opportunity) { worth_of(rival, opportunity, demand) <= strip.total(chosen) }
+  } by {
+    if can_fly(rival, opportunity) {
+      as_offers = rival.map(cell => offers.first_where(offer => offer.cell == cell) else offers[0])
+      prove every i in 0..rival.size { as_offers[i].cell == rival[i] and offers.has(as_offers[i]) }
+      prove strip.is_allowed(as_offers, offers, opportunity.heading, opportunity.max_length)
+      prove worth_of(rival, opportunity, demand) == strip.total(as_offers)
+    }
+  }
+
   if chosen.is_empty() { return none }
   Pass {
     satellite: opportunity.satellite,
@@ -57,6 +76,17 @@ pub fn plan(opportunity: Opportunity, demand: Map<Cell, Worth>) -> Pass? {
     strip: chosen.map(offer => offer.cell),
     targets: chosen.filter(offer => offer.worth > 0).map(offer => offer.cell),
   }
+}
+
+// A strip is straight and unbroken, and within the pass's reach and length limit.
+spec fn can_fly(cells: [Cell], opportunity: Opportunity) -> Bool {
+  cells.size <= opportunity.max_length
+    and every cell in cells { opportunity.clouds.has(cell) }
+    and every i in 1..cells.size { strip.is_next(cells[i - 1], cells[i], opportunity.heading) }
+}
+
+spec fn worth_of(cells: [Cell], opportunity: Opportunity, demand: Map<Cell, Worth>) -> Int {
+  cells.sum(cell => (demand.get(cell) else 0) * (100 - (opportunity.clouds.get(cell) else 100)))
 }
 
 pub fn Pass.report_by(self) -> Moment { @at + report_window }

@@ -84,7 +84,7 @@ fn best_stretch(line: [Offer], heading: Heading, max_length: MaxLength) -> (Int,
 }
 
 // A strip is straight and unbroken, and within the pass's reach and length limit.
-spec fn is_allowed(strip: [Offer], reach: [Offer], heading: Heading, max_length: Int) -> Bool {
+pub spec fn is_allowed(strip: [Offer], reach: [Offer], heading: Heading, max_length: Int) -> Bool {
   strip.size <= max_length
     and every offer in strip { reach.has(offer) }
     and every i in 1..strip.size { is_next(strip[i - 1].cell, strip[i].cell, heading) }
@@ -97,9 +97,9 @@ pub spec fn is_next(from: Cell, to: Cell, heading: Heading) -> Bool {
   }
 }
 
-spec fn total(strip: [Offer]) -> Int { strip.sum(offer => offer.worth) }
+pub spec fn total(strip: [Offer]) -> Int { strip.sum(offer => offer.worth) }
 
-spec fn has_no_repeats(reach: [Offer]) -> Bool {
+pub spec fn has_no_repeats(reach: [Offer]) -> Bool {
   every j in 0..reach.size {
     every i in 0..j { reach[i].cell != reach[j].cell }
   }
