@@ -23,3 +23,28 @@ SPEC.md is a brief, so these were decided here. Each is the owner's to change.
 5. A picture is retired once it's too old to finish my order, and never sooner.
 6. My finished mosaic names one source for each cell, and never changes.
 7. Nobody else can see or change my orders or my passes.
+
+## Other rules
+- A span is a number of 24-hour days. Pictures that are exactly a span apart fit.
+- A picture's date is its pass's `at`, which is from now to 24 hours ahead when it's claimed.
+- A report may come from `at` until 24 hours later. After that the pass lapses, and it's refused.
+- A strip may cross cells that have no worth or are promised to another pass, but doesn't start or
+  end on one. Any of its cells that's reported clear is credited.
+- Of equal strips, the one in the lowest column or row wins, and then the one that ends first.
+- A cell that's forecast 100% cloudy has no worth.
+- A promised cell is off offer for every order, even one that's placed too late to use that pass.
+- A cell is missing, and on offer again, once its picture is older than the span. The picture is
+  retired a day later, since a pass that flew in time may still report.
+- An open order drops a cell's picture that lies between two others within one span, since no mosaic
+  could need it. That isn't counted in `retired_count`.
+- A mosaic takes each cell from the newest picture that the order holds and that fits.
+- An order has no deadline, and a cell that it lists twice counts once. A reach that lists one twice
+  is refused.
+- A report that serves very many orders may take some seconds to reach them all. Its clear cells
+  stay off offer meanwhile.
+- A pass is forgotten 30 days after it flies. The sources of a mosaic stay as long as its order.
+- A role is given once. Removing a member deletes their orders and passes, but not what their
+  pictures were credited to.
+- A customer may keep 2,000 orders, with 100,000 cells in the open ones, and an operator 50,000
+  passes. The service takes 10,000 open orders, with 500,000 cells. Past those, the reply is 409.
+- A satellite's name has up to 100 bytes, and an image's up to 500.
