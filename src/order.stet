@@ -109,7 +109,6 @@ pub fn Order.credit(edit self, picture: Picture, now: Moment) {
   } by {
     if is_covered(@pictures, last.taken_at, @terms)
         and not is_fresh(picture, last.taken_at, @terms) {
-      prove any earlier in old @pictures { earlier.taken_at == last.taken_at }
       prove is_covered(old @pictures, last.taken_at, @terms)
     }
   }

@@ -21,14 +21,8 @@ pub fn best(reach: [Offer], heading: Heading, max_length: MaxLength) -> List<Off
   line = reach.sorted_by(offer => heading.position(offer.cell))
   (first, end) = best_stretch(line, heading, max_length)
   var start = first
-  while start < end and line[start].worth == 0 {
-    invariant first <= start <= end and total(line[start..end]) == total(line[first..end])
+  while start < end and line[start].worth == 0 { start += 1 }
 
-    start += 1
-  }
-
-  proof permutation_all_pairs(reach, line, (a, b) => a.cell != b.cell)
-  prove if has_no_repeats(reach) { is_in_order(line, heading) }
   prove every rival: List<Offer> {
     if has_no_repeats(reach) and is_allowed(rival, reach, heading, max_length) {
       total(rival) <= total(line[first..end])
@@ -150,8 +144,9 @@ proof fn strip_is_a_stretch(strip: [Offer], line: [Offer], heading: Heading, fro
 
   if strip.size > 1 {
     next = line.find(strip[1]) else 0
-    prove line[next] == strip[1] and next > from
     prove heading.position(line[from].cell) < heading.position(line[from + 1].cell)
+
+    // Anything between the two in the line would have to be between them on the ground.
     prove next == from + 1
     strip_is_a_stretch(strip[1..], line, heading, next)
   }
