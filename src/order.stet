@@ -191,13 +191,60 @@ fn Order.end_of_mosaic_with(self, picture: Picture) -> Moment? {
     }
   }
 
+  // Any newer picture could be the last. Finding the gaps afresh for each would take too long when
+  // the report is late, so each cell's pictures are first cut down to two dates.
+  by_cell = nearest_dates(@pictures, picture.taken_at, @terms)
+  nearest = @terms.region.keys().map(cell => by_cell.get(cell) else NearestDates {})
   for last in @pictures {
-    if @terms.fits(picture, last.taken_at) and @gaps(last.taken_at).is_empty() {
-      return last.taken_at
-    }
+    end = last.taken_at
+    if @terms.fits(picture, end) and nearest.all(dates => dates.fit(end, @terms)) { return end }
   }
 
   none
+}
+
+// The dates of one cell's pictures that are nearest to some moment, on each side of it. A mosaic
+// that includes the moment has room for one of these, if it has room for any.
+data NearestDates { up_to: Moment? = none, after: Moment? = none }
+
+fn NearestDates.fit(self, end: Moment, terms: Terms) -> Bool {
+  (@up_to is some(earlier) and end - earlier <= terms.span())
+    or (@after is some(later) and later <= end)
+}
+
+fn nearest_dates(pictures: [Picture], moment: Moment, terms: Terms) -> Map<Cell, NearestDates> {
+  claim stand_for(result, pictures, moment, terms)
+
+  var by_cell = Map<Cell, NearestDates>()
+  for at, picture in pictures {
+    invariant stand_for(by_cell, pictures[..at], moment, terms)
+
+    date = picture.taken_at
+    spec before = by_cell
+    for cell in picture.cells {
+      invariant every other: Cell {
+        (by_cell.get(other) else NearestDates {})
+          == if picture.cells.has(other) and not _rest.has(other) {
+            (before.get(other) else NearestDates {}).including(date, moment)
+          } else {
+            before.get(other) else NearestDates {}
+          }
+      }
+
+      edit dates = by_cell.get_or_insert(cell, NearestDates {})
+      dates = dates.including(date, moment)
+    }
+  }
+
+  by_cell
+}
+
+fn NearestDates.including(self, date: Moment, moment: Moment) -> NearestDates {
+  if date <= moment {
+    NearestDates { ..self, up_to: max(@up_to else date, date) }
+  } else {
+    NearestDates { ..self, after: min(@after else date, date) }
+  }
 }
 
 // Gives each cell to the first picture that has it and fits a mosaic that ends at `end`.
@@ -301,6 +348,23 @@ spec fn is_fresh(picture: Picture, end: Moment, terms: Terms) -> Bool {
 
 spec fn has_fresh(pictures: [Picture], cell: Cell, end: Moment, terms: Terms) -> Bool {
   any picture in pictures { picture.cells.has(cell) and is_fresh(picture, end, terms) }
+}
+
+// Whether the dates say just what the pictures do, of any mosaic that includes `moment`.
+spec fn stand_for(
+  by_cell: Map<Cell, NearestDates>,
+  pictures: [Picture],
+  moment: Moment,
+  terms: Terms,
+) -> Bool {
+  every cell: Cell {
+    every end: Moment {
+      if 0 <= end.micros() - moment.micros() <= span_micros(terms) {
+        (by_cell.get(cell) else NearestDates {}).fit(end, terms)
+          == has_fresh(pictures, cell, end, terms)
+      }
+    }
+  }
 }
 
 spec fn is_news(picture: Picture, held: [Picture], terms: Terms) -> Bool {

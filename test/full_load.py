@@ -3,68 +3,10 @@
 
 Every order wants ground under one strip, so each report rewrites all of them.
 """
-import http.client
-import json
-import os
-import subprocess
-import time
+from client import call, claim, log_in_admin, member, report, start, wait_for_credit
 
 STRIP = [{"x": 0, "y": y} for y in range(1000)]
 REACH = [{"x": x, "y": y, "cloud": 10} for x in range(50) for y in range(1000)]
-
-
-def start():
-    settings = {"ADMIN_NAME": "boss", "ADMIN_PASSWORD": "a long password"}
-    began = time.monotonic()
-    server = subprocess.Popen(
-        [os.environ["PROGRAM"]], env=os.environ | settings, stdout=subprocess.PIPE, stderr=log
-    )
-    assert server.stdout.readline(), "the server didn't start"
-    print(f"start: {time.monotonic() - began:.2f} s")
-    return server
-
-
-def call(token, method, path, body=None, status=200, label=None):
-    headers = {"content-type": "application/json"}
-    if token:
-        headers["authorization"] = f"Bearer {token}"
-    text = None if body is None else json.dumps(body)
-    connection = http.client.HTTPConnection("127.0.0.1", int(os.environ["PORT"]), timeout=60)
-    began = time.monotonic()
-    connection.request(method, path, text, headers)
-    response = connection.getresponse()
-    reply = response.read()
-    connection.close()
-    assert response.status == status, (method, path, response.status, reply[:200])
-    if label:
-        print(f"{label}: {time.monotonic() - began:.2f} s")
-    return json.loads(reply) if reply else None
-
-
-def member(admin, name, role):
-    joined = call(None, "POST", "/join", {"name": name, "password": "a long password"})
-    call(admin, "POST", f"/members/{joined['id']}/approval", {"role": role}, 204)
-    return joined["token"]
-
-
-def claim(operator, reach, label=None):
-    body = {"satellite": "Heron", "max_length": 1000, "reach": reach}
-    return call(operator, "POST", "/passes", body, 201, label)
-
-
-def report(operator, claimed, clear, label=None):
-    body = {"image": "i" * 500, "clear": clear}
-    call(operator, "POST", f"/passes/{claimed['id']}/report", body, label=label)
-
-
-def wait_for_credit(customer, path, claimed):
-    """Waits for the order at this path, which as the oldest is the last to be credited."""
-    for _ in range(1200):
-        order = call(customer, "GET", path)
-        if (order.get("sources") or order["pictures"] or [{}])[0].get("pass_id") == claimed["id"]:
-            return order
-        time.sleep(0.05)
-    raise AssertionError("the order was never credited")
 
 
 def fill(customers, region, count):
@@ -74,10 +16,9 @@ def fill(customers, region, count):
     return f"/orders/{ids[0]}"
 
 
-log = open("server.log", "w")
 server = start()
 try:
-    admin = call(None, "POST", "/login", {"name": "boss", "password": "a long password"})["token"]
+    admin = log_in_admin()
     operator = member(admin, "operator", "operator")
 
     # The largest orders: 200 of 2,500 cells, which take three strips.
