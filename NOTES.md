@@ -36,7 +36,7 @@ SPEC.md is a brief, so these were decided here. Each is the owner's to change.
 - A cell is missing, and on offer again, once its picture is older than the span. The picture is
   retired a day later, since a pass that flew in time may still report.
 - An open order drops a cell's picture that lies between two others within one span, since no mosaic
-  could need it. That isn't counted in `retired_count`.
+  could need it. If several do, the oldest goes first. That isn't counted in `retired_count`.
 - A mosaic takes each cell from the newest picture that the order holds and that fits.
 - An order has no deadline, and a cell that it lists twice counts once. A reach that lists one twice
   is refused.

@@ -98,7 +98,6 @@ pub fn Order.credit(edit self, picture: Picture, now: Moment) {
 
   if not @can_use(picture) { return }
   part = Picture { ..picture, cells: @terms.region.intersection(picture.cells) }
-  @pictures = thinned(@pictures, part, @terms)
   place = @pictures.find_where(held => held.taken_at <= picture.taken_at) else @pictures.size
   @pictures.insert(place, part)
   prove every last in @pictures {
@@ -116,69 +115,58 @@ pub fn Order.credit(edit self, picture: Picture, now: Moment) {
   if @end_of_mosaic_with(picture) is some(end) {
     @pictures = sources(@pictures, @terms, end)
     @completed_at = now
+  } else {
+    thin(edit @pictures, picture.cells, @terms)
   }
 }
 
 // A cell's picture is never needed if it lies between two others that are within the span of each
 // other, since any mosaic that it fits has room for one of those. Dropping it keeps an order small,
-// however often its ground is retaken.
-fn thinned(pictures: [Picture], new: Picture, terms: Terms) -> List<Picture> {
+// however often its ground is retaken, and whichever order the reports come in.
+fn thin(edit pictures: List<Picture>, cells: Set<Cell>, terms: Terms) {
   proved require counts_each_once(pictures)
-  claim counts_each_once(result)
-  claim every rest in result {
-    any picture in pictures { is_part_of(rest, picture) }
-  }
+  claim counts_each_once(pictures) and is_thinned(pictures, old pictures, terms)
 
-  claim every cell: Cell {
-    every end: Moment {
-      if has_fresh(pictures, cell, end, terms) {
-        has_fresh(result, cell, end, terms) or (new.cells.has(cell) and is_fresh(new, end, terms))
-      }
-    }
-  }
+  // Where each cell's last two pictures are, going from the oldest.
+  var places = Map<Cell, (Int?, Int)>()
+  for at in reverse 0..pictures.size {
+    invariant are_parts_of(pictures, old pictures) and is_thinned(pictures, old pictures, terms)
 
-  var kept = List<Picture>(), first_seen = Map<Cell, Moment>()
-  for at, picture in reverse pictures {
-    invariant counts_each_once(kept)
-    invariant every rest in kept {
-      any i in at..pictures.size { is_part_of(rest, pictures[i]) }
-    }
+    for cell in pictures[at].cells.intersection(cells) {
+      invariant are_parts_of(pictures, old pictures) and is_thinned(pictures, old pictures, terms)
 
-    invariant every cell, date in first_seen {
-      new.cells.has(cell) and any rest in kept {
-        rest.cells.has(cell) and rest.taken_at == date and is_fresh(rest, new.taken_at, terms)
-      }
-    }
-
-    invariant every cell: Cell {
-      every end: Moment {
-        if has_fresh(pictures[at..], cell, end, terms) {
-          has_fresh(kept, cell, end, terms) or (new.cells.has(cell) and is_fresh(new, end, terms))
+      places[cell] = match places.get(cell) {
+        none => (none, at)
+        some((none, middle)) => (middle, at)
+        some((some(older), middle)) => {
+          is_dropped = drop_if_between(edit pictures, cell, older, middle, at, terms)
+          (if is_dropped { older } else { middle }, at)
         }
       }
     }
-
-    var rest = copy picture
-    if terms.fits(picture, new.taken_at) {
-      rest.cells.retain(
-        cell => not (first_seen.get(cell) is some(date) and date <= picture.taken_at)
-      )
-      spec seen_before = first_seen
-      for cell in rest.cells {
-        invariant every other, date in first_seen {
-          seen_before.get(other) == date
-            or (date == picture.taken_at and rest.cells.has(other) and new.cells.has(other))
-        }
-
-        if new.cells.has(cell) { first_seen[cell] = picture.taken_at }
-      }
-    }
-
-    if not rest.cells.is_empty() { kept.push(rest) }
   }
 
-  kept.reverse()
-  kept
+  pictures.retain(picture => not picture.cells.is_empty())
+}
+
+fn drop_if_between(
+  edit pictures: List<Picture>,
+  cell: Cell,
+  older: Int,
+  middle: Int,
+  newer: Int,
+  terms: Terms,
+) -> Bool {
+  claim are_parts_of(pictures, old pictures) and is_thinned(pictures, old pictures, terms)
+
+  is_between = newer < middle < older
+    and pictures[older].cells.has(cell)
+    and pictures[newer].cells.has(cell)
+    and pictures[older].taken_at <= pictures[middle].taken_at <= pictures[newer].taken_at
+    and terms.fits(pictures[older], pictures[newer].taken_at)
+
+  if is_between { pictures[middle].cells.swap_remove(cell) }
+  is_between
 }
 
 // Returns the date of the last picture in the newest mosaic that this picture could be part of.
@@ -365,6 +353,22 @@ spec fn stand_for(
       }
     }
   }
+}
+
+// Whether `rest` has nothing new, but can still fill any mosaic that `pictures` could.
+spec fn is_thinned(rest: [Picture], pictures: [Picture], terms: Terms) -> Bool {
+  every part in rest {
+    any picture in pictures { is_part_of(part, picture) }
+  }
+    and every cell: Cell {
+      every end: Moment {
+        has_fresh(rest, cell, end, terms) == has_fresh(pictures, cell, end, terms)
+      }
+    }
+}
+
+spec fn are_parts_of(parts: [Picture], wholes: [Picture]) -> Bool {
+  parts.size == wholes.size and every i in 0..parts.size { is_part_of(parts[i], wholes[i]) }
 }
 
 spec fn is_news(picture: Picture, held: [Picture], terms: Terms) -> Bool {

@@ -50,6 +50,20 @@ test "ground that's retaken every hour keeps only a few pictures" {
   }
 }
 
+test "ground that's reported newest first keeps only its first and last pictures" {
+  var order = new_order()
+  for hour in reverse 0..24 { order.receive("{hour}", at_hour(hour), [0, 1]) }
+  expect order.sources() == [("23", [0, 1]), ("0", [0, 1])]
+}
+
+test "a late picture isn't kept if it lies between two others within the span" (is_wide: Bool) {
+  var order = new_order()
+  order.receive("a", at_hour(0), [0])
+  order.receive("c", at_hour(48) + if is_wide { 1us } else { 0s }, [0])
+  order.receive("b", at_hour(30), [0, 1])
+  expect order.sources() == [("c", [0]), ("b", if is_wide { [0, 1] } else { [1] }), ("a", [0])]
+}
+
 test "a picture counts once, and not if it's elsewhere or older than the order" {
   var order = new_order()
   order.receive("a", at_hour(1), [0])
@@ -94,5 +108,9 @@ test "an order completes just when one picture can be picked for each cell withi
     })
 
     expect order.is_open() == not can_pick
+
+    // No cell has three pictures within the span, whichever order they came in.
+    held = order.pictures.filter(picture => picture.cells.has_any(cells([row])))
+    for at in 2..held.size { expect held[at - 2].taken_at - held[at].taken_at > 48h }
   }
 }
