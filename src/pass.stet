@@ -37,13 +37,8 @@ pub data Pass {
 
 // Returns none if nothing that's in demand could be seen clear.
 pub fn plan(opportunity: Opportunity, demand: Map<Cell, Worth>) -> Pass? {
-  claim if result is some(planned) {
-    planned.at == opportunity.at
-      and planned.strip.size > 0
-      and can_fly(planned.strip, opportunity)
-      and every cell in planned.targets { planned.strip.has(cell) and demand.has(cell) }
-  }
-
+  claim if result is some(planned) { is_planned(planned, opportunity, demand) }
+  claim (result is none) == every cell: Cell { not is_worth_taking(cell, opportunity, demand) }
   claim every rival: List<Cell> {
     if can_fly(rival, opportunity) {
       worth_of(rival, opportunity, demand)
@@ -69,6 +64,16 @@ pub fn plan(opportunity: Opportunity, demand: Map<Cell, Worth>) -> Pass? {
     }
   }
 
+  prove every cell: Cell {
+    if is_worth_taking(cell, opportunity, demand) { not chosen.is_empty() }
+  } by {
+    prove can_fly([cell], opportunity) and worth_of([cell], opportunity, demand) > 0
+  }
+
+  prove every offer in chosen {
+    (offer.worth > 0) == is_worth_taking(offer.cell, opportunity, demand)
+  }
+
   if chosen.is_empty() { return none }
   Pass {
     satellite: opportunity.satellite,
@@ -76,6 +81,22 @@ pub fn plan(opportunity: Opportunity, demand: Map<Cell, Worth>) -> Pass? {
     strip: chosen.map(offer => offer.cell),
     targets: chosen.filter(offer => offer.worth > 0).map(offer => offer.cell),
   }
+}
+
+// The strip starts and ends on a target, and its targets are just the cells that are worth taking.
+pub spec fn is_planned(planned: Pass, opportunity: Opportunity, demand: Map<Cell, Worth>) -> Bool {
+  planned.satellite == opportunity.satellite
+    and planned.at == opportunity.at
+    and planned.status is :waiting
+    and planned.strip.size > 0
+    and can_fly(planned.strip, opportunity)
+    and planned.targets == planned.strip.filter(cell => is_worth_taking(cell, opportunity, demand))
+    and planned.targets.has(planned.strip[0])
+    and planned.targets.has(planned.strip[planned.strip.size - 1])
+}
+
+spec fn is_worth_taking(cell: Cell, opportunity: Opportunity, demand: Map<Cell, Worth>) -> Bool {
+  (demand.get(cell) else 0) > 0 and (opportunity.clouds.get(cell) else 100) < 100
 }
 
 // A strip is straight and unbroken, and within the pass's reach and length limit.

@@ -12,6 +12,7 @@ pub data Offer { cell: Cell, worth: Worth }
 // offers may be for the same cell.
 pub fn best(reach: [Offer], heading: Heading, max_length: MaxLength) -> List<Offer> {
   claim is_allowed(result, reach, heading, max_length)
+  claim result.is_empty() or (result[0].worth > 0 and result[result.size - 1].worth > 0)
   claim if has_no_repeats(reach) {
     every rival: List<Offer> {
       if is_allowed(rival, reach, heading, max_length) { total(rival) <= total(result) }
@@ -43,6 +44,7 @@ pub fn best(reach: [Offer], heading: Heading, max_length: MaxLength) -> List<Off
 fn best_stretch(line: [Offer], heading: Heading, max_length: MaxLength) -> (Int, Int) {
   claim is_unbroken(line, result.0, result.1, heading) and result.1 - result.0 <= max_length
   claim none_beats(total(line[result.0..result.1]), line, line.size, heading, max_length)
+  claim result.0 == result.1 or line[result.1 - 1].worth > 0
 
   var found = (0, 0), found_worth = 0, start = 0, worth = 0
   for at, offer in line {
@@ -54,6 +56,7 @@ fn best_stretch(line: [Offer], heading: Heading, max_length: MaxLength) -> (Int,
     invariant is_unbroken(line, found.0, found.1, heading) and found.1 - found.0 <= max_length
     invariant found_worth == total(line[found.0..found.1]) and found_worth >= 0
     invariant none_beats(found_worth, line, at, heading, max_length)
+    invariant worth <= found_worth and (found.0 == found.1 or line[found.1 - 1].worth > 0)
 
     if at > 0 and not heading.leads(line[at - 1].cell, offer.cell) {
       start = at
