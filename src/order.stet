@@ -25,6 +25,7 @@ pub type Order {
 }
   // allow(slow-guard): only the store reads an Order, and it has one picture for each pass.
   claim counts_each_once(@pictures)
+  claim every picture in @pictures { belongs(picture, @terms) }
   // allow(slow-guard): a region has a few thousand cells at most, and no more sources than cells.
   claim if @completed_at is not none { is_mosaic(@pictures, @terms) }
 
@@ -126,6 +127,7 @@ pub fn Order.credit(edit self, picture: Picture, now: Moment) {
 fn thin(edit pictures: List<Picture>, cells: Set<Cell>, terms: Terms) {
   proved require counts_each_once(pictures)
   claim counts_each_once(pictures) and is_thinned(pictures, old pictures, terms)
+  claim every picture in pictures { picture.cells.size > 0 }
 
   // Where each cell's last two pictures are, going from the oldest.
   var places = Map<Cell, (Int?, Int)>()
@@ -244,7 +246,9 @@ fn sources(pictures: [Picture], terms: Terms, end: Moment) -> List<Picture> {
   }
 
   claim every source in result {
-    is_fresh(source, end, terms) and any picture in pictures { is_part_of(source, picture) }
+    is_fresh(source, end, terms)
+      and source.cells.size > 0
+      and any picture in pictures { is_part_of(source, picture) }
   }
 
   var chosen = List<Picture>(), covered = Set<Cell>()
@@ -259,7 +263,9 @@ fn sources(pictures: [Picture], terms: Terms, end: Moment) -> List<Picture> {
     }
 
     invariant every source in chosen {
-      is_fresh(source, end, terms) and any i in 0..at { is_part_of(source, pictures[i]) }
+      is_fresh(source, end, terms)
+        and source.cells.size > 0
+        and any i in 0..at { is_part_of(source, pictures[i]) }
     }
 
     if not terms.fits(picture, end) { continue }
@@ -313,6 +319,13 @@ spec fn counts_each_once(pictures: [Picture]) -> Bool {
   every j in 0..pictures.size {
     every i in 0..j { pictures[i].pass_id != pictures[j].pass_id }
   }
+}
+
+// The picture was taken since the order was placed, and has some of its ground and no other.
+spec fn belongs(picture: Picture, terms: Terms) -> Bool {
+  picture.taken_at >= terms.placed_at
+    and picture.cells.size > 0
+    and every cell in picture.cells { terms.region.has(cell) }
 }
 
 // Every cell has exactly one source, and no two sources are further apart than the span.
