@@ -3,11 +3,12 @@ import server/store
 import ./grid { Cell }
 import ./pass
 
+pub type Region = Set<Cell> where it.size <= 2_500
 pub type SpanDays = Int where 1 <= it <= 30
 pub type Priority = Int where 1 <= it <= 10
 
 // What the customer asked for, which never changes.
-pub data Terms { region: Set<Cell>, span_days: SpanDays, priority: Priority, placed_at: Moment }
+pub data Terms { region: Region, span_days: SpanDays, priority: Priority, placed_at: Moment }
 
 pub fn Terms.span(self) -> Duration { 24h * @span_days }
 
@@ -41,9 +42,8 @@ pub fn Order.is_open(self) -> Bool { @completed_at is none }
 
 // Returns the cells that a mosaic whose last picture is taken at `end` would still lack.
 pub fn Order.gaps(self, end: Moment) -> Set<Cell> {
-  claim every cell: Cell {
-    result.has(cell) == (@terms.region.has(cell) and not has_fresh(@pictures, cell, end, @terms))
-  }
+  claim every cell: Cell { result.has(cell) == @lacks(cell, end) }
+  claim result.size == @gap_count(end)
 
   var covered = Set<Cell>()
   for at, picture in @pictures {
@@ -309,6 +309,15 @@ pub fn Order.retire(edit self, now: Moment) {
   held_count = @pictures.size
   @pictures.retain(picture => now - picture.taken_at < @terms.picture_life())
   @retired_count += held_count - @pictures.size
+}
+
+// Whether a mosaic whose last picture is taken at `end` would have no picture of this cell.
+pub spec fn Order.lacks(self, cell: Cell, end: Moment) -> Bool {
+  @terms.region.has(cell) and not has_fresh(@pictures, cell, end, @terms)
+}
+
+pub spec fn Order.gap_count(self, end: Moment) -> Int {
+  @terms.region.keys().count(cell => @lacks(cell, end))
 }
 
 spec fn is_too_old(picture: Picture, now: Moment, terms: Terms) -> Bool {

@@ -16,8 +16,8 @@ pub fn add_routes(edit router: http.Router<Text>) {
   router.write("DELETE /orders/:id", remove)
 }
 
-type Region = List<Cell> where 1 <= it.size <= 2_500, "must have 1 to 2,500 cells"
-data NewOrder is Json { cells: Region, span_days: SpanDays, priority: Priority = 1 }
+type Cells = List<Cell> where 1 <= it.size <= 2_500, "must have 1 to 2,500 cells"
+data NewOrder is Json { cells: Cells, span_days: SpanDays, priority: Priority = 1 }
 
 type Status = open | complete
 

@@ -37,7 +37,10 @@ pub data Pass {
 
 // Returns none if nothing that's in demand could be seen clear.
 pub fn plan(opportunity: Opportunity, demand: Map<Cell, Worth>) -> Pass? {
-  claim if result is some(planned) { is_planned(planned, opportunity, demand) }
+  claim if result is some(planned) {
+    planned.is_planned(opportunity, cell => is_worth_taking(cell, opportunity, demand))
+  }
+
   claim (result is none) == every cell: Cell { not is_worth_taking(cell, opportunity, demand) }
   claim every rival: List<Cell> {
     if can_fly(rival, opportunity) {
@@ -84,30 +87,38 @@ pub fn plan(opportunity: Opportunity, demand: Map<Cell, Worth>) -> Pass? {
 }
 
 // The strip starts and ends on a target, and its targets are just the cells that are worth taking.
-pub spec fn is_planned(planned: Pass, opportunity: Opportunity, demand: Map<Cell, Worth>) -> Bool {
-  planned.satellite == opportunity.satellite
-    and planned.at == opportunity.at
-    and planned.status is :waiting
-    and planned.strip.size > 0
-    and can_fly(planned.strip, opportunity)
-    and planned.targets == planned.strip.filter(cell => is_worth_taking(cell, opportunity, demand))
-    and planned.targets.has(planned.strip[0])
-    and planned.targets.has(planned.strip[planned.strip.size - 1])
+pub spec fn Pass.is_planned(self, opportunity: Opportunity, has_worth: fn(Cell) -> Bool) -> Bool {
+  @satellite == opportunity.satellite
+    and @at == opportunity.at
+    and @status is :waiting
+    and @strip.size > 0
+    and can_fly(@strip, opportunity)
+    and @targets == @strip.filter(has_worth)
+    and @targets.has(@strip[0])
+    and @targets.has(@strip[@strip.size - 1])
 }
 
-spec fn is_worth_taking(cell: Cell, opportunity: Opportunity, demand: Map<Cell, Worth>) -> Bool {
+pub spec fn is_worth_taking(
+  cell: Cell,
+  opportunity: Opportunity,
+  demand: Map<Cell, Worth>,
+) -> Bool {
   (demand.get(cell) else 0) > 0 and (opportunity.clouds.get(cell) else 100) < 100
 }
 
 // A strip is straight and unbroken, and within the pass's reach and length limit.
-spec fn can_fly(cells: [Cell], opportunity: Opportunity) -> Bool {
+pub spec fn can_fly(cells: [Cell], opportunity: Opportunity) -> Bool {
   cells.size <= opportunity.max_length
     and every cell in cells { opportunity.clouds.has(cell) }
     and every i in 1..cells.size { strip.is_next(cells[i - 1], cells[i], opportunity.heading) }
 }
 
-spec fn worth_of(cells: [Cell], opportunity: Opportunity, demand: Map<Cell, Worth>) -> Int {
+pub spec fn worth_of(cells: [Cell], opportunity: Opportunity, demand: Map<Cell, Worth>) -> Int {
   cells.sum(cell => (demand.get(cell) else 0) * (100 - (opportunity.clouds.get(cell) else 100)))
+}
+
+pub spec fn Pass.is_promised(self, cell: Cell) -> Bool {
+  @status is :waiting and @targets.has(cell)
 }
 
 pub fn Pass.report_by(self) -> Moment { @at + report_window }

@@ -26,6 +26,10 @@ pub data PassIndexes { promised: store.Index<Cell>, expires: store.Due }
 
 pub PassIndexes is store.Indexes<RowKey, Pass> {
   fn add_keys(edit self, _key: RowKey, pass: Pass) {
+    claim every cell: Cell {
+      @promised.has(cell) == ((old @promised).has(cell) or pass.is_promised(cell))
+    }
+
     @expires.add(pass.expires_at())
     if pass.status is not :waiting { return }
 
@@ -51,7 +55,15 @@ pub type State {
 
 pub State is store.Tables
 
-pub fn State.is_promised(self, cell: Cell) -> Bool { @passes.count_by(it => it.promised, cell) > 0 }
+pub fn State.is_promised(self, cell: Cell) -> Bool {
+  claim result == @has_promised(cell)
+
+  @passes.count_by(it => it.promised, cell) > 0
+}
+
+pub spec fn State.has_promised(self, cell: Cell) -> Bool {
+  any key: RowKey { @passes.row(key) is some(pass) and pass.is_promised(cell) }
+}
 
 pub const database = saved_state.Database<State>.new()
 
