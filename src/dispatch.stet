@@ -160,22 +160,43 @@ pub fn settle(
   now: Moment,
   budget: Int = usual_budget,
 ) -> Pass {
+  claim succeeds
+    == ((old state.passes).row(key) is some(claimed) and claimed.refusal(report, now) is none)
+  claim if fails { identical(state, old state) }
+  claim if succeeds {
+    (old state.passes).row(key) is some(claimed)
+      and identical(result, Pass { ..claimed, status: :reported(report) })
+      and identical(state.passes.row(key), some(result))
+      and state.passes.differs_only_at(old state.passes, key)
+      and state.deliveries.differs_only_at(old state.deliveries, key.1)
+  }
+
+  // No order is passed over.
+  claim if succeeds {
+    every order_key: RowKey {
+      is_served(state, old state, order_key, picture_of(key.1, result, report))
+    }
+  }
+
   var flown = error.found(state.passes.get(key))
   if flown.refusal(report, now) is some(refusal) { fail refusal.to_error() }
   flown.status = :reported(report)
   state.passes.put(key, flown)
 
-  picture = Picture {
-    pass_id: key.1,
+  picture = picture_of(key.1, flown, report)
+  order_keys = orders_served(state, picture)
+  deliver(edit state, Delivery { picture, order_keys, due_at: now }, now, budget)
+  flown
+}
+
+fn picture_of(pass_id: Str, flown: Pass, report: Report) -> Picture {
+  Picture {
+    pass_id,
     satellite: flown.satellite,
     image: report.image,
     taken_at: flown.at,
     cells: report.clear,
   }
-
-  order_keys = orders_served(state, picture)
-  deliver(edit state, Delivery { picture, order_keys, due_at: now }, now, budget)
-  flown
 }
 
 // Credits orders until about `budget` bytes of them have been rewritten, and saves the rest for
@@ -186,8 +207,36 @@ pub fn deliver(
   now: Moment,
   budget: Int = usual_budget,
 ) {
+  claim identical(state.passes, old state.passes)
+  claim state.deliveries.differs_only_at(old state.deliveries, (old delivery).picture.pass_id)
+  claim every key: RowKey {
+    if (old delivery).order_keys.has(key) {
+      is_served(state, old state, key, (old delivery).picture)
+    } else {
+      identical(state.orders.row(key), (old state.orders).row(key))
+    }
+  }
+
+  // Each change gets further, so every order's turn comes.
+  claim if state.deliveries.row((old delivery).picture.pass_id) is some(rest) {
+    identical(rest.picture, (old delivery).picture)
+      and rest.order_keys.is_prefix_of((old delivery).order_keys)
+      and (budget <= 0 or rest.order_keys.size < (old delivery).order_keys.size)
+  }
+
   var spent = 0
   while spent < budget {
+    invariant identical(delivery.picture, (old delivery).picture)
+    invariant delivery.order_keys.is_prefix_of((old delivery).order_keys)
+    invariant spent == 0 or delivery.order_keys.size < (old delivery).order_keys.size
+    invariant every key: RowKey {
+      if (old delivery).order_keys[delivery.order_keys.size..].has(key) {
+        is_credited(state, old state, key, delivery.picture)
+      } else {
+        identical(state.orders.row(key), (old state.orders).row(key))
+      }
+    }
+
     order_key = delivery.order_keys.pop() else break
 
     // The order may have been removed since the report.
@@ -223,12 +272,39 @@ pub fn retire_pictures(edit state: State, key: RowKey, now: Moment) {
 }
 
 fn orders_served(state: State, picture: Picture) -> List<RowKey> {
+  claim every key: RowKey {
+    result.has(key) == (state.orders.row(key) is some(order) and order.wants(picture))
+  }
+
   var keys = List<RowKey>()
   for row in state.orders.all_with_key(it => it.is_open, true) {
+    invariant every key: RowKey {
+      keys.has(key)
+        == (not _rest.rows_left().has(key)
+          and state.orders.row(key) is some(order)
+          and order.wants(picture))
+    }
+
     if row.value().can_use(picture) { keys.push(row.key()) }
   }
 
   keys
+}
+
+// Whether an order has been credited with the picture, or is untouched and in line for it.
+spec fn is_served(state: State, before: State, key: RowKey, picture: Picture) -> Bool {
+  is_credited(state, before, key, picture)
+    or (identical(state.orders.row(key), before.orders.row(key))
+      and state.deliveries.row(picture.pass_id) is some(delivery)
+      and identical(delivery.picture, picture)
+      and delivery.order_keys.has(key))
+}
+
+spec fn is_credited(state: State, before: State, key: RowKey, picture: Picture) -> Bool {
+  match before.orders.row(key) {
+    some(earlier) => state.orders.row(key) is some(order) and order.is_credited(earlier, picture)
+    none => state.orders.row(key) is none
+  }
 }
 
 spec fn strip_worth(state: State, cells: [Cell], opportunity: Opportunity) -> Int {

@@ -62,6 +62,8 @@ fn Terms.fits(self, picture: Picture, end: Moment) -> Bool {
 }
 
 pub fn Order.can_use(self, picture: Picture) -> Bool {
+  claim result == @wants(picture)
+
   @is_open()
     and picture.taken_at >= @terms.placed_at
     and @terms.region.has_any(picture.cells)
@@ -70,32 +72,7 @@ pub fn Order.can_use(self, picture: Picture) -> Bool {
 
 // Credits the order with its part of a picture, and completes it if that makes a mosaic.
 pub fn Order.credit(edit self, picture: Picture, now: Moment) {
-  claim identical(@terms, old @terms)
-  claim if not (old self).is_open() { identical(self, old self) }
-
-  // No cell is credited that wasn't seen clear.
-  claim every held in @pictures {
-    is_part_of(held, picture) or any earlier in old @pictures { is_part_of(held, earlier) }
-  }
-
-  // An order isn't left open when its pictures make a mosaic.
-  claim if @is_open() and not could_finish(old @pictures, @terms) {
-    not could_finish(@pictures, @terms)
-  }
-
-  // Until it's complete, an order loses nothing that it had, and gains what it can use.
-  claim if @is_open() {
-    every cell: Cell {
-      every end: Moment {
-        has_fresh(@pictures, cell, end, @terms)
-          == (has_fresh(old @pictures, cell, end, @terms)
-            or (is_news(picture, old @pictures, @terms)
-              and @terms.region.has(cell)
-              and picture.cells.has(cell)
-              and is_fresh(picture, end, @terms)))
-      }
-    }
-  }
+  claim @is_credited(old self, picture)
 
   if not @can_use(picture) { return }
   part = Picture { ..picture, cells: @terms.region.intersection(picture.cells) }
@@ -310,6 +287,42 @@ pub fn Order.retire(edit self, now: Moment) {
   @pictures.retain(picture => now - picture.taken_at < @terms.picture_life())
   @retired_count += held_count - @pictures.size
 }
+
+pub spec fn Order.wants(self, picture: Picture) -> Bool {
+  @is_open()
+    and is_news(picture, @pictures, @terms)
+    and any cell in picture.cells { @terms.region.has(cell) }
+}
+
+// Whether this is the order `before`, once it has been credited with a picture.
+pub spec fn Order.is_credited(self, before: Order, picture: Picture) -> Bool {
+  if not before.wants(picture) { return identical(self, before) }
+
+  // No cell is credited that wasn't seen clear.
+  was_seen = every held in @pictures { is_part_of(held, picture) or before.holds(held) }
+
+  // Until it's complete, an order loses nothing that it had, and gains what it can use.
+  has_gained = not @is_open() or every cell: Cell {
+    every end: Moment {
+      @lacks(cell, end)
+        == (before.lacks(cell, end)
+          and not (picture.cells.has(cell) and is_fresh(picture, end, @terms)))
+    }
+  }
+
+  identical(@terms, before.terms)
+    and @retired_count == before.retired_count
+    and was_seen
+    and has_gained
+    and (before.is_stuck() or not @is_stuck())
+}
+
+pub spec fn Order.holds(self, part: Picture) -> Bool {
+  any picture in @pictures { is_part_of(part, picture) }
+}
+
+// Whether the order has been left open though its pictures make a mosaic.
+pub spec fn Order.is_stuck(self) -> Bool { @is_open() and could_finish(@pictures, @terms) }
 
 // Whether a mosaic whose last picture is taken at `end` would have no picture of this cell.
 pub spec fn Order.lacks(self, cell: Cell, end: Moment) -> Bool {
