@@ -261,14 +261,35 @@ fn rough_bytes(order: Order) -> Int {
 
 // Retires an order's old pictures, but first gives them their chance with any that are on the way.
 pub fn retire_pictures(edit state: State, key: RowKey, now: Moment) {
+  claim identical(state.passes, old state.passes)
+  claim state.orders.differs_only_at(old state.orders, key)
+  claim state.orders.row(key) is some(order)
+    and (old state.orders).row(key) is some(before)
+    and not order.has_old_picture(now)
+    and order.keeps_ground(before, now)
+
   var order = state.orders.get(key) else panic("an order that's due is there")
+  spec before = order
+  var past_ids = List<Text>()
   for row in state.deliveries.all() {
+    invariant order.keeps_ground(before, now)
+
     delivery = row.value()
-    if delivery.order_keys.has(key) { order.credit(delivery.picture, now) }
+    if not delivery.order_keys.has(key) { continue }
+    order.credit(delivery.picture, now)
+    if order.terms.is_past(delivery.picture, now) { past_ids.push(row.key()) }
   }
 
   order.retire(now)
   state.orders.put(key, order)
+
+  // After a long outage those may be retired too, and mustn't then be credited a second time.
+  for pass_id in past_ids {
+    _ = state.deliveries.update(
+      pass_id,
+      delivery => delivery.order_keys.retain(other => other != key),
+    )
+  }
 }
 
 fn orders_served(state: State, picture: Picture) -> List<RowKey> {

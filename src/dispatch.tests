@@ -114,3 +114,18 @@ test "a picture isn't retired while the one that finishes its mosaic is on the w
   state.deliver_more("second")
   expect state.orders.all().values().all(order => order.pictures.size == 2)
 }
+
+test "a picture that's still on the way after a long outage is retired only once" {
+  var state = State {}
+  for id in ["a", "b"] { state.add_order(id, 0, [0, 1, 2]) }
+  _ = state.claim_over("first", [0], 3)
+  _ = settle(edit state, ("op", "first"), clear_rows([0]), Moment.epoch())
+  _ = state.claim_over("second", [0], 3)
+  _ = settle(edit state, ("op", "second"), clear_rows([1]), Moment.epoch(), budget: 1)
+
+  later = Moment.epoch() + 100h
+  for id in ["a", "b"] { retire_pictures(edit state, ("ann", id), later) }
+  state.deliver_more("second")
+  retire_pictures(edit state, ("ann", "a"), later)
+  expect state.orders.all().values().map(order => order.retired_count) == [2, 2]
+}

@@ -259,7 +259,20 @@ fn sources(pictures: [Picture], terms: Terms, end: Moment) -> List<Picture> {
 // span could still finish a mosaic with it.
 fn Terms.picture_life(self) -> Duration { @span() + pass.report_window }
 
+pub fn Terms.is_past(self, picture: Picture, now: Moment) -> Bool {
+  claim result == is_too_old(picture, now, self)
+
+  now - picture.taken_at >= @picture_life()
+}
+
 pub fn Order.next_retirement(self) -> Moment? {
+  // Later times are clamped to the last Moment, so that one is left out.
+  claim every now: Moment {
+    if now < now + 1us {
+      (result is some(due) and due <= now) == @has_old_picture(now)
+    }
+  }
+
   if not @is_open() { return none }
   oldest = try @pictures.map(picture => picture.taken_at).min()
   oldest + @terms.picture_life()
@@ -273,6 +286,8 @@ pub fn Order.retire(edit self, now: Moment) {
     identical(@pictures, (old @pictures).filter(picture => not is_too_old(picture, now, @terms)))
   }
 
+  claim @retired_count + @pictures.size == old @retired_count + old @pictures.size
+
   // No picture is lost that could share a mosaic with one that may yet be reported.
   claim every picture in old @pictures {
     every flown: pass.Pass {
@@ -284,7 +299,7 @@ pub fn Order.retire(edit self, now: Moment) {
 
   if not @is_open() { return }
   held_count = @pictures.size
-  @pictures.retain(picture => now - picture.taken_at < @terms.picture_life())
+  @pictures.retain(picture => not @terms.is_past(picture, now))
   @retired_count += held_count - @pictures.size
 }
 
@@ -331,6 +346,21 @@ pub spec fn Order.lacks(self, cell: Cell, end: Moment) -> Bool {
 
 pub spec fn Order.gap_count(self, end: Moment) -> Int {
   @terms.region.keys().count(cell => @lacks(cell, end))
+}
+
+pub spec fn Order.has_old_picture(self, now: Moment) -> Bool {
+  @is_open() and any picture in @pictures { is_too_old(picture, now, @terms) }
+}
+
+// Whether the order has all that it had for any mosaic that a report could still finish.
+pub spec fn Order.keeps_ground(self, before: Order, now: Moment) -> Bool {
+  not @is_open() or every cell: Cell {
+    every end: Moment {
+      if now.micros() - end.micros() < 86_400_000_000 and @lacks(cell, end) {
+        before.lacks(cell, end)
+      }
+    }
+  }
 }
 
 spec fn is_too_old(picture: Picture, now: Moment, terms: Terms) -> Bool {

@@ -125,11 +125,18 @@ pub fn Pass.report_by(self) -> Moment { @at + report_window }
 
 // Returns when the pass lapses if it's still waiting, and otherwise when it's forgotten.
 pub fn Pass.expires_at(self) -> Moment {
+  // It keeps its cells for as long as it may report, and no longer.
+  claim if @status is :waiting { result == @at + 24h }
+
   if @status is :waiting { @report_by() } else { @at + kept_for }
 }
 
 // Returns what's left of the pass once it has expired.
 pub fn Pass.expired(self) -> Pass? {
+  claim if result is some(left) {
+    every cell: Cell { not left.is_promised(cell) }
+  }
+
   if @status is :waiting { Pass { ..self, status: :lapsed } } else { none }
 }
 
