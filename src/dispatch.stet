@@ -267,12 +267,15 @@ pub fn retire_pictures(edit state: State, key: RowKey, now: Moment) {
     and (old state.orders).row(key) is some(before)
     and not order.has_old_picture(now)
     and order.keeps_ground(before, now)
+    and identical(order.terms, before.terms)
+    and (before.is_open() or identical(order, before))
 
   var order = state.orders.get(key) else panic("an order that's due is there")
   spec before = order
   var past_ids = List<Text>()
   for row in state.deliveries.all() {
-    invariant order.keeps_ground(before, now)
+    invariant order.keeps_ground(before, now) and identical(order.terms, before.terms)
+    invariant before.is_open() or identical(order, before)
 
     delivery = row.value()
     if not delivery.order_keys.has(key) { continue }

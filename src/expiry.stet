@@ -28,8 +28,9 @@ fn go_on_delivering(edit state: State, edit tx: Tx, pass_id: Str) {
   dispatch.deliver(edit state, delivery, tx.now)
 }
 
-fn expire_pass(edit state: State, edit _tx: Tx, key: RowKey) {
+fn expire_pass(edit state: State, edit tx: Tx, key: RowKey) {
   due = state.passes.get(key) else panic("a pass that's due is there")
+  if tx.now < due.expires_at() { panic("a pass isn't due before it expires") }
   match due.expired() {
     some(lapsed) => state.passes.put(key, lapsed)
     none => state.passes.remove(key)

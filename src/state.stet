@@ -87,26 +87,32 @@ pub State is saved_state.Stored {
       owner == tx.user_id or old_order?.terms == new_order?.terms
     })
 
-    tx.guard_rule("only its customer can place, alter or remove an order", only_own_orders)
+    kept_only_own_orders =
+      tx.keeps_rule("only its customer can place, alter or remove an order", only_own_orders)
+    proved require kept_only_own_orders
 
     only_own_passes = passes.all_changes(before.passes, ((owner, _), old_pass, new_pass) => {
       owner == tx.user_id
         or (old_pass is some(due) and due.expires_at() <= tx.now and new_pass == due.expired())
     })
 
-    tx.guard_rule("only its operator can claim, report or remove a pass", only_own_passes)
+    kept_only_own_passes =
+      tx.keeps_rule("only its operator can claim, report or remove a pass", only_own_passes)
+    proved require kept_only_own_passes
 
     mosaics_last = orders.all_changes(before.orders, (_, old_order, new_order) => {
       new_order is none or old_order?.completed_at is none
     })
 
-    tx.guard_rule("a finished mosaic never changes", mosaics_last)
+    kept_mosaics_last = tx.keeps_rule("a finished mosaic never changes", mosaics_last)
+    proved require kept_mosaics_last
 
     reports_last = passes.all_changes(before.passes, (_, old_pass, new_pass) => {
       new_pass is none or old_pass?.status is none | some(:waiting)
     })
 
-    tx.guard_rule("a pass is reported only once", reports_last)
+    kept_reports_last = tx.keeps_rule("a pass is reported only once", reports_last)
+    proved require kept_reports_last
 
     guard_quotas(before, after, edit tx)
   }
