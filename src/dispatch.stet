@@ -1,6 +1,7 @@
 // Where passes meet orders. This is the only code that looks at every customer's orders.
 import error
 import ./grid { Cell }
+import ./history
 import ./order { Order, Picture }
 import ./pass { Opportunity, Pass, Report }
 import ./state { Delivery, RowKey, State }
@@ -269,6 +270,14 @@ pub fn retire_pictures(edit state: State, key: RowKey, now: Moment) {
     and order.keeps_ground(before, now)
     and identical(order.terms, before.terms)
     and (before.is_open() or identical(order, before))
+    and (before.is_stuck() or not order.is_stuck())
+    and every held in order.pictures {
+      before.holds(held) or history.is_on_the_way(held, old state)
+    }
+
+  claim every pass_id: Text {
+    identical(state.deliveries.row(pass_id)?.picture, (old state.deliveries).row(pass_id)?.picture)
+  }
 
   var order = state.orders.get(key) else panic("an order that's due is there")
   spec before = order
@@ -276,6 +285,10 @@ pub fn retire_pictures(edit state: State, key: RowKey, now: Moment) {
   for row in state.deliveries.all() {
     invariant order.keeps_ground(before, now) and identical(order.terms, before.terms)
     invariant before.is_open() or identical(order, before)
+    invariant before.is_stuck() or not order.is_stuck()
+    invariant every held in order.pictures {
+      before.holds(held) or history.is_on_the_way(held, state)
+    }
 
     delivery = row.value()
     if not delivery.order_keys.has(key) { continue }

@@ -448,7 +448,7 @@ spec fn could_finish(pictures: [Picture], terms: Terms) -> Bool {
   any last in pictures { is_covered(pictures, last.taken_at, terms) }
 }
 
-spec fn is_part_of(part: Picture, whole: Picture) -> Bool {
+pub spec fn is_part_of(part: Picture, whole: Picture) -> Bool {
   part.pass_id == whole.pass_id
     and part.satellite == whole.satellite
     and part.image == whole.image

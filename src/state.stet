@@ -2,6 +2,7 @@
 import server/saved_state { Tx }
 import server/store
 import ./grid { Cell }
+import ./history
 import ./order { Order, Picture }
 import ./pass { Pass }
 
@@ -115,6 +116,12 @@ pub State is saved_state.Stored {
     proved require kept_reports_last
 
     guard_quotas(before, after, edit tx)
+
+    // Only the tests that break a rule on purpose skip these.
+    if not tx.skips_proof {
+      proved require history.invents_no_picture(before, after)
+      proved require history.sets_no_order_back(before, after, tx.now)
+    }
   }
 }
 
