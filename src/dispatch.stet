@@ -1,7 +1,7 @@
 // Where passes meet orders. This is the only code that looks at every customer's orders.
 import error
 import ./grid { Cell }
-import ./history
+import ./history { is_credited, is_on_the_way, is_served }
 import ./order { Order, Picture }
 import ./pass { Opportunity, Pass, Report }
 import ./state { Delivery, RowKey, State }
@@ -170,6 +170,7 @@ pub fn settle(
       and identical(state.passes.row(key), some(result))
       and state.passes.differs_only_at(old state.passes, key)
       and state.deliveries.differs_only_at(old state.deliveries, key.1)
+      and (old state.deliveries).row(key.1) is none
   }
 
   // No order is passed over.
@@ -181,6 +182,7 @@ pub fn settle(
 
   var flown = error.found(state.passes.get(key))
   if flown.refusal(report, now) is some(refusal) { fail refusal.to_error() }
+  if state.deliveries.has(key.1) { panic("no two passes have the same id") }
   flown.status = :reported(report)
   state.passes.put(key, flown)
 
@@ -271,13 +273,13 @@ pub fn retire_pictures(edit state: State, key: RowKey, now: Moment) {
     and identical(order.terms, before.terms)
     and (before.is_open() or identical(order, before))
     and (before.is_stuck() or not order.is_stuck())
-    and every held in order.pictures {
-      before.holds(held) or history.is_on_the_way(held, old state)
-    }
+    and every held in order.pictures { before.holds(held) or is_on_the_way(held, old state) }
 
   claim every pass_id: Text {
     identical(state.deliveries.row(pass_id)?.picture, (old state.deliveries).row(pass_id)?.picture)
   }
+
+  claim history.drops_no_delivery(old state, state, now)
 
   var order = state.orders.get(key) else panic("an order that's due is there")
   spec before = order
@@ -286,8 +288,9 @@ pub fn retire_pictures(edit state: State, key: RowKey, now: Moment) {
     invariant order.keeps_ground(before, now) and identical(order.terms, before.terms)
     invariant before.is_open() or identical(order, before)
     invariant before.is_stuck() or not order.is_stuck()
-    invariant every held in order.pictures {
-      before.holds(held) or history.is_on_the_way(held, state)
+    invariant every held in order.pictures { before.holds(held) or is_on_the_way(held, state) }
+    invariant every id in past_ids {
+      state.deliveries.row(id) is some(past) and before.terms.is_past(past.picture, now)
     }
 
     delivery = row.value()
@@ -301,6 +304,18 @@ pub fn retire_pictures(edit state: State, key: RowKey, now: Moment) {
 
   // After a long outage those may be retired too, and mustn't then be credited a second time.
   for pass_id in past_ids {
+    invariant every id: Text {
+      identical(state.deliveries.row(id)?.picture, (old state.deliveries).row(id)?.picture)
+    }
+
+    invariant every id: Text {
+      if (old state.deliveries).row(id) is some(whole) and state.deliveries.row(id) is some(rest) {
+        every other in whole.order_keys {
+          rest.order_keys.has(other) or (other == key and past_ids.has(id))
+        }
+      }
+    }
+
     _ = state.deliveries.update(
       pass_id,
       delivery => delivery.order_keys.retain(other => other != key),
@@ -326,22 +341,6 @@ fn orders_served(state: State, picture: Picture) -> List<RowKey> {
   }
 
   keys
-}
-
-// Whether an order has been credited with the picture, or is untouched and in line for it.
-spec fn is_served(state: State, before: State, key: RowKey, picture: Picture) -> Bool {
-  is_credited(state, before, key, picture)
-    or (identical(state.orders.row(key), before.orders.row(key))
-      and state.deliveries.row(picture.pass_id) is some(delivery)
-      and identical(delivery.picture, picture)
-      and delivery.order_keys.has(key))
-}
-
-spec fn is_credited(state: State, before: State, key: RowKey, picture: Picture) -> Bool {
-  match before.orders.row(key) {
-    some(earlier) => state.orders.row(key) is some(order) and order.is_credited(earlier, picture)
-    none => state.orders.row(key) is none
-  }
 }
 
 spec fn strip_worth(state: State, cells: [Cell], opportunity: Opportunity) -> Int {

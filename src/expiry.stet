@@ -25,6 +25,7 @@ fn retire_pictures(edit state: State, edit tx: Tx, key: RowKey) {
 
 fn go_on_delivering(edit state: State, edit tx: Tx, pass_id: Str) {
   delivery = state.deliveries.get(pass_id) else panic("a delivery that's due is there")
+  if delivery.picture.pass_id != pass_id { panic("a delivery is saved under its pass's id") }
   dispatch.deliver(edit state, delivery, tx.now)
 }
 

@@ -1,5 +1,6 @@
 // What every route and job is proved to keep to, from one State to the next. These would be too
 // slow to test at each change, so none of this runs. `State.rules` asks for the proofs.
+import ./grid { Cell }
 import ./order { Picture }
 import ./state { RowKey, State }
 
@@ -55,3 +56,66 @@ pub spec fn sets_no_order_back(before: State, after: State, now: Moment) -> Bool
     }
   }
 }
+
+// The change that saves a report credits each order with all of its clear cells, or puts it in
+// line.
+pub spec fn serves_every_order(before: State, after: State) -> Bool {
+  every key: RowKey {
+    if before.passes.row(key)?.status is some(:waiting)
+        and after.passes.row(key) is some(flown)
+        and flown.status is :reported(report) {
+      every order_key: RowKey {
+        is_served(after, before, order_key, Picture {
+          pass_id: key.1,
+          satellite: flown.satellite,
+          image: report.image,
+          taken_at: flown.at,
+          cells: report.clear,
+        })
+      }
+    }
+  }
+}
+
+// An order stays in line until it's credited, or the picture is old enough to retire.
+pub spec fn drops_no_delivery(before: State, after: State, now: Moment) -> Bool {
+  every pass_id: Text {
+    if before.deliveries.row(pass_id) is some(delivery) {
+      every key in delivery.order_keys {
+        (after.deliveries.row(pass_id) is some(rest)
+            and identical(rest.picture, delivery.picture)
+            and rest.order_keys.has(key))
+          or is_credited(after, before, key, delivery.picture)
+          or (after.orders.row(key) is some(order) and order.terms.is_past(delivery.picture, now))
+      }
+    }
+  }
+}
+
+// Whether an order has been credited with the picture, or is untouched and in line for it.
+pub spec fn is_served(state: State, before: State, key: RowKey, picture: Picture) -> Bool {
+  is_credited(state, before, key, picture)
+    or (identical(state.orders.row(key), before.orders.row(key))
+      and state.deliveries.row(picture.pass_id) is some(delivery)
+      and identical(delivery.picture, picture)
+      and delivery.order_keys.has(key))
+}
+
+pub spec fn is_credited(state: State, before: State, key: RowKey, picture: Picture) -> Bool {
+  match before.orders.row(key) {
+    some(earlier) => state.orders.row(key) is some(order) and order.is_credited(earlier, picture)
+    none => state.orders.row(key) is none
+  }
+}
+
+pub spec fn promises_each_cell_once(state: State) -> Bool {
+  every a: RowKey {
+    every b: RowKey {
+      if a != b and state.passes.row(a) is some(first) and state.passes.row(b) is some(second) {
+        every cell: Cell { not (first.is_promised(cell) and second.is_promised(cell)) }
+      }
+    }
+  }
+}
+
+pub proof fn new_state_promises_nothing() { claim promises_each_cell_once(State {}) }

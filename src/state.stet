@@ -121,6 +121,11 @@ pub State is saved_state.Stored {
     if not tx.skips_proof {
       proved require history.invents_no_picture(before, after)
       proved require history.sets_no_order_back(before, after, tx.now)
+      proved require history.serves_every_order(before, after)
+      proved require history.drops_no_delivery(before, after, tx.now)
+      proved require if history.promises_each_cell_once(before) {
+        history.promises_each_cell_once(after)
+      }
     }
   }
 }
