@@ -16,9 +16,11 @@ fn picked(mask: Int) -> List<Cell> {
   world.filter(cell => (mask >> (cell.x * 3 + cell.y)) % 2 == 1)
 }
 
-// A few of these never add up to whole days, where the milliseconds that requests take would
+// A pass that names its time flies on a tick, so pictures are often exactly a span apart. The clock
+// is a minute further past its tick in each round, so the milliseconds that requests take never
 // matter.
-const tick = 7h + 1m
+const tick = 8h
+type Ticks = Int where 0 <= it <= 3
 
 // One of the two customers, or one of the two operators.
 type Who = Int where 0 <= it <= 1
@@ -35,10 +37,11 @@ data Round {
   overcast: Mask = 0,
   hopeless: Mask = 0,
   max_length: Few = 3,
-  lead: Few = 1,
+  lead: Ticks = 1,  // With 0, the pass names no time.
   removal: Removal? = none,
-  pause: Few = 1,
+  pause: Ticks = 1,
   is_report_late: Bool = false,
+  reports_oldest_first: Bool = false,
   cloudy: Mask = 0,
   crashes: Bool = false,
 }
@@ -49,6 +52,10 @@ fn Round.cloud(self, cell: Cell) -> Int {
 
 type Rounds = List<Round> where it.size <= 12
 
+// One cell of a picture.
+data Shot { cell: Cell, pass_id: Text, at: Moment }
+
+// `held` is what the order should show, oldest first. Worth and completion don't depend on it.
 data ModelOrder {
   id: Text,
   customer: Who,
@@ -56,6 +63,8 @@ data ModelOrder {
   span: Duration,
   priority: Int,
   placed_at: Moment,
+  held: List<Shot> = [],
+  retired_count: Int = 0,
   is_complete: Bool = false,
   is_deleted: Bool = false,
 }
@@ -157,7 +166,7 @@ fn Model.place(edit self, customer: Who, cells: [Cell], span_days: Int, priority
 data Forecast is json.Json { x: Int, y: Int, cloud: Int }
 
 fn Model.claim_strip(edit self, round: Round) {
-  at = Clock.now() + tick * (round.lead - 1) + 1s
+  at = if round.lead == 0 { Clock.now() } else { Clock.now().round_down(tick) + tick * round.lead }
   strip = @best_strip(round, at)
   targets = strip.filter(cell => @worth(cell, at, round.cloud(cell)) > 0)
 
@@ -166,7 +175,7 @@ fn Model.claim_strip(edit self, round: Round) {
     .map(cell => Forecast { x: cell.x, y: cell.y, cloud: round.cloud(cell) })
   body = json.object()
     .put("satellite", "satellite {round.operator}")
-    .put("at", at)
+    .put("at", if round.lead == 0 { none } else { some(at) })
     .put("heading", round.heading.name)
     .put("max_length", round.max_length)
   reply = @operators[round.operator].post("/passes", body.put("reach", reach).finish())
@@ -174,6 +183,7 @@ fn Model.claim_strip(edit self, round: Round) {
   if strip.is_empty() { return }
 
   expect cells_at(reply, "strip") == strip and cells_at(reply, "targets") == targets
+  if round.lead > 0 { expect moment_at(reply, "at") == at }
   id = reply.text_at("id")
   @passes.push(ModelPass {
     id,
@@ -217,10 +227,87 @@ fn Model.report(edit self, index: Int, cloudy: [Cell]) {
 
   @passes[index].clear = clear
   for at in 0..@orders.size {
+    if @orders[at].is_complete { continue }
+    @orders[at].receive(flown, clear)
     if @passes.any(last => @missing(@orders[at], last.at).is_empty()) {
-      @orders[at].is_complete = true
+      @orders[at].finish()
+    } else {
+      @orders[at].drop_needless()
     }
   }
+}
+
+fn ModelOrder.receive(edit self, flown: ModelPass, clear: [Cell]) {
+  for cell in clear {
+    if @cells.has(cell) and flown.at >= @placed_at {
+      @held.push(Shot { cell, pass_id: flown.id, at: flown.at })
+    }
+  }
+
+  @held.sort_by(shot => shot.at)
+}
+
+fn ModelOrder.drop_needless(edit self) {
+  for cell in copy @cells {
+    loop {
+      shots = @held.filter(shot => shot.cell == cell)
+      middle = shots.first_where(shot => is_between(shot, shots, @span)) else break
+      @held.retain(shot => shot != middle)
+    }
+  }
+}
+
+fn is_between(shot: Shot, shots: [Shot], span: Duration) -> Bool {
+  place = shots.find(shot) else return false
+  shots[..place].any(older => shots[place + 1..].any(newer => newer.at - older.at <= span))
+}
+
+// Keeps the newest mosaic, with each cell from the newest picture that fits.
+fn ModelOrder.finish(edit self) {
+  for last in @held.reversed() {
+    sources = @cells.filter_map(cell => {
+      @held.filter(shot => shot.cell == cell and last.at - @span <= shot.at <= last.at).pop()
+    })
+
+    if sources.size == @cells.size {
+      @held.retain(shot => sources.has(shot))
+      @is_complete = true
+      return
+    }
+  }
+
+  panic("a picture that the mosaic needs was dropped or retired")
+}
+
+fn ModelOrder.retire(edit self) {
+  if @is_complete { return }
+  old_shots = @held.filter(shot => Clock.now() >= shot.at + @span + 24h)
+  @retired_count += Set.of(old_shots.map(shot => copy shot.pass_id)).size
+  @held.retain(shot => not old_shots.has(shot))
+}
+
+data Shown is json.Json {
+  pass_id: Text,
+  satellite: Text,
+  image: Text,
+  taken_at: Moment,
+  cells: List<Cell>,
+}
+
+fn Model.pass(self, id: Str) -> ModelPass {
+  @passes.first_where(flown => flown.id == id) else panic("there's no such pass")
+}
+
+fn Model.pictures(self, order: ModelOrder) -> List<Shown> {
+  var pass_ids = order.held.reversed().map(shot => copy shot.pass_id)
+  pass_ids.dedup()
+  pass_ids.map(id => Shown {
+    pass_id: id,
+    satellite: "satellite {@pass(id).operator}",
+    image: "{id}.tif",
+    taken_at: @pass(id).at,
+    cells: order.held.filter(shot => shot.pass_id == id).map(shot => shot.cell).sorted(),
+  })
 }
 
 data Listed is json.Json { id: Text, status: Text }
@@ -246,6 +333,9 @@ fn Model.check_order(self, order: ModelOrder) {
   if order.is_deleted { return }
 
   expect reply.text_at("status") == order.status()
+  expect reply.int_at("retired_count") == order.retired_count
+  shown = reply.json_at(if order.is_complete { "sources" } else { "pictures" })
+  expect json.try_decode<List<Shown>>(shown) == @pictures(order)
   if not order.is_complete {
     expect cells_at(reply, "missing") == @missing(order, Clock.now())
     return
@@ -253,8 +343,7 @@ fn Model.check_order(self, order: ModelOrder) {
 
   var cells = List<Cell>(), dates = List<Moment>()
   for n in 0..reply.int_at("sources.size") {
-    pass_id = reply.text_at("sources.{n}.pass_id")
-    source = @passes.first_where(flown => flown.id == pass_id) else panic("there's no such pass")
+    source = @pass(reply.text_at("sources.{n}.pass_id"))
     given = cells_at(reply, "sources.{n}.cells")
     expect given.all(cell => source.saw(cell)) and source.at >= order.placed_at
     expect moment_at(reply, "sources.{n}.taken_at") == source.at
@@ -266,13 +355,15 @@ fn Model.check_order(self, order: ModelOrder) {
   expect dates.all(a => dates.all(b => a - b <= order.span))
 }
 
-fn play(rounds: [Round]) {
+// Hands the model to `check` at the end.
+fn play(rounds: [Round], check: fn(Model)) {
   with_server(() => {
     var model = Model {
       customers: [customer("ann"), customer("bo")],
       operators: [operator("op"), operator("rival")],
     }
 
+    wait(Clock.now().round_up(tick) + 1m - Clock.now())
     model.place(0, world, span_days: 2, priority: 1)
     for round in rounds {
       if round.order is some((who, mask, span_days, priority)) and mask != 0 {
@@ -281,14 +372,15 @@ fn play(rounds: [Round]) {
 
       model.claim_strip(round)
       if round.removal is some(removal) { model.remove(removal) }
-      wait(tick * (round.pause - 1) + 2s)
-      if round.crashes {
-        kill()
-        start([])
-      }
+      if round.crashes { kill() }
+      wait(tick * round.pause + 1m, jumps: 10)
+      if round.crashes { start([]) }
+      wait(3s)  // The server does what's due.
+      for edit order in model.orders { order.retire() }
 
       if not round.is_report_late {
-        for index in reverse 0..model.passes.size {
+        for n in 0..model.passes.size {
+          index = if round.reports_oldest_first { n } else { model.passes.size - 1 - n }
           if model.passes[index].clear is none { model.report(index, picked(round.cloudy)) }
         }
       }
@@ -296,19 +388,38 @@ fn play(rounds: [Round]) {
       for who in 0..2 { model.check_lists(who) }
       for order in model.orders { model.check_order(order) }
     }
+
+    check(model)
   })
 }
 
 test "the server agrees with a plain model" (rounds: Rounds) with scenarios {
   set_time_limit(120s)
-  play(rounds)
+  play(rounds, _ => {})
+}
+
+test "a mosaic's pictures may be exactly a span apart, even if the last is reported late"
+    with scenarios {
+  spare_ticks = each(0, 1)
+  rounds = [
+    Round { pause: 3 },
+    Round { out_of_reach: 63, pause: 2 + spare_ticks },
+    Round { out_of_reach: 0b000_111, lead: 2, pause: 3, is_report_late: true },
+    Round { out_of_reach: 63 },
+  ]
+
+  play(rounds, model => {
+    expect model.passes[1].at - model.passes[0].at == 48h + tick * spare_ticks
+    expect model.orders[0].is_complete == (spare_ticks == 0)
+  })
 }
 
 // Generated runs are mostly too short for pictures to age. These last about two weeks.
 test "the server agrees with the model over long, cloudy runs" with scenarios {
   set_time_limit(120s)
-  var rng = random.new(each(0..12)), rounds = List<Round>()
-  for _ in 0..48 {
+  seed = each(0..16)
+  var rng = random.new(seed), rounds = List<Round>()
+  for number in 0..48 {
     order: (Who, Mask, Few, Few) =
       (rng.below(2), rng.below(64), rng.between(1, 2), rng.between(1, 3))
     (who, back) = (rng.below(2), rng.between(1, 3))
@@ -321,14 +432,27 @@ test "the server agrees with the model over long, cloudy runs" with scenarios {
       overcast: rng.below(64),
       hopeless: if rng.chance(0.2) { rng.below(64) } else { 0 },
       max_length: rng.between(1, 3),
-      lead: rng.between(1, 3),
+      lead: rng.between(0, 3),
       removal: if rng.chance(0.25) { removal } else { none },
-      pause: rng.between(1, 3),
+      pause: rng.between(0, 2),
       is_report_late: rng.chance(0.3),
+      reports_oldest_first: rng.chance(0.5),
       cloudy: rng.below(64) & rng.below(64),
       crashes: rng.chance(0.05),
     })
+
+    // In some runs a column's ends seldom clear, so its middle is taken again and again.
+    if seed >= 12 and number % 16 < 12 {
+      rounds[number] = Round {
+        ..rounds[number],
+        heading: :north_south,
+        out_of_reach: 0b111_000,
+        max_length: 3,
+        lead: rng.below(2),
+        cloudy: 0b000_101,
+      }
+    }
   }
 
-  play(rounds)
+  play(rounds, _ => {})
 }
