@@ -15,6 +15,7 @@ import ./admin_routes
 import ./expiry
 import ./order_routes
 import ./pass_routes
+import ./privacy
 import ./state { database }
 
 fn add_routes(edit router: http.Router<Text>) {

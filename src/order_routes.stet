@@ -7,7 +7,7 @@ import ./access { Customer }
 import ./grid { Cell }
 import ./order { Order, Picture, Priority, SpanDays, Terms }
 import ./paging { Paging }
-import ./state { database }
+import ./state { database, State }
 
 pub fn add_routes(edit router: http.Router<Text>) {
   router.with(http.Options { max_body: 1 << 20 }, group => group.write("POST /orders", place))
@@ -19,13 +19,13 @@ pub fn add_routes(edit router: http.Router<Text>) {
 type Cells = List<Cell> where 1 <= it.size <= 2_500, "must have 1 to 2,500 cells"
 data NewOrder is Json { cells: Cells, span_days: SpanDays, priority: Priority = 1 }
 
-type Status = open | complete
+pub type Status = open | complete
 
 fn status_of(order: Order) -> Status {
   if order.is_open() { :open } else { :complete }
 }
 
-data PictureView {
+pub data PictureView {
   pass_id: Text,
   satellite: Text,
   image: Text,
@@ -34,7 +34,7 @@ data PictureView {
 }
 
 // An open order has `missing` and `pictures`. A complete one has `completed_at` and `sources`.
-data OrderView is Json {
+pub data OrderView is Json {
   id: Text,
   status: Status,
   span_days: SpanDays,
@@ -88,9 +88,11 @@ fn place(customer: Customer, request: Request, new: NewOrder) -> Response {
 
 fn show(customer: Customer, request: Request, id: Str) -> OrderView {
   now = Clock.now()
-  database.read(request, state => {
-    view(id, error.found(state.orders.get((customer.member.id, id))), now)
-  })
+  database.read(request, state => own_order(state, customer.member.id, id, now))
+}
+
+pub fn own_order(state: State, customer_id: Str, id: Str, now: Moment) -> OrderView {
+  view(id, error.found(state.orders.get((customer_id, id))), now)
 }
 
 data OrderSummary is Json { id: Text, status: Status, placed_at: Moment, cell_count: Int }
@@ -106,11 +108,19 @@ fn summary(id: Str, order: Order) -> OrderSummary {
 }
 
 fn list(customer: Customer, request: Request, paging: Paging) -> OrderList {
-  database.read(request, state => {
-    rows = state.orders.all().under(customer.member.id)
-    page = rows.page(paging.from, paging.limit, ((_, id), order) => summary(id, order))
-    OrderList { orders: page.items, next: page.next }
-  })
+  database.read(request, state => own_orders(state, customer.member.id, paging))
+}
+
+fn own_orders(state: State, customer_id: Str, paging: Paging) -> OrderList {
+  claim if succeeds {
+    every item in result.orders {
+      state.orders.row((customer_id, item.id)) is some(order) and item == summary(item.id, order)
+    }
+  }
+
+  rows = state.orders.all().under(customer_id)
+  page = rows.page(paging.from, paging.limit, ((_, id), order) => summary(id, order))
+  OrderList { orders: page.items, next: page.next }
 }
 
 fn remove(customer: Customer, request: Request, id: Str) -> Response {

@@ -8,7 +8,7 @@ import ./dispatch
 import ./grid { Cell, Coordinate, Heading }
 import ./paging { Paging }
 import ./pass { Opportunity, Pass, Percent, Report }
-import ./state { database }
+import ./state { database, State }
 import ./strip { MaxLength }
 
 pub fn add_routes(edit router: http.Router<Text>) {
@@ -37,7 +37,7 @@ data NewPass is Json {
   reach: Reach,
 }
 
-data PassView is Json {
+pub data PassView is Json {
   id: Text,
   status: Text,
   satellite: Text,
@@ -102,7 +102,11 @@ fn send_report(operator: Operator, request: Request, id: Str, new: NewReport) ->
 }
 
 fn show(operator: Operator, request: Request, id: Str) -> PassView {
-  database.read(request, state => view(id, error.found(state.passes.get((operator.member.id, id)))))
+  database.read(request, state => own_pass(state, operator.member.id, id))
+}
+
+pub fn own_pass(state: State, operator_id: Str, id: Str) -> PassView {
+  view(id, error.found(state.passes.get((operator_id, id))))
 }
 
 data PassSummary is Json { id: Text, status: Text, satellite: Text, at: Moment }
@@ -113,11 +117,19 @@ fn summary(id: Str, shown: Pass) -> PassSummary {
 }
 
 fn list(operator: Operator, request: Request, paging: Paging) -> PassList {
-  database.read(request, state => {
-    rows = state.passes.all().under(operator.member.id)
-    page = rows.page(paging.from, paging.limit, ((_, id), shown) => summary(id, shown))
-    PassList { passes: page.items, next: page.next }
-  })
+  database.read(request, state => own_passes(state, operator.member.id, paging))
+}
+
+fn own_passes(state: State, operator_id: Str, paging: Paging) -> PassList {
+  claim if succeeds {
+    every item in result.passes {
+      state.passes.row((operator_id, item.id)) is some(shown) and item == summary(item.id, shown)
+    }
+  }
+
+  rows = state.passes.all().under(operator_id)
+  page = rows.page(paging.from, paging.limit, ((_, id), shown) => summary(id, shown))
+  PassList { passes: page.items, next: page.next }
 }
 
 fn remove(operator: Operator, request: Request, id: Str) -> Response {
