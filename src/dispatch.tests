@@ -129,3 +129,46 @@ test "a picture that's still on the way after a long outage is retired only once
   retire_pictures(edit state, ("ann", "a"), later)
   expect state.orders.all().values().map(order => order.retired_count) == [2, 2]
 }
+
+type Row = Int where 0 <= it <= 2
+type Step = report(Row) | deliver | wait_two_days
+
+// Returns which orders are open in the end. A delivery goes on only when a step says so, so it may
+// fall far behind, as in an outage.
+fn open_after(steps: [Step], budget: Int) -> List<Bool> {
+  var state = State {}, now = Moment.epoch()
+  for id in ["a", "b", "c"] {
+    state.add_order(id, 0, if id == "b" { [1, 2] } else { [0, 1] })
+  }
+
+  for number, step in steps {
+    match step {
+      :report(y) => {
+        key = ("op", "{number}")
+        cells: List<Cell> = [Cell { x: 0, y }]
+        state.passes.insert(key, Pass { satellite: "s", at: now, strip: cells, targets: cells })
+        _ = settle(edit state, key, clear_rows([y]), now, budget)
+      }
+      :deliver => if state.deliveries.all().values().pop() is some(last) {
+        deliver(edit state, last, now, budget)
+      }
+      :wait_two_days => {
+        now += 48h
+        for key, order in state.orders.all().to_map() {
+          if order.next_retirement() is some(due) and due <= now {
+            retire_pictures(edit state, key, now)
+          }
+        }
+      }
+    }
+  }
+
+  for rest in state.deliveries.all().values() { deliver(edit state, rest, now) }
+  state.orders.all().values().map(order => order.is_open())
+}
+
+test "the same orders are finished whether reports are credited at once or in parts" (
+  steps: List<Step>,
+) {
+  expect open_after(steps, budget: 1) == open_after(steps, usual_budget)
+}
