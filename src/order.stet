@@ -106,22 +106,19 @@ fn thin(edit pictures: List<Picture>, cells: Set<Cell>, terms: Terms) {
   claim counts_each_once(pictures) and is_thinned(pictures, old pictures, terms)
   claim every picture in pictures { picture.cells.size > 0 }
 
-  // Where each cell's last two pictures are, going from the oldest.
-  var places = Map<Cell, (Int?, Int)>()
+  // Where each cell's last two pictures are, going from the oldest. At first they're the same one.
+  var places = Map<Cell, (Int, Int)>()
   for at in reverse 0..pictures.size {
     invariant are_parts_of(pictures, old pictures) and is_thinned(pictures, old pictures, terms)
 
-    for cell in pictures[at].cells.intersection(cells) {
+    for cell in pictures[at].cells.keys() {
       invariant are_parts_of(pictures, old pictures) and is_thinned(pictures, old pictures, terms)
 
-      places[cell] = match places.get(cell) {
-        none => (none, at)
-        some((none, middle)) => (middle, at)
-        some((some(older), middle)) => {
-          is_dropped = drop_if_between(edit pictures, cell, older, middle, at, terms)
-          (if is_dropped { older } else { middle }, at)
-        }
-      }
+      if not cells.has(cell) { continue }
+      edit last_two = places.get_or_insert(cell, (at, at))
+      (older, middle) = last_two
+      is_dropped = drop_if_between(edit pictures, cell, older, middle, at, terms)
+      last_two = (if is_dropped { older } else { middle }, at)
     }
   }
 
@@ -158,8 +155,12 @@ fn Order.end_of_mosaic_with(self, picture: Picture) -> Moment? {
     }
   }
 
-  // Any newer picture could be the last. Finding the gaps afresh for each would take too long when
-  // the report is late, so each cell's pictures are first cut down to two dates.
+  if @pictures.all(held => held.taken_at <= picture.taken_at) {
+    return if @gaps(picture.taken_at).is_empty() { picture.taken_at } else { none }
+  }
+
+  // The report is late, and any newer picture could be the last. Finding the gaps afresh for each
+  // would take too long, so each cell's pictures are first cut down to two dates.
   by_cell = nearest_dates(@pictures, picture.taken_at, @terms)
   nearest = @terms.region.keys().map(cell => by_cell.get(cell) else NearestDates {})
   for last in @pictures {
