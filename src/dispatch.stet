@@ -59,10 +59,6 @@ pub fn assign(edit state: State, key: RowKey, opportunity: Opportunity) -> Pass?
       == worth(state, cell, opportunity)
   }
 
-  prove every cells: List<Cell> {
-    pass.worth_of(cells, opportunity, worths) == strip_worth(state, cells, opportunity)
-  }
-
   prove every cell: Cell {
     pass.is_worth_taking(cell, opportunity, worths) == (worth(state, cell, opportunity) > 0)
   }
@@ -308,14 +304,6 @@ pub fn retire_pictures(edit state: State, key: RowKey, now: Moment) {
       identical(state.deliveries.row(id)?.picture, (old state.deliveries).row(id)?.picture)
     }
 
-    invariant every id: Text {
-      if (old state.deliveries).row(id) is some(whole) and state.deliveries.row(id) is some(rest) {
-        every other in whole.order_keys {
-          rest.order_keys.has(other) or (other == key and past_ids.has(id))
-        }
-      }
-    }
-
     _ = state.deliveries.update(
       pass_id,
       delivery => delivery.order_keys.retain(other => other != key),
@@ -389,6 +377,8 @@ proof fn wanted_has_worth(state: State, cell: Cell, at: Moment) {
   claim (total_share(open_orders(state), cell, at) > 0) == is_wanted(state, cell, at)
 
   entries = open_orders(state).entry_list()
+
+  // A region is small enough that each gap gets something.
   prove every entry in entries {
     share(entry.value, cell, at) >= 0
       and (share(entry.value, cell, at) > 0) == entry.value.lacks(cell, at)

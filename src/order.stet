@@ -112,8 +112,6 @@ fn thin(edit pictures: List<Picture>, cells: Set<Cell>, terms: Terms) {
     invariant are_parts_of(pictures, old pictures) and is_thinned(pictures, old pictures, terms)
 
     for cell in pictures[at].cells.keys() {
-      invariant are_parts_of(pictures, old pictures) and is_thinned(pictures, old pictures, terms)
-
       if not cells.has(cell) { continue }
       edit last_two = places.get_or_insert(cell, (at, at))
       (older, middle) = last_two

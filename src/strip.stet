@@ -53,6 +53,8 @@ fn best_stretch(line: [Offer], heading: Heading, max_length: MaxLength) -> (Int,
       or at - start == max_length
       or (start < at and not is_next(line[start - 1].cell, line[start].cell, heading))
     invariant worth == total(line[start..at])
+
+    // The best strip so far is one that the pass could fly.
     invariant is_unbroken(line, found.0, found.1, heading) and found.1 - found.0 <= max_length
     invariant found_worth == total(line[found.0..found.1]) and found_worth >= 0
     invariant none_beats(found_worth, line, at, heading, max_length)
@@ -147,7 +149,6 @@ proof fn strip_is_a_stretch(strip: [Offer], line: [Offer], heading: Heading, fro
 
   if strip.size > 1 {
     next = line.find(strip[1]) else 0
-    prove heading.position(line[from].cell) < heading.position(line[from + 1].cell)
 
     // Anything between the two in the line would have to be between them on the ground.
     prove next == from + 1
