@@ -13,6 +13,9 @@ SPEC.md is a brief, so these were decided here. Each is the owner's to change.
 - **Who may order, or claim work?** Anyone may join, but can do nothing until an admin makes them a
   customer or an operator. An operator's forecast and report are taken on trust.
 - **May a new order use an earlier picture?** No. Only pictures taken since it was placed count.
+- **How much may others learn of an order?** An operator's claim shows which ground is wanted and not
+  yet promised, but not by whom. Trying claims can so map the open orders, and rank their worth. A
+  customer who's refused for capacity learns that the service is full. Rule 7 is taken to allow both.
 
 ## Rules that must always hold
 1. My order is complete only when every cell has a clear picture, and all their dates fit my span.
@@ -37,6 +40,7 @@ SPEC.md is a brief, so these were decided here. Each is the owner's to change.
   retired a day later, since a pass that flew in time may still report.
 - An open order drops a cell's picture that lies between two others within one span, since no mosaic
   could need it. If several do, the oldest goes first. That isn't counted in `retired_count`.
+- An order shows its pictures newest first. Of two with one date, the one credited last is newer.
 - A mosaic takes each cell from the newest picture that the order holds and that fits.
 - An order has no deadline, and a cell that it lists twice counts once. A reach that lists one twice
   is refused.

@@ -71,23 +71,52 @@ The reply has the `strip`, the `targets` in it that are promised to this pass, a
 
 ## What's proved
 
-- A complete order has exactly one source for each cell, and no two sources are further apart than
-  its span. No order holds two pictures from one pass.
-- Crediting a picture to an order adds only cells that the picture has. It never leaves the order
-  open when its pictures make a mosaic, and never changes a finished one. Finding the orders to
-  credit is only tested.
+**Of every route and job:**
+- A complete order has exactly one source for each cell of its region, and no other cells. Its sources
+  were taken since it was placed, and no two are further apart than its span. It never changes.
+- Each picture in an order has the date and satellite of a claimed pass, the image that its operator
+  reported, and only cells of its strip that they reported clear. No order holds a pass twice.
+- The change that saves a report credits every open order that can use it, or puts that order in
+  line for a later batch. An order stays in line until it's credited or deleted, or the picture is
+  old enough to retire. That batches run, and that an order is credited in that last case, are only
+  tested.
+- No order is left open when its pictures make a mosaic. None loses a picture that it needs for a
+  mosaic that a report could still finish.
+- No cell is promised to two passes, and a pass is reported only once.
+- Only its customer can place, alter or remove an order. Only its operator can claim, report or remove
+  a pass, though the service lapses or forgets it once its time has come. Telling who sent a request
+  is only tested.
+
+**Of the functions that the routes and jobs call.** That they're given what the request says, and
+that their answer is what's sent, is only tested.
 - A strip is straight and unbroken, and within the pass's reach and length limit. No other such strip
-  is worth more, given each cell's worth and the forecast. Working out each cell's worth from the
-  orders is only tested.
-- Retiring drops just those pictures of an open order that are a day past its span, and never one
-  that could share a mosaic with a report that may still come. That it runs on time is only tested.
-- A report passes its check just when its pass is waiting and flew in the last 24 hours, and its
-  clear cells are in the strip.
+  is worth more, with each cell's worth worked out from the stored orders and passes as NOTES.md says.
+  Which of equal strips wins is only tested.
+- A strip's targets are just its cells that have worth, and it starts and ends on one.
+- A pass gets nothing only if each cell in its reach is sure to be cloudy, lacked by no open order,
+  promised to a waiting pass, or seen clear by a report that's still being credited. So a cell that
+  came back cloudy, or whose pass lapsed or was deleted, is on offer again.
+- A report is taken just when its pass is waiting and flew in the last 24 hours, and its clear cells
+  are in the strip. Each later batch leaves fewer orders in line.
+- An open order is due for retirement just when a picture is a day past its span, and retiring drops
+  and counts just those pictures. A waiting pass is due to lapse 24 hours after it flies. That the
+  jobs run when they're due is only tested.
+- Reading an order or a pass gives the same reply or refusal whatever anyone else's orders or passes
+  are. A list has only its caller's.
 
-**Checked at every change:** no cell is promised to two passes, a pass is reported once, a finished
-mosaic doesn't change, only its customer can place or remove an order, and only its operator can
-claim or report a pass.
+The proofs take the store's word for how its tables and indexes work. They say nothing of a change
+that panics, runs out of time or is over a quota, which saves nothing. Those about every route and job
+cover each change, and not rows that an earlier version saved.
 
-**Only tested:** the routes and their JSON, who can see what, cloudy and lapsed cells going back on
-offer, races, crashes and disk faults. The whole server is also compared with a plain model, and
-test/full_load.py runs it at capacity, where a claim or a report takes about a tenth of a second.
+**Also checked at every change:** the quotas, no cell being promised twice, a pass being reported
+once, a finished mosaic not changing, and who may change an order or a pass.
+
+**Only tested:**
+- The routes, their JSON and the roles, with races, crashes and disk faults.
+- Which picture a mosaic takes each cell from, and that pictures which no mosaic needs are dropped.
+- That no reply, apart from a claim's, tells an outsider of an order or a waiting pass while the
+  service has room for more orders.
+- The whole server against a plain model, with two customers and two operators.
+- Speed. test/full_load.py runs the server at capacity, where a claim or a report takes about a tenth
+  of a second. test/late_report.py checks that a late report takes about as long as a prompt one, on
+  orders that each hold a thousand pictures from one day.
