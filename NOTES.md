@@ -13,9 +13,10 @@ SPEC.md is a brief, so these were decided here. Each is the owner's to change.
 - **Who may order, or claim work?** Anyone may join, but can do nothing until an admin makes them a
   customer or an operator. An operator's forecast and report are taken on trust.
 - **May a new order use an earlier picture?** No. Only pictures taken since it was placed count.
-- **How much may others learn of an order?** An operator's claim shows which ground is wanted and not
-  yet promised, but not by whom. Trying claims can so map the open orders, and rank their worth. A
-  customer who's refused for capacity learns that the service is full. Rule 7 is taken to allow both.
+- **How much may others learn of an order?** An operator's claim shows which ground is wanted and
+  not yet promised, but not by whom. Trying claims can therefore map the open orders, and rank their
+  worth. A customer who's refused for capacity learns that the service is full. Rule 7 is taken to
+  allow both.
 
 ## Rules that must always hold
 1. My order is complete only when every cell has a clear picture, and all their dates fit my span.

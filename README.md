@@ -72,8 +72,9 @@ The reply has the `strip`, the `targets` in it that are promised to this pass, a
 ## What's proved
 
 **Of every route and job:**
-- A complete order has exactly one source for each cell of its region, and no other cells. Its sources
-  were taken since it was placed, and no two are further apart than its span. It never changes.
+- A complete order has exactly one source for each cell of its region, and no other cells. Its
+  sources were taken since it was placed, and no two are further apart than its span. It never
+  changes.
 - Each picture in an order has the date and satellite of a claimed pass, the image that its operator
   reported, and only cells of its strip that they reported clear. No order holds a pass twice.
 - The change that saves a report credits every open order that can use it, or puts that order in
@@ -83,15 +84,15 @@ The reply has the `strip`, the `targets` in it that are promised to this pass, a
 - No order is left open when its pictures make a mosaic. None loses a picture that it needs for a
   mosaic that a report could still finish.
 - No cell is promised to two passes, and a pass is reported only once.
-- Only its customer can place, alter or remove an order. Only its operator can claim, report or remove
-  a pass, though the service lapses or forgets it once its time has come. Telling who sent a request
-  is only tested.
+- Only its customer can place, alter or remove an order. Only its operator can claim, report or
+  remove a pass, though the service lapses or forgets it once its time has come. Telling who sent a
+  request is only tested.
 
 **Of the functions that the routes and jobs call.** That they're given what the request says, and
 that their answer is what's sent, is only tested.
-- A strip is straight and unbroken, and within the pass's reach and length limit. No other such strip
-  is worth more, with each cell's worth worked out from the stored orders and passes as NOTES.md says.
-  Which of equal strips wins is only tested.
+- A strip is straight and unbroken, and within the pass's reach and length limit. No other such
+  strip is worth more, with each cell's worth worked out from the stored orders and passes as
+  NOTES.md says. Which of equal strips wins is only tested.
 - A strip's targets are just its cells that have worth, and it starts and ends on one.
 - A pass gets nothing only if each cell in its reach is sure to be cloudy, lacked by no open order,
   promised to a waiting pass, or seen clear by a report that's still being credited. So a cell that
@@ -101,12 +102,12 @@ that their answer is what's sent, is only tested.
 - An open order is due for retirement just when a picture is a day past its span, and retiring drops
   and counts just those pictures. A waiting pass is due to lapse 24 hours after it flies. That the
   jobs run when they're due is only tested.
-- Reading an order or a pass gives the same reply or refusal whatever anyone else's orders or passes
-  are. A list has only its caller's.
+- Reading an order gives the same reply or refusal whatever anyone else's orders are, and likewise
+  for a pass. A list's items are only its caller's.
 
 The proofs take the store's word for how its tables and indexes work. They say nothing of a change
-that panics, runs out of time or is over a quota, which saves nothing. Those about every route and job
-cover each change, and not rows that an earlier version saved.
+that panics, runs out of time or is over a quota, which saves nothing. Those about every route and
+job cover each change, and not rows that an earlier version saved.
 
 **Also checked at every change:** the quotas, no cell being promised twice, a pass being reported
 once, a finished mosaic not changing, and who may change an order or a pass.
@@ -117,6 +118,6 @@ once, a finished mosaic not changing, and who may change an order or a pass.
 - That no reply, apart from a claim's, tells an outsider of an order or a waiting pass while the
   service has room for more orders.
 - The whole server against a plain model, with two customers and two operators.
-- Speed. test/full_load.py runs the server at capacity, where a claim or a report takes about a tenth
-  of a second. test/late_report.py checks that a late report takes about as long as a prompt one, on
-  orders that each hold a thousand pictures from one day.
+- Speed. test/full_load.py runs the server at capacity, where a claim or a report takes about a
+  tenth of a second. test/late_report.py checks that a late report takes about as long as a prompt
+  one, on orders that each hold a thousand pictures from one day.
