@@ -104,3 +104,24 @@ test "a removed member's orders are withdrawn, and their claims are given up" wi
     expect scenes.cells_at(claimed, "strip") == column(0, [1])
   })
 }
+
+test "removing an operator who holds a lot of ground doesn't hold up other changes" with scenarios {
+  with_server(() => {
+    (ann, gone, op) = (customer("ann"), scenes.operator("gone"), scenes.operator("op"))
+    strips = List.filled_by(25, x => column(x, List.filled_by(1_000, y => y)))
+    for strip in strips {
+      _ = place(ann, strip)
+      expect scenes.claim_strip(gone, strip, max_length: 1_000).status() == 201
+    }
+
+    since = scenarios.checkpoint()
+    expect gone.delete("/me").status() == 204
+    wait(1m)
+    for strip in strips {
+      expect scenes.cells_at(scenes.claim_strip(op, strip, max_length: 1_000), "targets") == strip
+    }
+
+    // The store warns of a change that edits too many rows.
+    expect not since.was_logged("make other changes wait")
+  })
+}
