@@ -68,6 +68,10 @@ pub spec fn State.has_promised(self, cell: Cell) -> Bool {
 
 pub const database = saved_state.Database<State>.new()
 
+// How many orders, or passes, one change may remove. Other changes wait for it, and each pass may
+// have a thousand promised cells to take out of the index.
+const max_removed = 8
+
 // Deletes a removed member's rows. The library calls it as that member. A picture that they've
 // reported is still delivered.
 pub fn State.remove_member(edit self, edit tx: Tx, _member_id: Str) {
@@ -114,6 +118,11 @@ pub State is saved_state.Stored {
 
     kept_reports_last = tx.keeps_rule("a pass is reported only once", reports_last)
     proved require kept_reports_last
+
+    removes_few = before.orders.size() - orders.size() <= max_removed
+      and before.passes.size() - passes.size() <= max_removed
+
+    tx.guard_rule("one change removes only a few rows", removes_few)
 
     guard_quotas(before, after, edit tx)
 

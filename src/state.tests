@@ -104,6 +104,15 @@ fn add_orders(edit state: State, owner: Str, count: Int, cell_count: Int) {
   for number in 0..count { state.orders.insert((owner, "{cell_count}-{number}"), order) }
 }
 
+test "one change removes only a few orders or passes" {
+  (count, is_few) = each((8, true), (9, false))
+  var before = State {}
+  add_orders(edit before, "ann", count, 1)
+  for y in 0..count { before.passes.insert(("ann", "{y}"), small_pass(y)) }
+  expect is_allowed(before, "ann", state => state.orders.clear()) == is_few
+  expect is_allowed(before, "ann", state => state.passes.clear()) == is_few
+}
+
 test "a customer can fill their quota, and no more" {
   (count, cell_count) = each((2_000, 1), (40, 2_500))
   var full = State {}
