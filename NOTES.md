@@ -48,8 +48,8 @@ SPEC.md is a brief, so these were decided here. Each is the owner's to change.
 - A report that serves very many orders may take some seconds to reach them all. Its clear cells
   stay off offer meanwhile.
 - A pass is forgotten 30 days after it flies. The sources of a mosaic stay as long as its order.
-- A role is given once. Removing a member deletes their orders and passes, but not what their
-  pictures were credited to.
+- A role is given once. Removing a member deletes their orders and passes, which may take some
+  seconds, but not what their pictures were credited to.
 - A customer may keep 2,000 orders, with 100,000 cells in the open ones, and an operator 50,000
   passes. The service takes 10,000 open orders, with 500,000 cells. Past those, the reply is 409.
 - A satellite's name has up to 100 bytes, and an image's up to 500.

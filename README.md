@@ -110,7 +110,8 @@ that panics, runs out of time or is over a quota, which saves nothing. Those abo
 job cover each change, and not rows that an earlier version saved.
 
 **Also checked at every change:** the quotas, no cell being promised twice, a pass being reported
-once, a finished mosaic not changing, and who may change an order or a pass.
+once, a finished mosaic not changing, who may change an order or a pass, and that only a few are
+removed at a time.
 
 **Only tested:**
 - The routes, their JSON and the roles, with races, crashes and disk faults.

@@ -72,13 +72,14 @@ pub const database = saved_state.Database<State>.new()
 // have a thousand promised cells to take out of the index.
 const max_removed = 8
 
-// Deletes a removed member's rows. The library calls it as that member. A picture that they've
-// reported is still delivered.
-pub fn State.remove_member(edit self, edit tx: Tx, _member_id: Str) {
+// Deletes some of a removed member's rows, and returns whether there may be more. The library calls
+// it as that member. A picture that they've reported is still delivered.
+pub fn State.remove_member(edit self, edit tx: Tx, _member_id: Str) -> Bool {
   // A new table won't compile until it's listed here.
   State { orders: _, passes: _, deliveries: _ } = self
-  _ = @orders.remove_range(:under(tx.user_id))
-  _ = @passes.remove_range(:under(tx.user_id))
+  orders = @orders.remove_range(:under(tx.user_id), limit: max_removed)
+  passes = @passes.remove_range(:under(tx.user_id), limit: max_removed)
+  orders.size == max_removed or passes.size == max_removed
 }
 
 pub State is saved_state.Stored {

@@ -89,12 +89,26 @@ test "the store won't promise a cell to two passes" {
   expect state.passes.has_conflict(("bo", "2"), small_pass())
 }
 
-test "a removed member's rows are deleted, and nobody else's are" {
-  var state = with_anns_order(), tx = saved_state.fake_tx("ann", Moment.epoch())
+type RowCount = Int where 0 <= it <= 30
+
+test "a removed member's rows are deleted, and nobody else's are" (
+  order_count: RowCount,
+  pass_count: RowCount,
+) {
+  var state = State {}, tx = saved_state.fake_tx("ann", Moment.epoch())
+  add_orders(edit state, "ann", order_count, 1)
+  for y in 0..pass_count { state.passes.insert(("ann", "{y}"), small_pass(y)) }
   state.orders.insert(("bo", "2"), small_order())
-  state.passes.insert(("ann", "3"), small_pass(0))
-  state.passes.insert(("bo", "4"), small_pass(1))
-  state.remove_member(edit tx, "ann")
+  state.passes.insert(("bo", "4"), small_pass(pass_count))
+
+  var has_more = true
+  while has_more {
+    before = copy state
+    has_more = state.remove_member(edit tx, "ann")
+    saved_state.run_rules(before, state, edit tx)
+    expect tx.broken_rule is none
+  }
+
   expect state.orders.all().keys() == [("bo", "2")] and state.passes.all().keys() == [("bo", "4")]
 }
 
