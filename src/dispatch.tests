@@ -172,3 +172,21 @@ test "the same orders are finished whether reports are credited at once or in pa
 ) {
   expect open_after(steps, budget: 1) == open_after(steps, usual_budget)
 }
+
+// Saves a pass that flew over these rows at the start, and reports them all clear.
+fn State.see(edit self, rows: [Int], budget: Int = usual_budget) {
+  key = ("op", "{@passes.size()}")
+  (cells, at) = (rows.map(y => Cell { x: 0, y }), Moment.epoch())
+  @passes.insert(key, Pass { satellite: "s", at, strip: cells, targets: cells })
+  _ = settle(edit self, key, clear_rows(rows), at, budget)
+}
+
+test "large orders are credited in parts, even by a picture that replaces all of theirs" {
+  var state = State {}
+  rows = List.filled_by(50, y => y)
+  for id in ["a", "b", "c", "d"] { state.add_order(id, 0, rows) }
+  for y in 1..49 { state.see([y]) }
+
+  state.see(rows, budget: 10_000)
+  expect state.open_count() == 3
+}
