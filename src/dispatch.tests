@@ -190,3 +190,31 @@ test "large orders are credited in parts, even by a picture that replaces all of
   state.see(rows, budget: 10_000)
   expect state.open_count() == 3
 }
+
+type SmallBudget = Int where 1 <= it <= 20_000
+type WideRow = Int where 0 <= it <= 15
+
+// Names may take 600 bytes for each picture, and a cell may take 6.
+fn saved_bytes(order: Order) -> Int {
+  6 * order.terms.region.size + order.pictures.sum(picture => 600 + 6 * picture.cells.size)
+}
+
+test "a change reads and writes at most one order more than its budget" (
+  earlier: List<WideRow>,
+  cloudy: Set<WideRow>,
+  budget: SmallBudget,
+) {
+  var state = State {}
+  rows = List.filled_by(16, y => y)
+  for id in 0..20 { state.add_order("{id}", 0, rows) }
+  for y in earlier { state.see([y]) }
+
+  before = state.orders.all().values()
+  state.see(rows.filter(y => not cloudy.has(y)), budget)
+  after = state.orders.all().values()
+  changed = List.filled_by(20, at => at).filter(at => before[at] != after[at])
+  for orders in [before, after] {
+    sizes = changed.map(at => saved_bytes(orders[at]))
+    expect sizes.sum() - (sizes.max() else 0) <= budget
+  }
+}
