@@ -240,8 +240,11 @@ pub fn deliver(
 
     // The order may have been removed since the report.
     _ = state.orders.update(order_key, order => {
+      bytes_before = rough_bytes(order)
       order.credit(delivery.picture, now)
-      spent += rough_bytes(order)
+
+      // An order may shrink, since a finished one keeps only its sources.
+      spent += max(bytes_before, rough_bytes(order))
     })
   }
 
