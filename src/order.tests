@@ -1,3 +1,5 @@
+import bytes
+
 fn at_hour(hour: Int) -> Moment { Moment.epoch() + 1h * hour }
 
 fn cells(rows: [Int]) -> Set<Cell> { Set.of(rows.map(y => Cell { x: 0, y })) }
@@ -113,4 +115,24 @@ test "an order completes just when one picture can be picked for each cell withi
     held = order.pictures.filter(picture => picture.cells.has_any(cells([row])))
     for at in 2..held.size { expect held[at - 2].taken_at - held[at].taken_at > 48h }
   }
+}
+
+fn saved<T: store.Row>(row: T) -> List<u8> {
+  var cell = List<u8>()
+  bytes.write_row(row, edit cell) catch _ { panic("an order doesn't nest") }
+  cell
+}
+
+// The server reads every order as it starts. These take a few seconds, unless the time for each
+// grows faster than its size.
+test "the largest mosaics are quick to read back" {
+  set_time_limit(30s)
+  rows = List.filled_by(2_500, y => y)
+  pictures = rows.map(y => {
+    Picture { pass_id: "{y}", satellite: "s", image: "i", taken_at: at_hour(1), cells: cells([y]) }
+  })
+
+  terms = Terms { ..new_order().terms, region: cells(rows) }
+  cell = saved(Order { terms, pictures, completed_at: at_hour(1) })
+  for _ in 0..500 { expect bytes.read_row<Order>(cell)?.pictures.size == 2_500 }
 }
