@@ -24,10 +24,8 @@ pub type Order {
   pub readonly retired_count: Int = 0,
   pub readonly completed_at: Moment? = none,
 }
-  // allow(slow-guard): only the store reads an Order, and it has one picture for each pass.
   claim counts_each_once(@pictures)
   claim every picture in @pictures { belongs(picture, @terms) }
-  // allow(slow-guard): a region has a few thousand cells at most, and no more sources than cells.
   claim if @completed_at is not none { is_mosaic(@pictures, @terms) }
 
 pub Order is store.Row, Equal
