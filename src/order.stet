@@ -30,6 +30,78 @@ pub type Order {
 
 pub Order is store.Row, Equal
 
+// The server reads every order as it starts. Testing the claims above as they're written would
+// compare each picture with every other, so an order is read as this, and tested in linear time.
+pub data SavedOrder {
+  terms: Terms,
+  pictures: List<Picture> = [],
+  retired_count: Int = 0,
+  completed_at: Moment? = none,
+}
+
+pub Order is StandIn {
+  fn stand_in(self) -> SavedOrder {
+    Order { terms, pictures, retired_count, completed_at } = self
+    SavedOrder { terms, pictures, retired_count, completed_at }
+  }
+
+  fn from_stand_in(take saved: SavedOrder) -> Order? {
+    SavedOrder { terms, pictures, retired_count, completed_at } = take saved
+    if not has_no_pass_twice(pictures) or not pictures.all(held => terms.allows(held)) {
+      return none
+    }
+
+    if completed_at is not none and not makes_mosaic(pictures, terms) { return none }
+    Order { terms, pictures, retired_count, completed_at }
+  }
+}
+
+// No order that the server could have saved is refused, or read as another.
+pub proof fn reads_back(order: Order) {
+  claim identical(Order.from_stand_in(order.stand_in()), some(order))
+}
+
+fn has_no_pass_twice(pictures: [Picture]) -> Bool {
+  claim result == counts_each_once(pictures)
+
+  var seen = Set<Text>()
+  for at, picture in pictures {
+    invariant counts_each_once(pictures[..at])
+    invariant every id: Text {
+      seen.has(id) == any i in 0..at { pictures[i].pass_id == id }
+    }
+
+    if seen.has(picture.pass_id) { return false }
+    seen.add(picture.pass_id)
+  }
+
+  true
+}
+
+fn Terms.allows(self, picture: Picture) -> Bool {
+  claim result == belongs(picture, self)
+
+  picture.taken_at >= @placed_at and not picture.cells.is_empty() and @region.has_all(picture.cells)
+}
+
+fn makes_mosaic(pictures: [Picture], terms: Terms) -> Bool {
+  proved require every picture in pictures { belongs(picture, terms) }
+  claim result == is_mosaic(pictures, terms)
+
+  var covered = Set<Cell>()
+  for at, picture in pictures {
+    invariant every cell: Cell {
+      source_count(pictures[..at], cell) == if covered.has(cell) { 1 } else { 0 }
+    }
+
+    if covered.has_any(picture.cells) { return false }
+    covered.add_all(picture.cells)
+  }
+
+  end = pictures.map(picture => picture.taken_at).max() else terms.placed_at
+  covered.has_all(terms.region) and pictures.all(picture => terms.fits(picture, end))
+}
+
 pub fn Order.new(take terms: Terms) -> Order {
   claim result.is_open() and result.pictures.is_empty()
 
