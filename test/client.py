@@ -19,11 +19,11 @@ def start():
     return server
 
 
-def call(token, method, path, body=None, status=200, label=None):
+def call(token, method, path, body=None, status=200, label=None, indent=None):
     headers = {"content-type": "application/json"}
     if token:
         headers["authorization"] = f"Bearer {token}"
-    text = None if body is None else json.dumps(body)
+    text = None if body is None else json.dumps(body, indent=indent)
     connection = http.client.HTTPConnection("127.0.0.1", int(os.environ["PORT"]), timeout=60)
     began = time.monotonic()
     connection.request(method, path, text, headers)
