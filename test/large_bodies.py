@@ -1,17 +1,32 @@
 #!/usr/bin/env python3
-"""Sends the largest report that README.md allows, as a client that indents its JSON would."""
-from client import call, claim, log_in_admin, member, start
+"""Sends the largest order, claim and report that README.md allows, however the JSON is laid out.
 
-STRIP = [{"x": 999_999, "y": 999_999 - y} for y in range(1000)]
+Each number has all of its digits, and each name is made of characters that have to be escaped.
+"""
+from client import call, log_in_admin, member, start
+
+CELLS = [{"x": 999_999 - n // 1000, "y": 999_999 - n % 1000} for n in range(50_000)]
+ORDER = {"cells": CELLS[:2500], "span_days": 30, "priority": 10}
+CLAIM = {
+    "satellite": "\x01" * 100,
+    "heading": "north_south",
+    "max_length": 1000,
+    "reach": [cell | {"cloud": 99} for cell in CELLS],
+}
 
 server = start()
 try:
     admin = log_in_admin()
     operator, customer = member(admin, "operator", "operator"), member(admin, "ann", "customer")
-    call(customer, "POST", "/orders", {"cells": STRIP, "span_days": 30}, 201)
-    claimed = claim(operator, [cell | {"cloud": 0} for cell in STRIP])
-    body = {"image": "scene.tif", "clear": claimed["strip"]}
-    call(operator, "POST", f"/passes/{claimed['id']}/report", body, indent=4)
+    for indent in [None, "\t", 2, 4, 8]:
+        order = call(customer, "POST", "/orders", ORDER, 201, indent=indent)
+        claimed = call(operator, "POST", "/passes", CLAIM, 201, indent=indent)
+        body = {"image": "\x01" * 500, "clear": claimed["strip"]}
+        call(operator, "POST", f"/passes/{claimed['id']}/report", body, indent=indent)
+
+        path = f"/orders/{order['id']}"
+        assert len(call(customer, "GET", path)["missing"]) == 1500
+        call(customer, "DELETE", path, status=204)
 finally:
     server.kill()
     server.wait()
