@@ -16,10 +16,10 @@ pub fn add_routes(edit router: http.Router<Text>) {
     group.write("POST /passes", claim_strip)
   })
 
-  router.with(
-    http.Options { cpu: 2s },
-    group => group.write("POST /passes/:id/report", send_report),
-  )
+  router.with(http.Options { max_body: 1 << 20, cpu: 2s }, group => {
+    group.write("POST /passes/:id/report", send_report)
+  })
+
   router.read("GET /passes", list)
   router.read("GET /passes/:id", show)
   router.write("DELETE /passes/:id", remove)
