@@ -100,8 +100,8 @@ that their answer is what's sent, is only tested.
 - A report is taken just when its pass is waiting and flew in the last 24 hours, and its clear cells
   are in the strip. Each later batch leaves fewer orders in line.
 - An open order is due for retirement just when a picture is a day past its span, and retiring drops
-  and counts just those pictures. A waiting pass is due to lapse 24 hours after it flies. That the
-  jobs run when they're due is only tested.
+  and counts just those pictures. A waiting pass is due to lapse 24 hours after it flies, and any
+  other to be forgotten after 30 days. That the jobs run when they're due is only tested.
 - Reading an order gives the same reply or refusal whatever anyone else's orders are, and likewise
   for a pass. A list's items are only its caller's.
 

@@ -127,6 +127,7 @@ pub fn Pass.report_by(self) -> Moment { @at + report_window }
 pub fn Pass.expires_at(self) -> Moment {
   // It keeps its cells for as long as it may report, and no longer.
   claim if @status is :waiting { result == @at + 24h }
+  claim if @status is not :waiting { result == @at + 720h }
 
   if @status is :waiting { @report_by() } else { @at + kept_for }
 }
@@ -136,6 +137,9 @@ pub fn Pass.expired(self) -> Pass? {
   claim if result is some(left) {
     every cell: Cell { not left.is_promised(cell) }
   }
+
+  // Its operator can still see that it lapsed.
+  claim if @status is :waiting { result == Pass { ..self, status: :lapsed } }
 
   if @status is :waiting { Pass { ..self, status: :lapsed } } else { none }
 }
