@@ -34,6 +34,8 @@ SPEC.md is a brief, so these were decided here. Each is the owner's to change.
 - A report may come from `at` until 24 hours later. After that the pass lapses, and it's refused.
 - A strip may cross cells that have no worth or are promised to another pass, but doesn't start or
   end on one. Any of its cells that's reported clear is credited.
+- A cell's share of an order is rounded down to a millionth of priority 1, which loses at most a
+  quarter of a percent. Strips are compared after that, so three thirds are worth less than a whole.
 - Of equal strips, the one in the lowest column or row wins, and then the one that ends first.
 - A cell that's forecast 100% cloudy has no worth.
 - A promised cell is off offer for every order, even one that's placed too late to use that pass.

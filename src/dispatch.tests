@@ -53,6 +53,14 @@ test "finishing one order beats a small part of another" {
   expect state.next_strip([0, 0], 3) == [(1, 7)]
 }
 
+test "shares are rounded down, so an order that divides evenly beats one that doesn't" {
+  (rows, column) = each(([0, 1, 2, 3], 0), ([0, 1, 2], 1))
+  var state = State {}
+  state.add_order("a", 0, rows)
+  state.add_order("b", 1, [0])
+  expect state.next_strip([0, 0], 5)[0] == (column, 0)
+}
+
 test "a pass gets nothing if what's wanted is out of reach or sure to be cloudy" {
   var state = State {}
   state.add_order("a", 0, [0])
