@@ -17,6 +17,19 @@ SPEC.md is a brief, so these were decided here. Each is the owner's to change.
   not yet promised, but not by whom. Trying claims can therefore map the open orders, and rank their
   worth. A customer who's refused for capacity learns that the service is full. Rule 7 is taken to
   allow both.
+- **How much ground may one operator hold?** All of it. A claim for 24 hours ahead keeps its cells
+  for up to 48, and may be made again. Other passes get nothing there, even one that would finish an
+  order in time. The alternative is a limit on each operator's promised cells, or letting an earlier
+  pass take them.
+- **What if reports come faster than they're credited?** They're all taken, and their clear cells
+  stay off offer until they're credited. Five minutes of reports that each served 9,000 orders were
+  still being credited ten minutes later. The alternative is to refuse reports for a while.
+- **How much of the service may a few members fill?** The quotas count rows and cells, and not
+  bytes. One operator's 50,000 longest passes take 3 GB, and when memory is short everyone's writes
+  get 507. Five customers can hold all of its open orders for good. The alternatives are lower
+  quotas, keeping old rows on disk, and a deadline for orders.
+- **May the last admin leave?** Yes. Nobody can then be approved until the server is started with a
+  new `ADMIN_NAME`. The alternative is to refuse it.
 
 ## Rules that must always hold
 1. My order is complete only when every cell has a clear picture, and all their dates fit my span.
@@ -47,8 +60,8 @@ SPEC.md is a brief, so these were decided here. Each is the owner's to change.
 - A mosaic takes each cell from the newest picture that the order holds and that fits.
 - An order has no deadline, and a cell that it lists twice counts once. A reach that lists one twice
   is refused.
-- A report that serves very many orders may take some seconds to reach them all. Its clear cells
-  stay off offer meanwhile.
+- A report that serves very many orders may take some seconds to reach them all, or longer if others
+  are ahead of it. Its clear cells stay off offer meanwhile.
 - A pass is forgotten 30 days after it flies. The sources of a mosaic stay as long as its order.
 - A role is given once. Removing a member deletes their orders and passes, which may take some
   seconds, but not what their pictures were credited to.

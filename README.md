@@ -47,7 +47,8 @@ curl -s "127.0.0.1:8080/orders/$order" -H "Authorization: Bearer $ann"
 
 A cell is `{"x", "y"}`, each from 0 to 999,999, and times are RFC 3339. A list takes `?limit=`, and
 `?from=` with the previous page's `next`. An order, a claim or a report that's sent again with the
-same `Idempotency-Key` header gets its first reply.
+same `Idempotency-Key` header within a day gets its first reply, or 409 if memory was too short to
+keep that.
 
 | Who | Route | What it does |
 |-|-|-|
@@ -104,6 +105,7 @@ that their answer is what's sent, is only tested.
   other to be forgotten after 30 days. That the jobs run when they're due is only tested.
 - Reading an order gives the same reply or refusal whatever anyone else's orders are, and likewise
   for a pass. A list's items are only its caller's.
+- The checks on saved orders at a restart pass every order that the server could have saved.
 
 The proofs take the store's word for how its tables and indexes work. They say nothing of a change
 that panics, runs out of time or is over a quota, which saves nothing. Those about every route and
@@ -114,11 +116,12 @@ once, a finished mosaic not changing, who may change an order or a pass, and tha
 removed at a time.
 
 **Only tested:**
-- The routes, their JSON and the roles, with races, crashes and disk faults.
+- The routes, their JSON and the roles, with races, crashes, disk faults and the largest bodies.
 - Which picture a mosaic takes each cell from, and that pictures which no mosaic needs are dropped.
 - That no reply, apart from a claim's, tells an outsider of an order or a waiting pass while the
   service has room for more orders.
 - The whole server against a plain model, with two customers and two operators.
 - Speed. test/full_load.py runs the server at capacity, where a claim or a report takes about a
   tenth of a second. test/late_report.py checks that a late report takes about as long as a prompt
-  one, on orders that each hold a thousand pictures from one day.
+  one, on orders that each hold a thousand pictures from one day. Other tests check that a batch of
+  credits stays small, and that the largest mosaics are quick to read at a restart.
