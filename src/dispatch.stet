@@ -176,6 +176,8 @@ pub fn settle(
     }
   }
 
+  claim history.invents_no_picture(old state, state)
+
   var flown = error.found(state.passes.get(key))
   if flown.refusal(report, now) is some(refusal) { fail refusal.to_error() }
   if state.deliveries.has(key.1) { panic("no two passes have the same id") }
