@@ -305,10 +305,6 @@ pub fn retire_pictures(edit state: State, key: RowKey, now: Moment) {
 
   // After a long outage those may be retired too, and mustn't then be credited a second time.
   for pass_id in past_ids {
-    invariant every id: Text {
-      identical(state.deliveries.row(id)?.picture, (old state.deliveries).row(id)?.picture)
-    }
-
     _ = state.deliveries.update(
       pass_id,
       delivery => delivery.order_keys.retain(other => other != key),

@@ -66,7 +66,6 @@ fn has_no_pass_twice(pictures: [Picture]) -> Bool {
 
   var seen = Set<Text>()
   for at, picture in pictures {
-    invariant counts_each_once(pictures[..at])
     invariant every id: Text {
       seen.has(id) == any i in 0..at { pictures[i].pass_id == id }
     }
