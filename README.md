@@ -68,7 +68,9 @@ keep that.
 A claim has `satellite`, `max_length` (1 to 1,000 cells) and `reach` (up to 50,000 cells, each with
 `cloud`, the percent chance that it's cloudy). It may have `at`, the time of the pass, which is
 otherwise now, and `heading`, which is `north_south` (one `x`) unless it's `east_west` (one `y`).
-The reply has the `strip`, the `targets` in it that are promised to this pass, and `report_by`.
+The reply has the `strip`, the `targets` in it that are promised to this pass, and `report_by`. A
+cell that's forecast more than 50% cloudy isn't promised, and stays on offer, so `targets` may be
+empty. Any cell of the strip that's reported clear is credited.
 
 ## What's proved
 
@@ -94,7 +96,8 @@ that their answer is what's sent, is only tested.
 - A strip is straight and unbroken, and within the pass's reach and length limit. No other such
   strip is worth more, with each cell's worth worked out from the stored orders and passes as
   NOTES.md says. Which of equal strips wins is only tested.
-- A strip's targets are just its cells that have worth, and it starts and ends on one.
+- A strip starts and ends on cells that have worth. Its targets are just its cells that have worth
+  and are forecast at most 50% cloudy, so a claim takes no cloudier cell off offer.
 - A pass gets nothing only if each cell in its reach is sure to be cloudy, lacked by no open order,
   promised to a waiting pass, or seen clear by a report that's still being credited. So a cell that
   came back cloudy, or whose pass lapsed or was deleted, is on offer again.

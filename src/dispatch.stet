@@ -39,11 +39,16 @@ pub fn assign(edit state: State, key: RowKey, opportunity: Opportunity) -> Pass?
     }
   }
 
-  // No pass is sent for ground that's promised to another, or that nobody lacks.
+  // No pass is promised ground that's promised to another, or that nobody lacks.
   claim if result is some(planned) {
     every cell in planned.targets {
       not (old state).has_promised(cell) and is_wanted(old state, cell, opportunity.at)
     }
+  }
+
+  // A pass that more likely than not won't see a cell doesn't keep anyone else from it.
+  claim every cell, cloud in opportunity.clouds {
+    if cloud > 100 - cloud { is_off_offer(state, cell) == is_off_offer(old state, cell) }
   }
 
   // No pass is sent away while it might see ground that somebody lacks.

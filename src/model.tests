@@ -35,6 +35,7 @@ data Round {
   heading: Heading = :north_south,
   out_of_reach: Mask = 0,
   overcast: Mask = 0,
+  borderline: Mask = 0,  // These are only just overcast, or only just not.
   hopeless: Mask = 0,
   max_length: Few = 3,
   lead: Ticks = 1,  // With 0, the pass names no time.
@@ -47,7 +48,13 @@ data Round {
 }
 
 fn Round.cloud(self, cell: Cell) -> Int {
-  if picked(@hopeless).has(cell) { 100 } else if picked(@overcast).has(cell) { 70 } else { 10 }
+  if picked(@hopeless).has(cell) { return 100 }
+  match (picked(@overcast).has(cell), picked(@borderline).has(cell)) {
+    (false, false) => 10
+    (false, true) => 50
+    (true, true) => 51
+    (true, false) => 70
+  }
 }
 
 type Rounds = List<Round> where it.size <= 12
@@ -168,7 +175,8 @@ data Forecast is json.Json { x: Int, y: Int, cloud: Int }
 fn Model.claim_strip(edit self, round: Round) {
   at = if round.lead == 0 { Clock.now() } else { Clock.now().round_down(tick) + tick * round.lead }
   strip = @best_strip(round, at)
-  targets = strip.filter(cell => @worth(cell, at, round.cloud(cell)) > 0)
+  targets =
+    strip.filter(cell => @worth(cell, at, round.cloud(cell)) > 0 and round.cloud(cell) <= 50)
 
   reach = world
     .filter(cell => not picked(round.out_of_reach).has(cell))
@@ -430,6 +438,7 @@ test "the server agrees with the model over long, cloudy runs" with scenarios {
       heading: if rng.chance(0.6) { :north_south } else { :east_west },
       out_of_reach: if rng.chance(0.3) { rng.below(64) } else { 0 },
       overcast: rng.below(64),
+      borderline: rng.below(64) & rng.below(64),
       hopeless: if rng.chance(0.2) { rng.below(64) } else { 0 },
       max_length: rng.between(1, 3),
       lead: rng.between(0, 3),

@@ -14,6 +14,9 @@ const kept_for = 720h
 
 pub type Percent = Int where 0 <= it <= 100
 
+// A pass that's more likely than this to find a cell cloudy doesn't keep other passes from it.
+const max_promised_cloud: Percent = 50
+
 // What a pass could do. `clouds` has each cell in its reach, with the chance that it's cloudy.
 pub data Opportunity {
   satellite: Text,
@@ -26,7 +29,7 @@ pub data Opportunity {
 pub data Report { image: Text, clear: Set<Cell> }
 pub type Status = waiting | reported(Report) | lapsed
 
-// `targets` are the cells that the strip was chosen for. It only crosses the others.
+// `targets` are the cells of the strip that are promised to this pass. There may be none.
 pub data Pass {
   satellite: Text,
   at: Moment,
@@ -82,20 +85,28 @@ pub fn plan(opportunity: Opportunity, demand: Map<Cell, Worth>) -> Pass? {
     satellite: opportunity.satellite,
     at: opportunity.at,
     strip: chosen.map(offer => offer.cell),
-    targets: chosen.filter(offer => offer.worth > 0).map(offer => offer.cell),
+    targets: chosen.filter(offer => is_target(offer, opportunity)).map(offer => offer.cell),
   }
 }
 
-// The strip starts and ends on a target, and its targets are just the cells that are worth taking.
+fn is_target(offer: Offer, opportunity: Opportunity) -> Bool {
+  offer.worth > 0
+    and opportunity.clouds.get(offer.cell) is some(cloud)
+    and cloud <= max_promised_cloud
+}
+
+// The strip starts and ends on cells that are worth taking. Its targets are just those of its cells
+// that are worth taking, and are forecast at most 50% cloudy.
 pub spec fn Pass.is_planned(self, opportunity: Opportunity, has_worth: fn(Cell) -> Bool) -> Bool {
   @satellite == opportunity.satellite
     and @at == opportunity.at
     and @status is :waiting
     and @strip.size > 0
     and can_fly(@strip, opportunity)
-    and @targets == @strip.filter(has_worth)
-    and @targets.has(@strip[0])
-    and @targets.has(@strip[@strip.size - 1])
+    and @targets
+      == @strip.filter(cell => has_worth(cell) and (opportunity.clouds.get(cell) else 100) <= 50)
+    and has_worth(@strip[0])
+    and has_worth(@strip[@strip.size - 1])
 }
 
 pub spec fn is_worth_taking(

@@ -1,6 +1,6 @@
 import tasks
-import server/scenarios { hour }
-import ./scenes { cells_at, column, customer, operator, place, with_server }
+import server/scenarios { hour, minute }
+import ./scenes { cells_at, claim_under_cloud, column, customer, operator, place, with_server }
 
 test "a pass gets a strip along its heading, within its length limit" with scenarios {
   with_server(() => {
@@ -88,5 +88,111 @@ test "a pass is reported once, by its operator, after it flies and within its st
     expect scenes.report(op, id, region).text_at("error") == "outside_strip"
     expect scenes.report(op, id, []).status() == 200
     expect scenes.report(op, id, column(0, [0])).text_at("error") == "already_reported"
+  })
+}
+
+test "a pass that expects cloud doesn't keep a clear one away" with scenarios {
+  with_server(() => {
+    (ann, a, b, cell) = (customer("ann"), operator("a"), operator("b"), Cell { x: 1, y: 1 })
+    path = "/orders/{place(ann, [cell]).text_at("id")}"
+    cloudy = claim_under_cloud(a, [(cell, 99)], at: Clock.now() + 23h)
+    expect cloudy.status() == 201
+    expect cells_at(cloudy, "strip") == [cell] and cloudy.json_at("targets") == "[]"
+
+    clear = claim_under_cloud(b, [(cell, 0)])
+    expect clear.status() == 201 and cells_at(clear, "targets") == [cell]
+    expect scenes.report(b, clear.text_at("id"), [cell]).status() == 200
+    expect ann.get(path).text_at("status") == "complete"
+    expect a.get("/passes/{cloudy.text_at("id")}").text_at("status") == "waiting"
+
+    scenarios.wait(23h + minute)
+    expect scenes.report(a, cloudy.text_at("id"), [cell]).status() == 200
+    order = ann.get(path)
+    expect order.int_at("sources.size") == 1
+    expect order.text_at("sources.0.pass_id") == clear.text_at("id")
+  })
+}
+
+test "a cell is promised at 50% cloud, and stays on offer at 51%" with scenarios {
+  with_server(() => {
+    (a, b, region) = (operator("a"), operator("b"), column(0, [0, 1, 2]))
+    _ = place(customer("ann"), region)
+    first = claim_under_cloud(a, [(region[0], 51), (region[1], 50), (region[2], 99)])
+    expect cells_at(first, "strip") == region and cells_at(first, "targets") == column(0, [1])
+
+    second = claim_under_cloud(b, region.map(cell => (cell, 0)))
+    expect cells_at(second, "strip") == region and cells_at(second, "targets") == column(0, [0, 2])
+    for cloud in [0, 80] {
+      expect claim_under_cloud(a, region.map(cell => (cell, cloud))).status() == 204
+    }
+  })
+}
+
+type Ending = reported | deleted | lapsed
+
+test "a pass that ends gives up only its own promises" with scenarios {
+  ending = each(Ending.all)
+  with_server(() => {
+    (a, b, cell) = (operator("a"), operator("b"), Cell { x: 1, y: 1 })
+    _ = place(customer("ann"), [cell])
+    id = claim_under_cloud(a, [(cell, 80)]).text_at("id")
+    expect cells_at(claim_under_cloud(b, [(cell, 10)], at: Clock.now() + 12h), "targets") == [cell]
+
+    match ending {
+      :reported => expect scenes.report(a, id, []).status() == 200
+      :deleted => expect a.delete("/passes/{id}").status() == 204
+      :lapsed => {
+        scenarios.wait(24h + minute)
+        expect a.get("/passes/{id}").text_at("status") == "lapsed"
+      }
+    }
+
+    expect claim_under_cloud(a, [(cell, 0)]).status() == 204
+  })
+}
+
+test "cloudy ground may be claimed again, and is credited though it wasn't promised"
+    with scenarios {
+  with_server(() => {
+    (ann, a, region) = (customer("ann"), operator("a"), column(1, [1, 2]))
+    path = "/orders/{place(ann, region).text_at("id")}"
+    reach = region.map(cell => (cell, 80))
+    (first, second) = (claim_under_cloud(a, reach), claim_under_cloud(a, reach))
+    expect a.get("/passes").int_at("passes.size") == 2
+    for claimed in [first, second] {
+      expect cells_at(claimed, "strip") == region and cells_at(claimed, "targets") == []
+    }
+
+    id = second.text_at("id")
+    expect scenes.report(a, id, region).status() == 200
+    order = ann.get(path)
+    expect order.text_at("status") == "complete"
+    expect order.int_at("sources.size") == 1 and order.text_at("sources.0.pass_id") == id
+  })
+}
+
+test "the most valuable strip wins, even if none of it can be promised" with scenarios {
+  with_server(() => {
+    (ann, urgent, other) = (customer("ann"), Cell { x: 0, y: 0 }, Cell { x: 5, y: 0 })
+    _ = place(ann, [urgent], priority: 10)
+    _ = place(ann, [other])
+    claimed = claim_under_cloud(operator("a"), [(urgent, 80), (other, 0)])
+    expect cells_at(claimed, "strip") == [urgent] and cells_at(claimed, "targets") == []
+  })
+}
+
+test "of passes that claim a cell at the same time, just one that expects it clear is promised it"
+    with scenarios {
+  with_server(() => {
+    (operators, cell) = ([operator("a"), operator("b")], Cell { x: 0, y: 0 })
+    _ = place(customer("ann"), [cell])
+    clouds = [51, 50, 0]
+    replies = simulate(only: [], () => {
+      tasks.map_index(3, i => claim_under_cloud(operators[i % 2], [(cell, clouds[i])]))
+    })
+
+    expect replies[0].status() == 204 or cells_at(replies[0], "targets") == []
+    expect replies[1..].map(reply => reply.status()).sorted() == [201, 204]
+    expect replies[1..].any(reply => reply.status() == 201 and cells_at(reply, "targets") == [cell])
   })
 }

@@ -46,7 +46,17 @@ pub fn claim_strip(
   max_length: Int = 10,
   at: Moment? = none,
 ) -> Reply {
-  forecasts = reach.map(cell => Forecast { x: cell.x, y: cell.y, cloud: 0 })
+  claim_under_cloud(client, reach.map(cell => (cell, 0)), max_length, at)
+}
+
+// Claims a strip for a pass that can reach these cells, each with its chance of being cloudy.
+pub fn claim_under_cloud(
+  client: TestClient,
+  reach: [(Cell, Int)],
+  max_length: Int = 1_000,
+  at: Moment? = none,
+) -> Reply {
+  forecasts = reach.map(((cell, cloud)) => Forecast { x: cell.x, y: cell.y, cloud })
   body = json.object().put("satellite", "Heron").put("at", at).put("max_length", max_length)
   client.post("/passes", body.put("heading", "north_south").put("reach", forecasts).finish())
 }

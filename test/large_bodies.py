@@ -2,6 +2,7 @@
 """Sends the largest order, claim and report that README.md allows, however the JSON is laid out.
 
 Each number has all of its digits, and each name is made of characters that have to be escaped.
+The forecast is the cloudiest at which the whole strip is promised, so the reply is the largest too.
 """
 from client import call, log_in_admin, member, start
 
@@ -11,7 +12,7 @@ CLAIM = {
     "satellite": "\x01" * 100,
     "heading": "north_south",
     "max_length": 1000,
-    "reach": [cell | {"cloud": 99} for cell in CELLS],
+    "reach": [cell | {"cloud": 50} for cell in CELLS],
 }
 
 server = start()
@@ -21,6 +22,7 @@ try:
     for indent in [None, "\t", 2, 4, 8]:
         order = call(customer, "POST", "/orders", ORDER, 201, indent=indent)
         claimed = call(operator, "POST", "/passes", CLAIM, 201, indent=indent)
+        assert len(claimed["targets"]) == 1000
         body = {"image": "\x01" * 500, "clear": claimed["strip"]}
         call(operator, "POST", f"/passes/{claimed['id']}/report", body, indent=indent)
 
