@@ -72,6 +72,9 @@ The reply has the `strip`, the `targets` in it that are promised to this pass, a
 cell that's forecast more than 50% cloudy isn't promised, and stays on offer, so `targets` may be
 empty. Any cell of the strip that's reported clear is credited.
 
+An operator may keep 50,000 passes, with 5,000,000 cells in their strips. A claim that would go past
+either gets 409, until some passes are deleted or forgotten.
+
 ## What's proved
 
 **Of every route and job:**

@@ -23,14 +23,19 @@ pub OrderIndexes is store.Indexes<RowKey, Order> {
   }
 }
 
-pub data PassIndexes { promised: store.Index<Cell>, expires: store.Due }
+pub data PassIndexes {
+  promised: store.Index<Cell>,
+  strip_cells: store.Index<Text>,  // by operator
+  expires: store.Due,
+}
 
 pub PassIndexes is store.Indexes<RowKey, Pass> {
-  fn add_keys(edit self, _key: RowKey, pass: Pass) {
+  fn add_keys(edit self, key: RowKey, pass: Pass) {
     claim every cell: Cell {
       @promised.has(cell) == ((old @promised).has(cell) or pass.is_promised(cell))
     }
 
+    @strip_cells.add_amount(key.0, pass.strip.size)
     @expires.add(pass.expires_at())
     if pass.status is not :waiting { return }
 
@@ -164,5 +169,14 @@ fn guard_quotas(before: State, after: State, edit tx: Tx) {
     "an operator's passes are within their quota",
     after.passes.count_under(tx.user_id) <= 50_000,
     message: "You may keep 50,000 passes.",
+  )
+
+  // An earlier version may have saved more than this, which only stops that operator adding to it.
+  strip_cells = after.passes.sum_by(it => it.strip_cells, tx.user_id)
+  tx.guard_rule(
+    "an operator's strips are within their quota",
+    strip_cells <= 5_000_000
+      or strip_cells <= before.passes.sum_by(it => it.strip_cells, tx.user_id),
+    message: "You may keep 5,000,000 cells in the strips of your passes.",
   )
 }

@@ -155,3 +155,44 @@ test "an operator keeps at most 50,000 passes" {
   full.passes.insert(("op", "last"), lapsed)
   expect not is_allowed(full, "op", state => state.passes.insert(("op", "extra"), small_pass()))
 }
+
+// Returns a pass that's promised none of its cells.
+fn cloudy_pass(length: Int, take status: pass.Status = :waiting) -> Pass {
+  strip = List.filled_by(length, y => Cell { x: 1, y })
+  Pass { satellite: "s", at: Moment.epoch(), strip, targets: [], status }
+}
+
+const nothing_clear: pass.Status = :reported(Report { image: "i", clear: Set() })
+
+// Passes "0", "1" and "2" are waiting, reported and lapsed, and so on.
+fn with_longest_passes(count: Int) -> State {
+  var state = State {}
+  passes = [cloudy_pass(1_000), cloudy_pass(1_000, nothing_clear), cloudy_pass(1_000, :lapsed)]
+  for number in 0..count { state.passes.insert(("op", "{number}"), passes[number % 3]) }
+  state
+}
+
+test "an operator's strips have at most 5,000,000 cells, whatever has become of them" {
+  var full = with_longest_passes(4_999)
+  full.passes.insert(("op", "short"), cloudy_pass(999))
+  expect not is_allowed(full, "op", state => state.passes.insert(("op", "last"), cloudy_pass(2)))
+  expect is_allowed(full, "op", state => state.passes.insert(("op", "last"), small_pass()))
+
+  full.passes.insert(("op", "last"), small_pass())
+  expect not is_allowed(full, "op", state => state.passes.insert(("op", "extra"), cloudy_pass(1)))
+  expect is_allowed(full, "bo", state => state.passes.insert(("bo", "extra"), cloudy_pass(1_000)))
+
+  full.passes.remove(("op", "1"))
+  expect is_allowed(full, "op", state => state.passes.insert(("op", "extra"), cloudy_pass(1_000)))
+}
+
+test "being at or over the quota of cells stops nothing but new strips" {
+  full = with_longest_passes(each(5_000, 5_020))
+  (reported, lapsed) = (cloudy_pass(1_000, nothing_clear), cloudy_pass(1_000, :lapsed))
+  expect not is_allowed(full, "op", state => state.passes.insert(("op", "extra"), small_pass()))
+  expect is_allowed(full, "op", _ => {})
+  expect is_allowed(full, "op", state => state.passes.put(("op", "0"), reported))
+  expect is_allowed(full, "op", state => state.passes.remove(("op", "0")))
+  expect is_allowed(full, "", state => state.passes.put(("op", "0"), lapsed), 24h)
+  expect is_allowed(full, "", state => state.passes.remove(("op", "1")), 720h)
+}
