@@ -126,6 +126,8 @@ removed at a time.
 - Which picture a mosaic takes each cell from, and that pictures which no mosaic needs are dropped.
 - That no reply, apart from a claim's, tells an outsider of an order or a waiting pass while the
   service has room for more orders.
+- That passes from an earlier version keep their promises, and that being at or over the quota of
+  cells stops nothing but new strips. test/strip_quota.py fills that quota on the built server.
 - The whole server against a plain model, with two customers and two operators.
 - Speed. test/full_load.py runs the server at capacity, where a claim or a report takes about a
   tenth of a second. test/late_report.py checks that a late report takes about as long as a prompt
