@@ -43,6 +43,10 @@ post "$orbit" "/passes/$pass/report" '{"image": "second.tif", "clear": [{"x": 4,
 curl -s "127.0.0.1:8080/orders/$order" -H "Authorization: Bearer $ann"
 ```
 
+The last admin may leave, and nobody can then be approved. To get another, restart the server on the
+same data with a new `ADMIN_NAME` and its `ADMIN_PASSWORD`. The name can't be a member's, or one that
+`ADMIN_NAME` has had before.
+
 ## Routes
 
 A cell is `{"x", "y"}`, each from 0 to 999,999, and times are RFC 3339. A list takes `?limit=`, and

@@ -30,3 +30,22 @@ test "a removed member is shut out" with scenarios {
     expect admin().delete("/members/{id}").status() == 404
   })
 }
+
+test "after the last admin leaves, a restart with a new name gives another" with scenarios {
+  with_server(() => {
+    id = join("ann").text_at("id")
+    expect admin().delete("/me").status() == 204
+
+    // Neither the name that's been used nor a member's will do.
+    for name in ["boss", "ann"] {
+      scenarios.start(["ADMIN_NAME={name}", "ADMIN_PASSWORD={name} password"])
+    }
+
+    expect anonymous().post("/login", "name=boss&password=boss+password", :form).status() == 401
+    expect scenes.log_in("ann").get("/members").status() == 403
+
+    scenarios.start(["ADMIN_NAME=heir", "ADMIN_PASSWORD=heir password"])
+    approval = scenes.log_in("heir").post("/members/{id}/approval", `{"role":"customer"}`)
+    expect approval.status() == 204
+  })
+}
