@@ -77,6 +77,10 @@ pub fn assign(edit state: State, key: RowKey, opportunity: Opportunity) -> Pass?
 
   planned = try pass.plan(opportunity, worths)
   state.passes.insert(key, planned)
+  prove every cell: Cell {
+    if (old state).has_promised(cell) { state.has_promised(cell) }
+  }
+
   planned
 }
 

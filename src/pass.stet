@@ -80,6 +80,12 @@ pub fn plan(opportunity: Opportunity, demand: Map<Cell, Worth>) -> Pass? {
     (offer.worth > 0) == is_worth_taking(offer.cell, opportunity, demand)
   }
 
+  prove every offer in chosen {
+    is_target(offer, opportunity)
+      == (is_worth_taking(offer.cell, opportunity, demand)
+        and (opportunity.clouds.get(offer.cell) else 100) <= 50)
+  }
+
   if chosen.is_empty() { return none }
   Pass {
     satellite: opportunity.satellite,
