@@ -93,7 +93,8 @@ either gets 409, until some passes are deleted or forgotten.
   tested.
 - No order is left open when its pictures make a mosaic. None loses a picture that it needs for a
   mosaic that a report could still finish.
-- No cell is promised to two passes, and a pass is reported only once.
+- No cell is promised to two passes. A pass's strip and targets never change, and it's reported only
+  once.
 - Only its customer can place, alter or remove an order. Only its operator can claim, report or
   remove a pass, though the service lapses or forgets it once its time has come. Telling who sent a
   request is only tested.

@@ -108,6 +108,15 @@ pub spec fn is_credited(state: State, before: State, key: RowKey, picture: Pictu
   }
 }
 
+// A pass's strip and targets are fixed when it's claimed, so no pass takes a promise from another.
+pub spec fn keeps_each_claim(before: State, after: State) -> Bool {
+  every key: RowKey {
+    if before.passes.row(key) is some(claimed) and after.passes.row(key) is some(kept) {
+      kept.strip == claimed.strip and kept.targets == claimed.targets
+    }
+  }
+}
+
 pub spec fn promises_each_cell_once(state: State) -> Bool {
   every a: RowKey {
     every b: RowKey {

@@ -138,6 +138,7 @@ pub State is saved_state.Stored {
       proved require history.sets_no_order_back(before, after, tx.now)
       proved require history.serves_every_order(before, after)
       proved require history.drops_no_delivery(before, after, tx.now)
+      proved require history.keeps_each_claim(before, after)
       proved require if history.promises_each_cell_once(before) {
         history.promises_each_cell_once(after)
       }
