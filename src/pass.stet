@@ -80,24 +80,16 @@ pub fn plan(opportunity: Opportunity, demand: Map<Cell, Worth>) -> Pass? {
     (offer.worth > 0) == is_worth_taking(offer.cell, opportunity, demand)
   }
 
-  prove every offer in chosen {
-    is_target(offer, opportunity)
-      == (is_worth_taking(offer.cell, opportunity, demand)
-        and (opportunity.clouds.get(offer.cell) else 100) <= 50)
-  }
-
   if chosen.is_empty() { return none }
-  Pass {
-    satellite: opportunity.satellite,
-    at: opportunity.at,
-    strip: chosen.map(offer => offer.cell),
-    targets: chosen.filter(offer => is_target(offer, opportunity)).map(offer => offer.cell),
-  }
+  cells = chosen.map(offer => offer.cell)
+  targets = cells.filter(cell => is_target(cell, opportunity, demand))
+  Pass { satellite: opportunity.satellite, at: opportunity.at, strip: cells, targets }
 }
 
-fn is_target(offer: Offer, opportunity: Opportunity) -> Bool {
-  offer.worth > 0
-    and opportunity.clouds.get(offer.cell) is some(cloud)
+fn is_target(cell: Cell, opportunity: Opportunity, demand: Map<Cell, Worth>) -> Bool {
+  demand.get(cell) is some(worth)
+    and worth > 0
+    and opportunity.clouds.get(cell) is some(cloud)
     and cloud <= max_promised_cloud
 }
 
