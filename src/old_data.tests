@@ -1,15 +1,16 @@
-// Starts the server on passes that an earlier version could save, and that this one wouldn't.
+// Starts the server on passes that are already saved, even ones that this version wouldn't save.
+import tasks
 import server/members
 import server/rules
 import server/saved_state
-import server/scenarios { day, minute, send_sigterm, start, wait }
+import server/scenarios { day, minute, start, wait }
 import server/store
 import ./access { Role }
 import ./grid { Cell }
 import ./main
 import ./order { Order, Terms }
 import ./pass { Pass }
-import ./scenes { cells_at, claim_strip, column, customer, log_in, operator, place, report }
+import ./scenes { cells_at, claim_strip, column, log_in, operator, report }
 import ./state { Delivery, RowKey }
 
 // The same rows as the server's, with none of its indexes or rules.
@@ -126,5 +127,23 @@ test "an operator who's already over the quota of cells can do all but claim" wi
     // Once the rest are forgotten too, there's room.
     wait(day + minute)
     expect claim_strip(log_in("a"), [region[1]]).status() == 201
+  })
+}
+
+fn fill_almost_to_quota(edit state: Unruled, operator_id: Str) {
+  state.add_order(region)
+  strip = column(1, List.filled_by(1_000, y => y))
+  longest = Pass { satellite: "s", at: Clock.now(), strip, targets: [] }
+  for number in 0..4_999 { state.passes.insert((operator_id, "{number}"), longest) }
+  state.passes.insert((operator_id, "short"), Pass { ..longest, strip: copy strip[..998] })
+}
+
+test "claims that arrive together don't take an operator past the quota of cells" with scenarios {
+  set_time_limit(120s)
+  with_old_data(fill_almost_to_quota, () => {
+    a = log_in("a")
+    statuses = tasks.map_index(4, y => claim_strip(a, [region[y]]).status())
+    expect statuses.sorted() == [201, 201, 409, 409]
+    expect claim_strip(operator("b"), region).int_at("targets.size") == 2
   })
 }
