@@ -108,7 +108,8 @@ that their answer is what's sent, is only tested.
   and are forecast at most 50% cloudy, so a claim takes no cloudier cell off offer.
 - A pass gets nothing only if each cell in its reach is sure to be cloudy, lacked by no open order,
   promised to a waiting pass, or seen clear by a report that's still being credited. So a cell that
-  came back cloudy, or whose pass lapsed or was deleted, is on offer again.
+  came back cloudy, or whose pass lapsed or was deleted, is on offer again, unless another pass holds
+  it in one of those ways.
 - A report is taken just when its pass is waiting and flew in the last 24 hours, and its clear cells
   are in the strip. Each later batch leaves fewer orders in line.
 - An open order is due for retirement just when a picture is a day past its span, and retiring drops
