@@ -1,13 +1,17 @@
 # Notes
 
 ## Open questions
-None.
+- May a partial mosaic pass over a picture that the order has dropped? It does in one case. If a late
+  report makes another span the best, that span's sources come from the pictures that the order still
+  holds, as a complete mosaic's do. It has the same cells, but one may come from an older picture than
+  the newest that was credited. Ruling that out would mean keeping a day of retakes in every order.
 
 ## Rules that must always hold
 1. My order is complete only when every cell has a clear picture, and all their dates fit my span.
 2. My strip lies within my pass's reach and length limit, and no other such strip is worth more. I
    get no strip only when nothing in reach has worth, or it would take me past a quota.
-3. A picture serves every open order that it covers, but counts once in each.
+3. A picture serves every open order that it covers and whose window it's in, but counts once in
+   each.
 4. No cell is promised to two passes at once, and one that comes back cloudy, or is never reported,
    goes back on offer. No claim is promised a cell that it forecasts more than 50% cloudy.
 5. A picture is retired once it's too old to finish my order, and never sooner.
@@ -15,6 +19,11 @@ None.
 7. Nobody else can see or change my orders or my passes.
 8. No claim takes an operator past their quotas, and being at or over one stops nothing but their
    new strips.
+9. My order never counts a picture from outside its window, or gives worth to a pass outside it.
+10. My order expires only when no report can still finish it, and it's never called complete with a
+    cell missing.
+11. My expired order's sources fit my span and never change, and no pictures that it was credited
+    with would make a mosaic of more cells.
 
 ## Other rules
 - Anyone may join, but can do nothing until an admin makes them a customer or an operator.
@@ -23,7 +32,10 @@ None.
 - By claiming, operators may learn which ground is wanted and how much, but never by whom. A
   customer who's refused for capacity learns that the service is full. Rule 7 allows both.
 - The customer sets an order's priority. Nothing here bills for it.
-- An order counts only pictures taken since it was placed.
+- An order's window runs from its placing or `starts_at`, whichever is later, to `ends_at`, or for
+  ever if it has none. Both ends are included, and it may be shorter than the span.
+- What has to be in the window is a pass's `at`, whenever it's claimed or reported.
+- Before its window, an order is open, and counts towards the quotas.
 - A span is a number of 24-hour days. Pictures that are exactly a span apart fit.
 - A picture's date is its pass's `at`, which is from now to 24 hours ahead when it's claimed.
 - A report may come from `at` until 24 hours later. After that the pass lapses, and it's refused.
@@ -43,15 +55,22 @@ None.
   quarter of a percent. Strips are compared after that, so three thirds are worth less than a whole.
 - Of equal strips, the one in the lowest column or row wins, and then the one that ends first.
 - A cell that's forecast 100% cloudy has no worth.
-- A promised cell is off offer for every order, even one that's placed too late to use that pass.
+- A promised cell is off offer for every order, even one whose window that pass isn't in.
 - A cell is missing, and on offer again, once its picture is older than the span. The picture is
   retired a day later, since a pass that flew in time may still report.
 - An open order drops a cell's picture that lies between two others within one span, since no mosaic
   could need it. If several do, the oldest goes first. That isn't counted in `retired_count`.
 - An order shows its pictures newest first. Of two with one date, the one credited last is newer.
 - A mosaic takes each cell from the newest picture that the order holds and that fits.
-- An order has no deadline, and a cell that it lists twice counts once. A reach that lists one twice
-  is refused.
+- An order that's still open 24 hours after `ends_at` expires, which may take some seconds. Every
+  report that was accepted by then is credited first, and may complete it.
+- An expired order's sources are the mosaic with the most cells, out of all the pictures that it was
+  credited with. Of equal ones, the one that ends latest wins.
+- A retired picture can be a source of that partial mosaic, but never helps to complete an order.
+- An expired order's `retired_count` is as it was at `expired_at`, even if the server was down then.
+- What an order stores doesn't grow with the length of its window.
+- An expired order draws no strips and isn't open in any quota, but counts among its customer's 2,000.
+- A cell that an order lists twice counts once. A reach that lists one twice is refused.
 - A report that serves very many orders may take some seconds to reach them all, or longer if others
   are ahead of it. Its clear cells stay off offer meanwhile. A report is never refused because
   others are still being credited, since that would waste a picture.
