@@ -2,10 +2,9 @@
 // picture for good, and tries every strip and every window of dates.
 import json
 import random
-import time
-import server/scenarios { Reply, TestClient, kill, start, wait }
+import server/scenarios { TestClient, kill, start, wait }
 import ./grid { Cell, Heading }
-import ./scenes { cells_at, customer, operator, with_server }
+import ./scenes { cells_at, customer, moment_at, operator, with_server }
 
 // The world is two columns of three cells, and a Mask picks some of them.
 const world: List<Cell> = List.filled_by(6, n => Cell { x: n / 3, y: n % 3 })
@@ -91,10 +90,6 @@ data Model {
   operators: List<TestClient>,
   orders: List<ModelOrder> = [],
   passes: List<ModelPass> = [],
-}
-
-fn moment_at(reply: Reply, path: Str) -> Moment {
-  time.parse(reply.text_at(path)) else panic("that isn't a time")
 }
 
 fn ModelPass.saw(self, cell: Cell) -> Bool { @clear is some(cells) and cells.has(cell) }

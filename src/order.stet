@@ -1,4 +1,5 @@
 // One customer's order, and the clear pictures that it collects until they make a mosaic.
+import error
 import server/store
 import ./grid { Cell }
 import ./pass
@@ -8,9 +9,31 @@ pub type SpanDays = Int where 1 <= it <= 30
 pub type Priority = Int where 1 <= it <= 10
 
 // What the customer asked for, which never changes.
-pub data Terms { region: Region, span_days: SpanDays, priority: Priority, placed_at: Moment }
+pub data Terms {
+  region: Region,
+  span_days: SpanDays,
+  priority: Priority,
+  placed_at: Moment,
+  starts_at: Moment? = none,
+  ends_at: Moment? = none,
+}
 
 pub fn Terms.span(self) -> Duration { 24h * @span_days }
+
+// How far ahead of its placing an order may start or end.
+const max_lead_time = 366 * 24h
+
+// Returns why an order can't be placed with these dates, if it can't.
+pub fn Terms.date_problem(self) -> error.Sentence? {
+  latest = @placed_at + max_lead_time
+  if @starts_at is some(start) and start > latest { return "starts_at has to be within 366 days" }
+  end = try @ends_at
+  if end > latest { return "ends_at has to be within 366 days" }
+  if end <= @opens_at() { return "ends_at has to be later than both now and starts_at" }
+  none
+}
+
+fn Terms.opens_at(self) -> Moment { max(@placed_at, @starts_at else @placed_at) }
 
 // The cells that one pass saw clear. `image` is the operator's name for where the pixels are.
 pub data Picture { pass_id: Text, satellite: Text, image: Text, taken_at: Moment, cells: Set<Cell> }

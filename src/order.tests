@@ -95,6 +95,17 @@ test "pictures are retired one by one, a day after their span" {
   expect order.next_retirement() == at_hour(77)
 }
 
+test "dates may be 366 days ahead, and the end has to come after the start" {
+  terms = new_order().terms
+  last = at_hour(366 * 24)
+  expect Terms { ..terms, starts_at: last }.date_problem() is none
+  expect Terms { ..terms, starts_at: last + 1us }.date_problem() is not none
+  expect Terms { ..terms, starts_at: last - 1us, ends_at: last }.date_problem() is none
+  expect Terms { ..terms, ends_at: last + 1us }.date_problem() is not none
+  expect Terms { ..terms, ends_at: at_hour(0) + 1us }.date_problem() is none
+  expect Terms { ..terms, ends_at: at_hour(0) }.date_problem() is not none
+}
+
 type Row = Int where 0 <= it <= 3
 type Day = Int where 0 <= it <= 7
 

@@ -17,7 +17,14 @@ pub fn add_routes(edit router: http.Router<Text>) {
 }
 
 type Cells = List<Cell> where 1 <= it.size <= 2_500, "must have 1 to 2,500 cells"
-data NewOrder is Json { cells: Cells, span_days: SpanDays, priority: Priority = 1 }
+
+data NewOrder is Json {
+  cells: Cells,
+  span_days: SpanDays,
+  priority: Priority = 1,
+  starts_at: Moment?,
+  ends_at: Moment?,
+}
 
 pub type Status = open | complete
 
@@ -40,6 +47,8 @@ pub data OrderView is Json {
   span_days: SpanDays,
   priority: Priority,
   placed_at: Moment,
+  starts_at: Moment?,
+  ends_at: Moment?,
   completed_at: Moment?,
   cells: List<Cell>,
   missing: List<Cell>?,
@@ -49,7 +58,7 @@ pub data OrderView is Json {
 }
 
 fn view(id: Str, order: Order, now: Moment) -> OrderView {
-  Terms { region, span_days, priority, placed_at } = order.terms
+  Terms { region, span_days, priority, placed_at, starts_at, ends_at } = order.terms
   pictures = order.pictures.map(picture_view)
   OrderView {
     id,
@@ -57,6 +66,8 @@ fn view(id: Str, order: Order, now: Moment) -> OrderView {
     span_days,
     priority,
     placed_at,
+    starts_at,
+    ends_at,
     completed_at: order.completed_at,
     cells: region.keys().sorted(),
     missing: if order.is_open() { order.gaps(now).keys().sorted() } else { none },
@@ -73,14 +84,17 @@ fn picture_view(picture: Picture) -> PictureView {
 
 fn place(customer: Customer, request: Request, new: NewOrder) -> Response {
   database.write(request, customer.member, (state, tx) => {
-    id = tx.new_id()
-    order = Order(Terms {
+    terms = Terms {
       region: Set.of(new.cells),
       span_days: new.span_days,
       priority: new.priority,
       placed_at: tx.now,
-    })
+      starts_at: new.starts_at,
+      ends_at: new.ends_at,
+    }
 
+    if terms.date_problem() is some(why) { fail error.bad_request(why, code: "bad_time") }
+    (id, order) = (tx.new_id(), Order(terms))
     state.orders.insert((tx.user_id, id), order)
     Created(view(id, order, tx.now)).respond()
   })
@@ -95,7 +109,15 @@ pub fn own_order(state: State, customer_id: Str, id: Str, now: Moment) -> OrderV
   view(id, error.found(state.orders.get((customer_id, id))), now)
 }
 
-data OrderSummary is Json { id: Text, status: Status, placed_at: Moment, cell_count: Int }
+data OrderSummary is Json {
+  id: Text,
+  status: Status,
+  placed_at: Moment,
+  starts_at: Moment?,
+  ends_at: Moment?,
+  cell_count: Int,
+}
+
 data OrderList is Json { orders: List<OrderSummary>, next: Text? }
 
 fn summary(id: Str, order: Order) -> OrderSummary {
@@ -103,6 +125,8 @@ fn summary(id: Str, order: Order) -> OrderSummary {
     id,
     status: status_of(order),
     placed_at: order.terms.placed_at,
+    starts_at: order.terms.starts_at,
+    ends_at: order.terms.ends_at,
     cell_count: order.terms.region.size,
   }
 }

@@ -1,5 +1,5 @@
-import server/scenarios
-import ./scenes { cells_at, column, customer, with_server }
+import server/scenarios { day }
+import ./scenes { cells_at, column, customer, moment_at, with_server }
 
 test "an order keeps its terms, and counts a repeated cell once" with scenarios {
   with_server(() => {
@@ -26,6 +26,62 @@ test "an order outside the limits is refused" with scenarios {
     }
 
     expect scenes.place(ann, List.filled_by(2_501, y => Cell { x: 0, y })).status() == 400
+  })
+}
+
+test "an order shows just the dates that it was given, in the list too" with scenarios {
+  with_server(() => {
+    (ann, now) = (customer("ann"), Clock.now())
+    (starts_at, ends_at) = (each(none, some(now - 7 * day)), each(none, some(now + 1h)))
+    placed = scenes.place(ann, column(0, [0]), starts_at: starts_at, ends_at: ends_at)
+    expect placed.status() == 201
+
+    shown = ann.get("/orders/{placed.text_at("id")}")
+    for (reply, path) in [(placed, ""), (shown, ""), (ann.get("/orders"), "orders.0.")] {
+      for (name, given) in [("starts_at", starts_at), ("ends_at", ends_at)] {
+        expect reply.contains(name) == (given is not none)
+        if given is some(date) { expect moment_at(reply, "{path}{name}") == date }
+      }
+    }
+  })
+}
+
+test "an order whose dates are over, out of order or too far ahead is refused" with scenarios {
+  with_server(() => {
+    (ann, now) = (customer("ann"), Clock.now())
+    dates: List<(Moment?, Moment?)> = [
+      (none, now - 1m),
+      (now - day, now - 1m),
+      (now + day, now + day),
+      (now + day, now + 1h),
+      (now + 367 * day, none),
+      (none, now + 367 * day),
+    ]
+
+    for (starts_at, ends_at) in dates {
+      reply = scenes.place(ann, column(0, [0]), starts_at: starts_at, ends_at: ends_at)
+      expect reply.status() == 400 and reply.text_at("error") == "bad_time"
+    }
+
+    expect ann.post("/orders", dated_body("ends_at", "soon")).status() == 400
+    expect ann.get("/orders").int_at("orders.size") == 0
+  })
+}
+
+fn dated_body(name: Str, date: Str) -> Text {
+  json.object().put("cells", column(0, [0])).put("span_days", 1).put(name, date).finish()
+}
+
+test "an order may start at any time in the past, in any time zone" with scenarios {
+  with_server(() => {
+    ann = customer("ann")
+    for (given, shown) in [
+      ("2020-06-01T02:00:00.000001+02:00", "2020-06-01T00:00:00.000001Z"),
+      ("0000-01-01T00:00:00Z", "0000-01-01T00:00:00.000Z"),
+      ("0000-01-01T00:00:00+01:00", "-000001-12-31T23:00:00.000Z"),
+    ] {
+      expect ann.post("/orders", dated_body("starts_at", given)).text_at("starts_at") == shown
+    }
   })
 }
 
@@ -60,7 +116,7 @@ test "a mosaic fills in over two passes, and lists both as its sources" with sce
     expect cells_at(partial, "missing") == column(0, [1])
     expect cells_at(partial, "pictures.0.cells") == column(0, [0, 2])
 
-    scenarios.wait(scenarios.day)
+    scenarios.wait(day)
     second = scenes.claim_strip(op, region)
     _ = scenes.report(op, second.text_at("id"), column(0, [1]), image: "tuesday.tif")
     done = ann.get(path)

@@ -1,5 +1,6 @@
 // What the tests of routes share. They run the real server on a simulated network, disk and clock.
 import json
+import time
 import server/scenarios { Reply, TestClient, anonymous, as_user }
 import ./grid { Cell }
 import ./main
@@ -32,9 +33,16 @@ pub fn log_in(name: Str) -> TestClient {
 // Returns these rows of one column of the grid.
 pub fn column(x: Int, rows: [Int]) -> List<Cell> { rows.map(y => Cell { x, y }) }
 
-pub fn place(client: TestClient, cells: [Cell], span_days: Int = 3, priority: Int = 1) -> Reply {
+pub fn place(
+  client: TestClient,
+  cells: [Cell],
+  span_days: Int = 3,
+  priority: Int = 1,
+  starts_at: Moment? = none,
+  ends_at: Moment? = none,
+) -> Reply {
   body = json.object().put("cells", cells).put("span_days", span_days).put("priority", priority)
-  client.post("/orders", body.finish())
+  client.post("/orders", body.put("starts_at", starts_at).put("ends_at", ends_at).finish())
 }
 
 data Forecast is json.Json { x: Int, y: Int, cloud: Int }
@@ -63,6 +71,10 @@ pub fn claim_under_cloud(
 
 pub fn cells_at(reply: Reply, path: Str) -> List<Cell> {
   json.try_decode<List<Cell>>(reply.json_at(path)) else panic("that isn't a list of cells")
+}
+
+pub fn moment_at(reply: Reply, path: Str) -> Moment {
+  time.parse(reply.text_at(path)) else panic("that isn't a time")
 }
 
 pub fn report(client: TestClient, pass_id: Str, clear: [Cell], image: Str = "scene.tif") -> Reply {
