@@ -149,6 +149,7 @@ fn add_shares(edit worths: Map<Cell, Worth>, order: Order, opportunity: Opportun
       == if opportunity.clouds.has(cell) { share(order, cell, opportunity.at) } else { 0 }
   }
 
+  if not order.terms.includes(opportunity.at) { return }
   gaps = order.gaps(opportunity.at)
   for cell in gaps {
     if opportunity.clouds.has(cell) {
@@ -369,7 +370,7 @@ spec fn total_share(orders: SpecMap<RowKey, Order>, cell: Cell, at: Moment) -> I
 }
 
 spec fn share(order: Order, cell: Cell, at: Moment) -> Int {
-  if order.lacks(cell, at) {
+  if order.asks_for(cell, at) {
     order.terms.priority * 1_000_000 / max(order.gap_count(at), 1)
   } else {
     0
@@ -378,7 +379,7 @@ spec fn share(order: Order, cell: Cell, at: Moment) -> Int {
 
 spec fn is_wanted(state: State, cell: Cell, at: Moment) -> Bool {
   any key: RowKey {
-    state.orders.row(key) is some(order) and order.is_open() and order.lacks(cell, at)
+    state.orders.row(key) is some(order) and order.is_open() and order.asks_for(cell, at)
   }
 }
 
@@ -391,8 +392,8 @@ proof fn wanted_has_worth(state: State, cell: Cell, at: Moment) {
   // A region is small enough that each gap gets something.
   prove every entry in entries {
     share(entry.value, cell, at) >= 0
-      and (share(entry.value, cell, at) > 0) == entry.value.lacks(cell, at)
+      and (share(entry.value, cell, at) > 0) == entry.value.asks_for(cell, at)
   }
 
-  prove is_wanted(state, cell, at) == any entry in entries { entry.value.lacks(cell, at) }
+  prove is_wanted(state, cell, at) == any entry in entries { entry.value.asks_for(cell, at) }
 }

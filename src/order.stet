@@ -35,6 +35,13 @@ pub fn Terms.date_problem(self) -> error.Sentence? {
 
 fn Terms.opens_at(self) -> Moment { max(@placed_at, @starts_at else @placed_at) }
 
+// Whether a pass or a picture of this date is in the order's window.
+pub fn Terms.includes(self, date: Moment) -> Bool {
+  claim result == is_in_window(date, self)
+
+  @opens_at() <= date <= (@ends_at else date)
+}
+
 // The cells that one pass saw clear. `image` is the operator's name for where the pixels are.
 pub data Picture { pass_id: Text, satellite: Text, image: Text, taken_at: Moment, cells: Set<Cell> }
 
@@ -103,7 +110,7 @@ fn has_no_pass_twice(pictures: [Picture]) -> Bool {
 fn Terms.allows(self, picture: Picture) -> Bool {
   claim result == belongs(picture, self)
 
-  picture.taken_at >= @placed_at and not picture.cells.is_empty() and @region.has_all(picture.cells)
+  @includes(picture.taken_at) and not picture.cells.is_empty() and @region.has_all(picture.cells)
 }
 
 fn makes_mosaic(pictures: [Picture], terms: Terms) -> Bool {
@@ -157,7 +164,7 @@ pub fn Order.can_use(self, picture: Picture) -> Bool {
   claim result == @wants(picture)
 
   @is_open()
-    and picture.taken_at >= @terms.placed_at
+    and @terms.includes(picture.taken_at)
     and @terms.region.has_any(picture.cells)
     and @pictures.all(held => held.pass_id != picture.pass_id)
 }
@@ -435,6 +442,11 @@ pub spec fn Order.lacks(self, cell: Cell, end: Moment) -> Bool {
   @terms.region.has(cell) and not has_fresh(@pictures, cell, end, @terms)
 }
 
+// Whether a pass at this time could give the order a cell that it lacks.
+pub spec fn Order.asks_for(self, cell: Cell, at: Moment) -> Bool {
+  is_in_window(at, @terms) and @lacks(cell, at)
+}
+
 pub spec fn Order.gap_count(self, end: Moment) -> Int {
   @terms.region.keys().count(cell => @lacks(cell, end))
 }
@@ -464,9 +476,15 @@ spec fn counts_each_once(pictures: [Picture]) -> Bool {
   }
 }
 
-// The picture was taken since the order was placed, and has some of its ground and no other.
+pub spec fn is_in_window(date: Moment, terms: Terms) -> Bool {
+  date >= terms.placed_at
+    and not (terms.starts_at is some(start) and date < start)
+    and not (terms.ends_at is some(end) and date > end)
+}
+
+// The picture was taken in the order's window, and has some of its ground and no other.
 spec fn belongs(picture: Picture, terms: Terms) -> Bool {
-  picture.taken_at >= terms.placed_at
+  is_in_window(picture.taken_at, terms)
     and picture.cells.size > 0
     and every cell in picture.cells { terms.region.has(cell) }
 }
@@ -528,7 +546,7 @@ spec fn are_parts_of(parts: [Picture], wholes: [Picture]) -> Bool {
 }
 
 spec fn is_news(picture: Picture, held: [Picture], terms: Terms) -> Bool {
-  picture.taken_at >= terms.placed_at and every other in held { other.pass_id != picture.pass_id }
+  is_in_window(picture.taken_at, terms) and every other in held { other.pass_id != picture.pass_id }
 }
 
 spec fn is_covered(pictures: [Picture], end: Moment, terms: Terms) -> Bool {

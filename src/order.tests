@@ -75,6 +75,21 @@ test "a picture counts once, and not if it's elsewhere or older than the order" 
   expect order.is_open() and order.sources() == [("a", [0])]
 }
 
+test "a picture counts at either end of the window, and not outside it" {
+  var order = Order(Terms { ..new_order().terms, starts_at: at_hour(5), ends_at: at_hour(9) })
+  order.receive("early", at_hour(5) - 1us, [0, 1, 2])
+  order.receive("late", at_hour(9) + 1us, [0, 1, 2])
+  order.receive("first", at_hour(5), [0])
+  order.receive("last", at_hour(9), [1])
+  expect order.is_open() and order.sources() == [("last", [1]), ("first", [0])]
+}
+
+test "a window that starts in the past still runs from the order's placing" {
+  var order = Order(Terms { ..new_order().terms, starts_at: at_hour(-5) })
+  order.receive("early", at_hour(0) - 1us, [0, 1, 2])
+  expect order.pictures.is_empty()
+}
+
 test "a finished mosaic doesn't change" {
   var order = new_order()
   order.receive("a", at_hour(1), [0, 1, 2])
