@@ -270,7 +270,11 @@ pub fn deliver(
 }
 
 fn rough_bytes(order: Order) -> Int {
-  8 * order.terms.region.size + order.pictures.sum(picture => 700 + 8 * picture.cells.size)
+  8 * order.terms.region.size + picture_bytes(order.pictures) + picture_bytes(order.best_partial)
+}
+
+fn picture_bytes(pictures: [Picture]) -> Int {
+  pictures.sum(picture => 700 + 8 * picture.cells.size)
 }
 
 // Retires an order's old pictures, but first gives them their chance with any that are on the way.

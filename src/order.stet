@@ -1,4 +1,6 @@
 // One customer's order, and the clear pictures that it collects until they make a mosaic.
+part partial
+
 import error
 import server/store
 import ./grid { Cell }
@@ -48,15 +50,20 @@ pub data Picture { pass_id: Text, satellite: Text, image: Text, taken_at: Moment
 // Pictures are kept newest first. An open order may have several of one cell, since a report that
 // comes late may fit with an older one and not the newest. A complete order keeps only its mosaic's
 // sources.
+//
+// An order that has an end also keeps its best partial mosaic so far, until it's complete. That has
+// its own copy of each source, which retiring or dropping a picture leaves alone.
 pub type Order {
   pub readonly terms: Terms,
   pub readonly pictures: List<Picture> = [],
   pub readonly retired_count: Int = 0,
   pub readonly completed_at: Moment? = none,
+  pub readonly best_partial: List<Picture> = [],
 }
   claim counts_each_once(@pictures)
   claim every picture in @pictures { belongs(picture, @terms) }
   claim if @completed_at is not none { is_mosaic(@pictures, @terms) }
+  claim is_partial_mosaic(@best_partial, @terms)
 
 pub Order is store.Row, Equal
 
@@ -67,28 +74,31 @@ pub data SavedOrder {
   pictures: List<Picture> = [],
   retired_count: Int = 0,
   completed_at: Moment? = none,
+  best_partial: List<Picture> = [],
 }
 
 pub Order is StandIn {
   fn stand_in(self) -> SavedOrder {
-    Order { terms, pictures, retired_count, completed_at } = self
-    SavedOrder { terms, pictures, retired_count, completed_at }
+    Order { terms, pictures, retired_count, completed_at, best_partial } = self
+    SavedOrder { terms, pictures, retired_count, completed_at, best_partial }
   }
 
   fn from_stand_in(take saved: SavedOrder) -> Order? {
-    SavedOrder { terms, pictures, retired_count, completed_at } = take saved
-    if not has_no_pass_twice(pictures) or not pictures.all(held => terms.allows(held)) {
-      return none
-    }
-
+    SavedOrder { terms, pictures, retired_count, completed_at, best_partial } = take saved
+    if not terms.allows_all(pictures) or not terms.allows_all(best_partial) { return none }
+    if not fit_together(best_partial, terms) { return none }
     if completed_at is not none and not makes_mosaic(pictures, terms) { return none }
-    Order { terms, pictures, retired_count, completed_at }
+    Order { terms, pictures, retired_count, completed_at, best_partial }
   }
 }
 
 // No order that the server could have saved is refused, or read as another.
 pub proof fn reads_back(order: Order) {
   claim identical(Order.from_stand_in(order.stand_in()), some(order))
+}
+
+fn Terms.allows_all(self, pictures: [Picture]) -> Bool {
+  has_no_pass_twice(pictures) and pictures.all(picture => @allows(picture))
 }
 
 fn has_no_pass_twice(pictures: [Picture]) -> Bool {
@@ -117,6 +127,13 @@ fn makes_mosaic(pictures: [Picture], terms: Terms) -> Bool {
   proved require every picture in pictures { belongs(picture, terms) }
   claim result == is_mosaic(pictures, terms)
 
+  fit_together(pictures, terms) and terms.left_out_of(pictures).is_empty()
+}
+
+fn fit_together(pictures: [Picture], terms: Terms) -> Bool {
+  proved require every picture in pictures { belongs(picture, terms) }
+  claim result == (overlap_nowhere(pictures, terms) and are_within_span(pictures, terms))
+
   var covered = Set<Cell>()
   for at, picture in pictures {
     invariant every cell: Cell {
@@ -127,9 +144,11 @@ fn makes_mosaic(pictures: [Picture], terms: Terms) -> Bool {
     covered.add_all(picture.cells)
   }
 
-  end = pictures.map(picture => picture.taken_at).max() else terms.placed_at
-  covered.has_all(terms.region) and pictures.all(picture => terms.fits(picture, end))
+  end = end_of(pictures) else return true
+  pictures.all(picture => terms.fits(picture, end))
 }
+
+fn end_of(pictures: [Picture]) -> Moment? { pictures.map(picture => picture.taken_at).max() }
 
 pub fn Order.new(take terms: Terms) -> Order {
   claim result.is_open() and result.pictures.is_empty()
@@ -175,8 +194,7 @@ pub fn Order.credit(edit self, picture: Picture, now: Moment) {
 
   if not @can_use(picture) { return }
   part = Picture { ..picture, cells: @terms.region.intersection(picture.cells) }
-  place = @pictures.find_where(held => held.taken_at <= picture.taken_at) else @pictures.size
-  @pictures.insert(place, part)
+  insert_by_date(edit @pictures, part)
   prove every last in @pictures {
     if is_covered(@pictures, last.taken_at, @terms)
         and not is_fresh(picture, last.taken_at, @terms) {
@@ -192,9 +210,16 @@ pub fn Order.credit(edit self, picture: Picture, now: Moment) {
   if @end_of_mosaic_with(picture) is some(end) {
     @pictures = sources(@pictures, @terms, end)
     @completed_at = now
+    @best_partial = []
   } else {
+    if @terms.ends_at is not none { improve(edit @best_partial, @pictures, part, @terms) }
     thin(edit @pictures, picture.cells, @terms)
   }
+}
+
+fn insert_by_date(edit pictures: List<Picture>, take picture: Picture) {
+  place = pictures.find_where(held => held.taken_at <= picture.taken_at) else pictures.size
+  pictures.insert(place, picture)
 }
 
 // A cell's picture is never needed if it lies between two others that are within the span of each
@@ -491,7 +516,12 @@ spec fn belongs(picture: Picture, terms: Terms) -> Bool {
 
 // Every cell has exactly one source, and no two sources are further apart than the span.
 spec fn is_mosaic(pictures: [Picture], terms: Terms) -> Bool {
-  every cell in terms.region { source_count(pictures, cell) == 1 } and every a in pictures {
+  every cell in terms.region { source_count(pictures, cell) == 1 }
+    and are_within_span(pictures, terms)
+}
+
+spec fn are_within_span(pictures: [Picture], terms: Terms) -> Bool {
+  every a in pictures {
     every b in pictures {
       a.taken_at.micros() - b.taken_at.micros() <= span_micros(terms)
     }

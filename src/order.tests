@@ -13,8 +13,10 @@ fn Order.receive(edit self, pass_id: Str, taken_at: Moment, rows: [Int]) {
   @credit(Picture { pass_id, satellite: "s", image: "i", taken_at, cells: cells(rows) }, taken_at)
 }
 
-fn Order.sources(self) -> List<(Text, List<Int>)> {
-  @pictures.map(picture => (copy picture.pass_id, picture.cells.map(cell => Int(cell.y)).sorted()))
+fn Order.sources(self) -> List<(Text, List<Int>)> { rows_by_pass(@pictures) }
+
+fn rows_by_pass(pictures: [Picture]) -> List<(Text, List<Int>)> {
+  pictures.map(picture => (copy picture.pass_id, picture.cells.map(cell => Int(cell.y)).sorted()))
 }
 
 test "an order is complete once every cell is clear, and takes each from its newest picture" {
@@ -140,6 +142,103 @@ test "an order completes just when one picture can be picked for each cell withi
     // No cell has three pictures within the span, whichever order they came in.
     held = order.pictures.filter(picture => picture.cells.has_any(cells([row])))
     for at in 2..held.size { expect held[at - 2].taken_at - held[at].taken_at > 48h }
+  }
+}
+
+// An order for four cells within two days, which ends long after these tests do.
+fn dated_order() -> Order {
+  Order(Terms { ..new_order().terms, region: cells([0, 1, 2, 3]), ends_at: at_hour(8_000) })
+}
+
+fn Order.best(self) -> List<(Text, List<Int>)> { rows_by_pass(@best_partial) }
+
+test "the best partial mosaic has the most cells, and of equal ones ends latest" {
+  var order = dated_order()
+  order.receive("a", at_hour(0), [0, 1])
+  order.receive("b", at_hour(48) + 1us, [2])
+  expect order.best() == [("a", [0, 1])]
+
+  order.receive("c", at_hour(60), [3])
+  expect order.best() == [("c", [3]), ("b", [2])]
+}
+
+test "a retired picture stays in the best partial mosaic, but completes nothing" {
+  var order = dated_order()
+  order.receive("a", at_hour(0), [0, 1, 2])
+  order.retire(at_hour(72))
+  order.receive("b", at_hour(48), [3])
+  expect order.is_open() and order.retired_count == 1 and order.sources() == [("b", [3])]
+  expect order.best().has(("a", [0, 1, 2]))
+}
+
+test "a dropped picture stays in the best partial mosaic, even when a late one joins it" {
+  var order = dated_order()
+  order.receive("a", at_hour(0), [0])
+  for hour in [40, 45, 50] { order.receive("{hour}", at_hour(hour), [1]) }
+  expect order.sources() == [("50", [1]), ("40", [1]), ("a", [0])]
+  expect order.best() == [("45", [1]), ("a", [0])]
+
+  order.receive("late", at_hour(30), [2])
+  expect order.best() == [("45", [1]), ("late", [2]), ("a", [0])]
+}
+
+test "a late picture can make an earlier span the best" {
+  var order = dated_order()
+  order.receive("a", at_hour(0), [0])
+  order.receive("b", at_hour(47), [1])
+  order.receive("c", at_hour(60), [2])
+  order.receive("late", at_hour(46), [2])
+  expect order.best() == [("b", [1]), ("late", [2]), ("a", [0])]
+}
+
+test "only an unfinished order with an end keeps a partial mosaic" {
+  var undated = new_order(), finished = dated_order()
+  undated.receive("a", at_hour(0), [0])
+  finished.receive("a", at_hour(0), [0])
+  finished.receive("b", at_hour(1), [1, 2, 3])
+  expect undated.best_partial.is_empty() and finished.best_partial.is_empty()
+}
+
+test "an order keeps only a few pictures, however long its window" {
+  var order = dated_order()
+  for hour in 0..8_000 {
+    order.retire(at_hour(hour))
+    order.receive("{hour}", at_hour(hour), [hour % 3])
+    expect order.pictures.size <= 12 and order.best_partial.size <= 3
+  }
+}
+
+// Tries every span, with every picture. A shot is a day and a row, and its place is its pass's id.
+fn best_of_all(shots: [(Day, Row)]) -> List<(Text, List<Int>)> {
+  var best = List<Int>()
+  for last_day in 0..=7 {
+    fitting = List
+      .filled_by(shots.size, at => at)
+      .filter(at => last_day - 2 <= shots[at].0 <= last_day)
+      .sorted_by(at => (-shots[at].0, -at))
+    newest = fitting.filter(at => fitting.first_where(other => shots[other].1 == shots[at].1) == at)
+    if newest.size >= best.size { best = newest }
+  }
+
+  best.map(at => ("{at}", [Int(shots[at].1)]))
+}
+
+test "the best partial mosaic is the best of all the pictures, whichever order they come in" (
+  drawn: List<(Day, Row)>,
+  is_in_order: Bool,
+) {
+  shots = if is_in_order { drawn.sorted_by(shot => shot.0) } else { copy drawn }
+  var order = Order(Terms { ..dated_order().terms, region: cells([0, 1, 2, 3, 4]) })
+  for number, (day, row) in shots {
+    if is_in_order { order.retire(at_hour(24 * day)) }
+    order.receive("{number}", at_hour(24 * day), [row])
+    (found, expected) = (order.best(), best_of_all(shots[..number + 1]))
+    expect found.flat_map(it => it.1).sorted() == expected.flat_map(it => it.1).sorted()
+
+    // After a late picture, a cell may have an older source in place of one that was dropped.
+    if is_in_order or expected.all(source => order.sources().has(source)) {
+      expect found == expected
+    }
   }
 }
 
