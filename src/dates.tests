@@ -1,8 +1,10 @@
 // Orders with dates, on the whole server. Each is placed shortly before hour 0.
 import time
-import server/scenarios { Reply, TestClient, wait }
+import server/scenarios { Reply, TestClient, kill, start, wait }
 import ./grid { Cell }
-import ./scenes { cells_at, claim_strip, column, customer, operator, report, with_server }
+import ./scenes {
+  cells_at, claim_strip, column, customer, log_in, moment_at, operator, report, with_server,
+}
 
 // A scene begins an hour before hour 0.
 fn hour(number: Int) -> Moment {
@@ -30,6 +32,21 @@ fn place(
 fn claim_for(op: TestClient, cells: [Cell], at: Moment) -> Reply {
   if Clock.now() < at - 1h { wait_until(at - 1h) }
   claim_strip(op, cells, at: at)
+}
+
+// Claims just these cells for an hour, reports them clear a minute after it, and returns the pass's
+// id.
+fn picture(op: TestClient, cells: [Cell], at: Int) -> Text {
+  id = claim_for(op, cells, hour(at)).text_at("id")
+  wait_until(hour(at) + 1m)
+  expect report(op, id, cells).status() == 200
+  id
+}
+
+fn sources(order: Reply) -> List<(Text, List<Cell>)> {
+  List.filled_by(order.int_at("sources.size"), at => {
+    (order.text_at("sources.{at}.pass_id"), cells_at(order, "sources.{at}.cells"))
+  })
 }
 
 fn delete_pass(op: TestClient, claimed: Reply) {
@@ -70,6 +87,12 @@ test "a picture serves only the orders whose window it was taken in" with scenar
     for order in [ann.get(q), ann.get(r)] {
       expect order.text_at("status") == "open" and order.int_at("pictures.size") == 0
     }
+
+    wait_until(hour(36))
+    ended = ann.get(r)
+    expect ended.text_at("status") == "expired" and moment_at(ended, "expired_at") == hour(35)
+    expect sources(ended).is_empty() and cells_at(ended, "missing") == region
+    expect ann.get(q).text_at("status") == "open"
   })
 }
 
@@ -82,5 +105,83 @@ test "an order outweighs no other before its window" with scenarios {
     expect cells_at(early, "strip") == undated
     delete_pass(op, early)
     expect cells_at(claim_for(op, later + undated, hour(48)), "strip") == later
+  })
+}
+
+test "an expired order's sources may have been retired, and outlast their passes" with scenarios {
+  with_server(() => {
+    (ann, op) = (customer("ann"), operator("op"))
+    path = place(ann, column(0, [0, 1, 2, 3]), until: 240)
+    a = picture(op, column(0, [0, 1]), 2)
+    b = picture(op, column(0, [2]), 26)
+    c = picture(op, column(0, [3]), 230)
+    wait_until(hour(263))
+    open = ann.get(path)
+    expect open.text_at("status") == "open" and open.int_at("retired_count") == 2
+    expect open.int_at("pictures.size") == 1 and open.text_at("pictures.0.pass_id") == c
+    expect not open.contains("sources") and not open.contains("expired_at")
+
+    wait_until(hour(265))
+    ended = ann.get(path)
+    expect ended.text_at("status") == "expired" and ended.int_at("retired_count") == 2
+    expect sources(ended) == [(b, column(0, [2])), (a, column(0, [0, 1]))]
+    expect cells_at(ended, "missing") == column(0, [3])
+    expect not ended.contains("pictures") and not ended.contains("completed_at")
+    expect claim_strip(op, column(0, [0, 1, 2, 3])).status() == 204
+
+    kill()
+    start([])
+    expect ann.get(path).body == ended.body
+    wait_until(hour(1_100))
+    expect log_in("op").get("/passes").int_at("passes.size") == 0
+    expect log_in("ann").get(path).body == ended.body
+  })
+}
+
+test "a late report counts towards the best mosaic, and of equal ones the latest wins"
+    with scenarios {
+  with_server(() => {
+    (ann, op) = (customer("ann"), operator("op"))
+    first = place(ann, column(0, [0, 1, 2, 3]), until: 32)
+    second = place(ann, column(7, [0, 1]), until: 32)
+    a = picture(op, column(0, [0, 1]), 2)
+    _ = picture(op, column(7, [0]), 3)
+    c = claim_for(op, column(0, [2]), hour(22)).text_at("id")
+    d = picture(op, column(7, [1]), 30)
+    _ = picture(op, column(0, [3]), 32)
+    wait_until(hour(45))
+    _ = report(op, c, column(0, [2]))
+
+    wait_until(hour(57))
+    expect [first, second].all(path => ann.get(path).text_at("status") == "expired")
+    expect sources(ann.get(first)) == [(c, column(0, [2])), (a, column(0, [0, 1]))]
+    expect cells_at(ann.get(first), "missing") == column(0, [3])
+    expect sources(ann.get(second)) == [(d, column(7, [1]))]
+    expect cells_at(ann.get(second), "missing") == column(7, [0])
+  })
+}
+
+test "an order counts towards the quota before its window, and not once it has expired"
+    with scenarios {
+  with_server(() => {
+    (ann, bo, large) = (customer("ann"), customer("bo"), column(0, List.filled_by(2_500, y => y)))
+    path = place(ann, large, until: 1)
+    for _ in 1..40 { _ = place(ann, large, from: 500) }
+    wait_until(hour(24))
+    expect scenes.place(ann, column(1, [0])).status() == 409
+
+    kill()
+    wait_until(hour(26))
+    start([])
+    wait(5s)
+    list = ann.get("/orders")
+    expect List.filled_by(40, at => list.text_at("orders.{at}.status")).find("open") == 1
+    expect list.body.count(`"status":"expired"`) == 1
+    expect moment_at(list, "orders.0.expired_at") == hour(25)
+    expect moment_at(ann.get(path), "expired_at") == hour(25)
+    expect scenes.place(ann, column(1, [0])).status() == 201
+
+    expect bo.get(path).status() == 404 and bo.delete(path).status() == 404
+    expect ann.delete(path).status() == 204
   })
 }

@@ -277,8 +277,9 @@ fn picture_bytes(pictures: [Picture]) -> Int {
   pictures.sum(picture => 700 + 8 * picture.cells.size)
 }
 
-// Retires an order's old pictures, but first gives them their chance with any that are on the way.
-pub fn retire_pictures(edit state: State, key: RowKey, now: Moment) {
+// Retires an order's old pictures, or ends it if its time has run out, but first credits it with
+// any pictures that are on the way.
+pub fn age_order(edit state: State, key: RowKey, now: Moment) {
   claim identical(state.passes, old state.passes)
   claim state.orders.differs_only_at(old state.orders, key)
   claim state.orders.row(key) is some(order)
@@ -314,8 +315,13 @@ pub fn retire_pictures(edit state: State, key: RowKey, now: Moment) {
     if order.terms.is_past(delivery.picture, now) { past_ids.push(row.key()) }
   }
 
-  order.retire(now)
+  order.age(now)
+  is_open = order.is_open()
   state.orders.put(key, order)
+
+  // A closed order takes nothing more, so it can stay in line. Rewriting a long line for each of
+  // many orders that expire together would hold up other changes.
+  if not is_open { return }
 
   // After a long outage those may be retired too, and mustn't then be credited a second time.
   for pass_id in past_ids {

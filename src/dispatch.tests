@@ -116,7 +116,7 @@ test "a picture isn't retired while the one that finishes its mosaic is on the w
   _ = settle(edit state, ("op", "second"), clear_rows([1]), Moment.epoch(), budget: 1)
   expect state.open_count() == 1
 
-  retire_pictures(edit state, ("ann", "a"), Moment.epoch() + 100h)
+  age_order(edit state, ("ann", "a"), Moment.epoch() + 100h)
   expect state.open_count() == 0
 
   state.deliver_more("second")
@@ -132,9 +132,9 @@ test "a picture that's still on the way after a long outage is retired only once
   _ = settle(edit state, ("op", "second"), clear_rows([1]), Moment.epoch(), budget: 1)
 
   later = Moment.epoch() + 100h
-  for id in ["a", "b"] { retire_pictures(edit state, ("ann", id), later) }
+  for id in ["a", "b"] { age_order(edit state, ("ann", id), later) }
   state.deliver_more("second")
-  retire_pictures(edit state, ("ann", "a"), later)
+  age_order(edit state, ("ann", "a"), later)
   expect state.orders.all().values().map(order => order.retired_count) == [2, 2]
 }
 
@@ -163,9 +163,7 @@ fn open_after(steps: [Step], budget: Int) -> List<Bool> {
       :wait_two_days => {
         now += 48h
         for key, order in state.orders.all().to_map() {
-          if order.next_retirement() is some(due) and due <= now {
-            retire_pictures(edit state, key, now)
-          }
+          if order.next_retirement() is some(due) and due <= now { age_order(edit state, key, now) }
         }
       }
     }

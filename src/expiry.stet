@@ -11,7 +11,7 @@ pub fn add_jobs(edit router: http.Router<Text>) {
   })
 
   router.background(() => {
-    jobs.when_due(database, s => s.orders.times(it => it.retires), retire_pictures)
+    jobs.when_due(database, s => s.orders.times(it => it.ages), age_order)
   })
 
   router.background(() => {
@@ -19,8 +19,8 @@ pub fn add_jobs(edit router: http.Router<Text>) {
   })
 }
 
-fn retire_pictures(edit state: State, edit tx: Tx, key: RowKey) {
-  dispatch.retire_pictures(edit state, key, tx.now)
+fn age_order(edit state: State, edit tx: Tx, key: RowKey) {
+  dispatch.age_order(edit state, key, tx.now)
 }
 
 fn go_on_delivering(edit state: State, edit tx: Tx, pass_id: Str) {

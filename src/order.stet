@@ -52,13 +52,15 @@ pub data Picture { pass_id: Text, satellite: Text, image: Text, taken_at: Moment
 // sources.
 //
 // An order that has an end also keeps its best partial mosaic so far, until it's complete. That has
-// its own copy of each source, which retiring or dropping a picture leaves alone.
+// its own copy of each source, which retiring or dropping a picture leaves alone. An expired order
+// keeps only that.
 pub type Order {
   pub readonly terms: Terms,
   pub readonly pictures: List<Picture> = [],
   pub readonly retired_count: Int = 0,
   pub readonly completed_at: Moment? = none,
   pub readonly best_partial: List<Picture> = [],
+  pub readonly expired_at: Moment? = none,
 }
   claim counts_each_once(@pictures)
   claim every picture in @pictures { belongs(picture, @terms) }
@@ -75,20 +77,22 @@ pub data SavedOrder {
   retired_count: Int = 0,
   completed_at: Moment? = none,
   best_partial: List<Picture> = [],
+  expired_at: Moment? = none,
 }
 
 pub Order is StandIn {
   fn stand_in(self) -> SavedOrder {
-    Order { terms, pictures, retired_count, completed_at, best_partial } = self
-    SavedOrder { terms, pictures, retired_count, completed_at, best_partial }
+    Order { terms, pictures, retired_count, completed_at, best_partial, expired_at } = self
+    SavedOrder { terms, pictures, retired_count, completed_at, best_partial, expired_at }
   }
 
   fn from_stand_in(take saved: SavedOrder) -> Order? {
-    SavedOrder { terms, pictures, retired_count, completed_at, best_partial } = take saved
+    SavedOrder { terms, pictures, retired_count, completed_at, best_partial, expired_at } =
+      take saved
     if not terms.allows_all(pictures) or not terms.allows_all(best_partial) { return none }
     if not fit_together(best_partial, terms) { return none }
     if completed_at is not none and not makes_mosaic(pictures, terms) { return none }
-    Order { terms, pictures, retired_count, completed_at, best_partial }
+    Order { terms, pictures, retired_count, completed_at, best_partial, expired_at }
   }
 }
 
@@ -156,7 +160,7 @@ pub fn Order.new(take terms: Terms) -> Order {
   Order { terms }
 }
 
-pub fn Order.is_open(self) -> Bool { @completed_at is none }
+pub fn Order.is_open(self) -> Bool { @completed_at is none and @expired_at is none }
 
 // Returns the cells that a mosaic whose last picture is taken at `end` would still lack.
 pub fn Order.gaps(self, end: Moment) -> Set<Cell> {
@@ -403,7 +407,7 @@ pub fn Order.next_retirement(self) -> Moment? {
 
 // Drops an open order's pictures that have grown too old.
 pub fn Order.retire(edit self, now: Moment) {
-  claim identical(@terms, old @terms) and @completed_at == old @completed_at
+  claim identical(self, Order { ..old self, pictures: @pictures, retired_count: @retired_count })
   claim if not @is_open() { identical(self, old self) }
   claim if @is_open() {
     identical(@pictures, (old @pictures).filter(picture => not is_too_old(picture, now, @terms)))
@@ -424,6 +428,29 @@ pub fn Order.retire(edit self, now: Moment) {
   held_count = @pictures.size
   @pictures.retain(picture => not @terms.is_past(picture, now))
   @retired_count += held_count - @pictures.size
+}
+
+// An order outlasts its window by as long as a report may take, since a pass that flew in time
+// could still finish it.
+fn Terms.expires_at(self) -> Moment? { @ends_at.map(end => end + pass.report_window) }
+
+// Returns when the order next has a picture to retire, or expires.
+pub fn Order.next_due(self) -> Moment? {
+  if not @is_open() { return none }
+  expires_at = @terms.expires_at() else return @next_retirement()
+  min(@next_retirement() else expires_at, expires_at)
+}
+
+// Retires an open order's old pictures, and ends it if its time has run out.
+pub fn Order.age(edit self, now: Moment) {
+  if @is_open() and @terms.expires_at() is some(expires_at) and expires_at <= now {
+    // It ends just as it would have on time, however late this is.
+    @retire(expires_at)
+    @pictures = []
+    @expired_at = expires_at
+  } else {
+    @retire(now)
+  }
 }
 
 pub spec fn Order.wants(self, picture: Picture) -> Bool {
@@ -450,6 +477,7 @@ pub spec fn Order.is_credited(self, before: Order, picture: Picture) -> Bool {
 
   identical(@terms, before.terms)
     and @retired_count == before.retired_count
+    and @expired_at is none
     and was_seen
     and has_gained
     and (before.is_stuck() or not @is_stuck())

@@ -208,6 +208,27 @@ test "an order keeps only a few pictures, however long its window" {
   }
 }
 
+test "an order expires a day after its end, with its count of retired pictures as it was then" {
+  var order = Order(Terms { ..dated_order().terms, ends_at: at_hour(50) })
+  expect order.next_due() == at_hour(74)
+  order.receive("a", at_hour(0), [0])
+  order.receive("b", at_hour(3), [1])
+  expect order.next_due() == at_hour(72)
+  if each(false, true) {
+    order.age(at_hour(74) - 1us)
+    expect order.is_open() and order.next_due() == at_hour(74)
+  }
+
+  order.age(at_hour(each(74, 500)))
+  expect order.expired_at == at_hour(74) and order.retired_count == 1 and order.next_due() is none
+  expect order.best() == [("b", [1]), ("a", [0])]
+
+  expired = copy order
+  order.receive("c", at_hour(4), [0, 1, 2, 3])
+  order.age(at_hour(600))
+  expect order == expired
+}
+
 // Tries every span, with every picture. A shot is a day and a row, and its place is its pass's id.
 fn best_of_all(shots: [(Day, Row)]) -> List<(Text, List<Int>)> {
   var best = List<Int>()

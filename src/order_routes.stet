@@ -26,10 +26,10 @@ data NewOrder is Json {
   ends_at: Moment?,
 }
 
-pub type Status = open | complete
+pub type Status = open | complete | expired
 
 fn status_of(order: Order) -> Status {
-  if order.is_open() { :open } else { :complete }
+  if order.is_open() { :open } else if order.completed_at is none { :expired } else { :complete }
 }
 
 pub data PictureView {
@@ -40,7 +40,8 @@ pub data PictureView {
   cells: List<Cell>,
 }
 
-// An open order has `missing` and `pictures`. A complete one has `completed_at` and `sources`.
+// An open order has `missing` and `pictures`. A complete one has `completed_at` and `sources`. An
+// expired one has `expired_at`, `sources` and `missing`.
 pub data OrderView is Json {
   id: Text,
   status: Status,
@@ -50,6 +51,7 @@ pub data OrderView is Json {
   starts_at: Moment?,
   ends_at: Moment?,
   completed_at: Moment?,
+  expired_at: Moment?,
   cells: List<Cell>,
   missing: List<Cell>?,
   pictures: List<PictureView>?,
@@ -59,18 +61,27 @@ pub data OrderView is Json {
 
 fn view(id: Str, order: Order, now: Moment) -> OrderView {
   Terms { region, span_days, priority, placed_at, starts_at, ends_at } = order.terms
-  pictures = order.pictures.map(picture_view)
+  status = status_of(order)
+  shown = if status is :expired { order.best_partial } else { order.pictures }
+  pictures = shown.map(picture_view)
+  missing: Set<Cell>? = match status {
+    :open => order.gaps(now)
+    :complete => none
+    :expired => order.terms.left_out_of(order.best_partial)
+  }
+
   OrderView {
     id,
-    status: status_of(order),
+    status,
     span_days,
     priority,
     placed_at,
     starts_at,
     ends_at,
     completed_at: order.completed_at,
+    expired_at: order.expired_at,
     cells: region.keys().sorted(),
-    missing: if order.is_open() { order.gaps(now).keys().sorted() } else { none },
+    missing: missing.map(cells => cells.keys().sorted()),
     pictures: if order.is_open() { pictures } else { none },
     sources: if order.is_open() { none } else { pictures },
     retired_count: order.retired_count,
@@ -115,6 +126,7 @@ data OrderSummary is Json {
   placed_at: Moment,
   starts_at: Moment?,
   ends_at: Moment?,
+  expired_at: Moment?,
   cell_count: Int,
 }
 
@@ -127,6 +139,7 @@ fn summary(id: Str, order: Order) -> OrderSummary {
     placed_at: order.terms.placed_at,
     starts_at: order.terms.starts_at,
     ends_at: order.terms.ends_at,
+    expired_at: order.expired_at,
     cell_count: order.terms.region.size,
   }
 }

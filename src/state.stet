@@ -12,14 +12,14 @@ pub type RowKey = (Text, Text)
 pub data OrderIndexes {
   is_open: store.Index<Bool>,
   open_cells: store.Index<Text>,  // by customer
-  retires: store.Due,
+  ages: store.Due,
 }
 
 pub OrderIndexes is store.Indexes<RowKey, Order> {
   fn add_keys(edit self, key: RowKey, order: Order) {
     @is_open.add_amount(order.is_open(), order.terms.region.size)
     if order.is_open() { @open_cells.add_amount(key.0, order.terms.region.size) }
-    @retires.add(order.next_retirement())
+    @ages.add(order.next_due())
   }
 }
 
@@ -112,10 +112,10 @@ pub State is saved_state.Stored {
     proved require kept_only_own_passes
 
     mosaics_last = orders.all_changes(before.orders, (_, old_order, new_order) => {
-      new_order is none or old_order?.completed_at is none
+      new_order is none or old_order?.is_open() != false
     })
 
-    kept_mosaics_last = tx.keeps_rule("a finished mosaic never changes", mosaics_last)
+    kept_mosaics_last = tx.keeps_rule("a complete or expired order never changes", mosaics_last)
     proved require kept_mosaics_last
 
     reports_last = passes.all_changes(before.passes, (_, old_pass, new_pass) => {

@@ -73,6 +73,20 @@ test "a finished mosaic never changes" {
   expect is_allowed(before, "ann", state => state.orders.remove(("ann", "1")))
 }
 
+test "an expired order never changes, and isn't open in a quota" {
+  ending = Order(Terms { ..small_order().terms, ends_at: Moment.epoch() + 1h })
+  var before = State {}, expired = copy ending
+  expired.age(Moment.epoch() + 25h)
+  before.orders.insert(("ann", "1"), expired)
+  expect not is_allowed(before, "ann", state => state.orders.put(("ann", "1"), ending))
+  expect is_allowed(before, "ann", state => state.orders.remove(("ann", "1")))
+
+  for owner in ["a", "b", "c", "d"] { add_orders(edit before, owner, 2_000, 50) }
+  add_orders(edit before, "e", 1, 50)
+  expect is_allowed(before, "ann", state => add_orders(edit state, "ann", 1_999, 50))
+  expect not is_allowed(before, "ann", state => add_orders(edit state, "ann", 2_000, 1))
+}
+
 test "a pass is reported only once" {
   var before = State {}
   reported = Pass { ..small_pass(), status: :reported(Report { image: "i", clear: Set() }) }
