@@ -1,4 +1,5 @@
 // Orders with dates, on the whole server. Each is placed shortly before hour 0.
+import tasks
 import time
 import server/scenarios { Reply, TestClient, kill, start, wait }
 import ./grid { Cell }
@@ -183,5 +184,26 @@ test "an order counts towards the quota before its window, and not once it has e
 
     expect bo.get(path).status() == 404 and bo.delete(path).status() == 404
     expect ann.delete(path).status() == 204
+  })
+}
+
+test "whatever fails, an order is completed by a last report just when that's saved"
+    with scenarios {
+  set_time_limit(120s)
+  with_server(() => {
+    (ann, op, region) = (customer("ann"), operator("op"), column(0, [0, 1]))
+    path = place(ann, region, until: 2)
+    first = picture(op, column(0, [0]), 1)
+    last = claim_for(op, column(0, [1]), hour(2)).text_at("id")
+    wait_until(hour(26) - each(1s, 1ms, 0s))
+    statuses = simulate(() => tasks.map_index(2, _ => report(op, last, column(0, [1])).end))
+
+    wait(2m)
+    is_saved = op.get("/passes/{last}").text_at("status") == "reported"
+    if statuses.any(end => end is :status(200)) { expect is_saved }
+    order = ann.get(path)
+    expect order.text_at("status") == if is_saved { "complete" } else { "expired" }
+    expect sources(order).map(source => copy source.0)
+      == if is_saved { [last, first] } else { [first] }
   })
 }

@@ -1,8 +1,15 @@
 import ./order { Order, Terms }
 
-fn State.add_order(edit self, id: Str, x: Int, rows: [Int], priority: Int = 1) {
+fn State.add_order(
+  edit self,
+  id: Str,
+  x: Int,
+  rows: [Int],
+  priority: Int = 1,
+  ends_at: Moment? = none,
+) {
   region = Set.of(rows.map(y => Cell { x, y }))
-  terms = Terms { region, span_days: 3, priority, placed_at: Moment.epoch() }
+  terms = Terms { region, span_days: 3, priority, placed_at: Moment.epoch(), ends_at }
   @orders.insert(("ann", id), Order(terms))
 }
 
@@ -138,15 +145,33 @@ test "a picture that's still on the way after a long outage is retired only once
   expect state.orders.all().values().map(order => order.retired_count) == [2, 2]
 }
 
+test "an order doesn't expire before it's credited with the reports that are on the way" {
+  var state = State {}
+  ends_at = Moment.epoch() + 1h
+  for id in ["a", "b", "c"] {
+    state.add_order(id, 0, if id == "a" { [0, 1] } else { [0] }, ends_at: ends_at)
+  }
+
+  state.see([0], budget: 1)
+  for id in ["a", "b"] { age_order(edit state, ("ann", id), ends_at + 24h) }
+  ended = state.orders.all().values()
+  expect ended.map(order => order.expired_at) == [ends_at + 24h, none, none]
+  expect ended[0].best_partial.size == 1 and state.open_count() == 0
+
+  for _ in 0..2 { state.deliver_more("0") }
+  expect state.orders.all().values() == ended and state.deliveries.size() == 0
+}
+
 type Row = Int where 0 <= it <= 2
 type Step = report(Row) | deliver | wait_two_days
 
-// Returns which orders are open in the end. A delivery goes on only when a step says so, so it may
+// Returns how each order ends: whether it's open, whether it's complete, and what its best partial
+// mosaic lacks. A delivery goes on only when a step says so, so it may
 // fall far behind, as in an outage.
-fn open_after(steps: [Step], budget: Int) -> List<Bool> {
+fn outcomes(steps: [Step], ends_at: Moment?, budget: Int) -> List<(Bool, Bool, Set<Cell>)> {
   var state = State {}, now = Moment.epoch()
   for id in ["a", "b", "c"] {
-    state.add_order(id, 0, if id == "b" { [1, 2] } else { [0, 1] })
+    state.add_order(id, 0, if id == "b" { [1, 2] } else { [0, 1] }, ends_at: ends_at)
   }
 
   for number, step in steps {
@@ -163,20 +188,24 @@ fn open_after(steps: [Step], budget: Int) -> List<Bool> {
       :wait_two_days => {
         now += 48h
         for key, order in state.orders.all().to_map() {
-          if order.next_retirement() is some(due) and due <= now { age_order(edit state, key, now) }
+          if order.next_due() is some(due) and due <= now { age_order(edit state, key, now) }
         }
       }
     }
   }
 
   for rest in state.deliveries.all().values() { deliver(edit state, rest, now) }
-  state.orders.all().values().map(order => order.is_open())
+  state.orders.all().values().map(order => {
+    (order.is_open(), order.completed_at is not none, order.terms.left_out_of(order.best_partial))
+  })
 }
 
 test "the same orders are finished whether reports are credited at once or in parts" (
   steps: List<Step>,
 ) {
-  expect open_after(steps, budget: 1) == open_after(steps, usual_budget)
+  for ends_at in [none, some(Moment.epoch() + 96h), some(Moment.epoch() + 480h)] {
+    expect outcomes(steps, ends_at, budget: 1) == outcomes(steps, ends_at, usual_budget)
+  }
 }
 
 // Saves a pass that flew over these rows at the start, and reports them all clear.

@@ -1,14 +1,14 @@
-// Starts the server on passes that are already saved, even ones that this version wouldn't save.
+// Starts the server on rows that are already saved, even ones that this version wouldn't save.
 import tasks
 import server/members
 import server/rules
 import server/saved_state
-import server/scenarios { day, minute, start, wait }
+import server/scenarios { day, hour, kill, minute, start, wait }
 import server/store
 import ./access { Role }
 import ./grid { Cell }
 import ./main
-import ./order { Order, Terms }
+import ./order { Order, Picture, Terms }
 import ./pass { Pass }
 import ./scenes { cells_at, claim_strip, column, log_in, operator, report }
 import ./state { Delivery, RowKey }
@@ -30,31 +30,26 @@ Unruled is saved_state.Stored {
 
 const unruled = saved_state.Database<Unruled>.new()
 
-// Saves an operator, and whatever `fill` adds when it's given their id.
-fn save_old_data(fill: fn(edit Unruled, Str)) {
+// Saves a member, and whatever `fill` adds when it's given their id.
+fn save_old_data(role: Role, fill: fn(edit Unruled, Str)) {
   with saved_state.Store = unruled.open() {
-    members.add_admin_from_env(
-      "OPERATOR_NAME",
-      "OPERATOR_PASSWORD",
-      unruled,
-      role: Role.operator.rank,
-    )
-    operator_id = copy unruled.members().list("", 1).items[0].id
-    unruled.change(rules.no_caller(), (state, _) => fill(edit state, operator_id))
+    members.add_admin_from_env("MEMBER_NAME", "MEMBER_PASSWORD", unruled, role: role.rank)
+    member_id = copy unruled.members().list("", 1).items[0].id
+    unruled.change(rules.no_caller(), (state, _) => fill(edit state, member_id))
   }
 }
 
-// Runs a scene on the real server, which starts on the operator "a" and what `fill` adds.
-fn with_old_data(fill: concurrent fn(edit Unruled, Str), scene: fn()) {
+// Runs a scene on the real server, which starts on the member "a" and what `fill` adds.
+fn with_old_data(role: Role, fill: concurrent fn(edit Unruled, Str), scene: fn()) {
   scenarios.run(
     () => {
-      if Env.get("OPERATOR_NAME") is none { return main.main() }
-      save_old_data(fill)
+      if Env.get("MEMBER_NAME") is none { return main.main() }
+      save_old_data(role, fill)
       0
     },
     autostart: false,
     () => {
-      saved = scenarios.run_command("DATA=data OPERATOR_NAME=a OPERATOR_PASSWORD='a password'")
+      saved = scenarios.run_command("DATA=data MEMBER_NAME=a MEMBER_PASSWORD='a password'")
       expect saved.exit_code == 0
       start(["ADMIN_NAME=boss", "ADMIN_PASSWORD=boss password"])
       scene()
@@ -75,6 +70,7 @@ fn promised(cell: Cell) -> Pass {
 test "a saved pass keeps its promises" with scenarios {
   cell = Cell { x: 1, y: 1 }
   with_old_data(
+    :operator,
     (state, a) => {
       state.add_order([cell])
       state.passes.insert((a, "old"), promised(cell))
@@ -106,7 +102,7 @@ fn fill_past_quota(edit state: Unruled, operator_id: Str) {
 
 test "an operator who's already over the quota of cells can do all but claim" with scenarios {
   set_time_limit(120s)
-  with_old_data(fill_past_quota, () => {
+  with_old_data(:operator, fill_past_quota, () => {
     (a, b) = (log_in("a"), operator("b"))
     expect claim_strip(a, [region[3]]).status() == 409
     expect claim_strip(a, column(9, [9])).status() == 204
@@ -140,10 +136,73 @@ fn fill_almost_to_quota(edit state: Unruled, operator_id: Str) {
 
 test "claims that arrive together don't take an operator past the quota of cells" with scenarios {
   set_time_limit(120s)
-  with_old_data(fill_almost_to_quota, () => {
+  with_old_data(:operator, fill_almost_to_quota, () => {
     a = log_in("a")
     statuses = tasks.map_index(4, y => claim_strip(a, [region[y]]).status())
     expect statuses.sorted() == [201, 201, 409, 409]
     expect claim_strip(operator("b"), region).int_at("targets.size") == 2
+  })
+}
+
+fn fill_with_undated(edit state: Unruled, customer_id: Str) {
+  now = Clock.now()
+  for (id, rows) in [("open", column(0, [0])), ("complete", copy region)] {
+    var order = Order(Terms { region: Set.of(region), span_days: 3, priority: 1, placed_at: now })
+    cells = Set.of(rows)
+    order.credit(Picture { pass_id: "p", satellite: "s", image: "i", taken_at: now, cells }, now)
+    state.orders.insert((customer_id, id), order)
+  }
+}
+
+test "saved orders without dates show none, and never expire" with scenarios {
+  with_old_data(:customer, fill_with_undated, () => {
+    (open, complete) = (log_in("a").get("/orders/open"), log_in("a").get("/orders/complete"))
+    expect open.text_at("status") == "open" and open.int_at("pictures.size") == 1
+    expect complete.text_at("status") == "complete" and not complete.contains("missing")
+    for name in ["starts_at", "ends_at", "expired_at"] {
+      expect not open.contains(name) and not complete.contains(name)
+    }
+
+    wait(400 * day)
+    expect log_in("a").get("/orders/open").text_at("status") == "open"
+    expect log_in("a").get("/orders/complete").body == complete.body
+  })
+}
+
+const wide_region: List<Cell> = column(0, List.filled_by(50, y => y))
+
+// One change can't credit this many. A report reaches the first of them last.
+fn fill_with_ending(edit state: Unruled, customer_id: Str) {
+  (placed_at, ends_at) = (Clock.now(), Clock.now().round_down(hour) + 2 * hour)
+  terms = Terms { region: Set.of(wide_region), span_days: 1, priority: 1, placed_at, ends_at }
+  for number in 0..10_000 { state.orders.insert((customer_id, "{number}"), Order(terms)) }
+}
+
+test "a report that's accepted at the last moment completes every order, even after an outage"
+    with scenarios {
+  set_time_limit(120s)
+  with_old_data(:customer, fill_with_ending, () => {
+    (op, ends_at) = (operator("op"), scenes.moment_at(log_in("a").get("/orders/0"), "ends_at"))
+    id = claim_strip(op, wide_region, max_length: 50, at: ends_at).text_at("id")
+    wait(ends_at + day - 1s - Clock.now())
+    expect report(op, id, wide_region).status() == 200
+    kill()
+    expect scenarios.stored_rows("deliveries").size == 1
+
+    wait(74 * hour)
+    start([])
+    wait(minute)
+
+    // An expired order never changes, so none of these was ever shown as one.
+    a = log_in("a")
+    var from = "", count = 0
+    loop {
+      page = a.get("/orders?limit=200&from={from}")
+      count += page.body.count(`"status":"complete"`)
+      if not page.contains(`"next"`) { break }
+      from = page.text_at("next")
+    }
+
+    expect count == 10_000
   })
 }
