@@ -21,6 +21,12 @@ fn picked(mask: Int) -> List<Cell> {
 const tick = 8h
 type Ticks = Int where 0 <= it <= 3
 
+// An order's dates, in ticks from the last one. Some are refused.
+type StartTicks = Int where -1 <= it <= 4
+type EndTicks = Int where 0 <= it <= 24
+
+fn ticks_from_last(ticks: Int) -> Moment { Clock.now().round_down(tick) + tick * ticks }
+
 // One of the two customers, or one of the two operators.
 type Who = Int where 0 <= it <= 1
 
@@ -30,6 +36,8 @@ type Removal = order(Who, Few) | pass(Who, Few)
 // Most rounds claim a strip and report one, so that short runs finish mosaics.
 data Round {
   order: (Who, Mask, Few, Few)? = none,  // its customer, cells, span in days and priority
+  starts: StartTicks? = none,
+  ends: EndTicks? = none,
   operator: Who = 0,
   heading: Heading = :north_south,
   out_of_reach: Mask = 0,
@@ -61,7 +69,8 @@ type Rounds = List<Round> where it.size <= 12
 // One cell of a picture.
 data Shot { cell: Cell, pass_id: Text, at: Moment }
 
-// `held` is what the order should show, oldest first. Worth and completion don't depend on it.
+// `held` is what the order should show, oldest first. Worth and completion don't depend on it, and
+// a partial mosaic is chosen from `credited`.
 data ModelOrder {
   id: Text,
   customer: Who,
@@ -69,9 +78,14 @@ data ModelOrder {
   span: Duration,
   priority: Int,
   placed_at: Moment,
+  starts_at: Moment?,
+  ends_at: Moment?,
   held: List<Shot> = [],
+  credited: List<Shot> = [],
+  gone_before_late_report: List<Shot> = [],
   retired_count: Int = 0,
   is_complete: Bool = false,
+  is_expired: Bool = false,
   is_deleted: Bool = false,
 }
 
@@ -107,21 +121,27 @@ fn ModelPass.status(self) -> Str {
 fn ModelPass.is_waiting(self) -> Bool { not @is_deleted and @status() == "waiting" }
 
 fn ModelOrder.status(self) -> Str {
-  if @is_complete { "complete" } else { "open" }
+  if @is_complete { "complete" } else if @is_expired { "expired" } else { "open" }
+}
+
+fn ModelOrder.is_in_window(self, at: Moment) -> Bool {
+  at >= @placed_at and at >= (@starts_at else at) and at <= (@ends_at else at)
 }
 
 fn Model.missing(self, order: ModelOrder, end: Moment) -> List<Cell> {
-  earliest = max(order.placed_at, end - order.span)
-  order.cells.filter(
-    cell => not @passes.any(flown => flown.saw(cell) and earliest <= flown.at <= end)
-  )
+  order.cells.filter(cell => {
+    not @passes.any(flown => {
+      flown.saw(cell) and order.is_in_window(flown.at) and end - order.span <= flown.at <= end
+    })
+  })
 }
 
 fn Model.worth(self, cell: Cell, at: Moment, cloud: Int) -> Int {
   if @passes.any(other => other.is_waiting() and other.targets.has(cell)) { return 0 }
   @orders.sum(order => {
     missing = @missing(order, at)
-    if order.is_complete or order.is_deleted or not missing.has(cell) { return 0 }
+    if order.status() != "open" or order.is_deleted or not missing.has(cell) { return 0 }
+    if not order.is_in_window(at) { return 0 }
     order.priority * 1_000_000 / missing.size * (100 - cloud)
   })
 }
@@ -152,8 +172,20 @@ fn Model.best_strip(self, round: Round, at: Moment) -> List<Cell> {
   best
 }
 
-fn Model.place(edit self, customer: Who, cells: [Cell], span_days: Int, priority: Int) {
-  reply = scenes.place(@customers[customer], cells, span_days, priority)
+fn Model.place(
+  edit self,
+  customer: Who,
+  cells: [Cell],
+  span_days: Int,
+  priority: Int,
+  starts_at: Moment? = none,
+  ends_at: Moment? = none,
+) {
+  reply = scenes.place(@customers[customer], cells, span_days, priority, starts_at, ends_at)
+  is_refused = ends_at is some(end) and (end <= Clock.now() or end <= (starts_at else Clock.now()))
+  expect reply.status() == if is_refused { 400 } else { 201 }
+  if is_refused { return }
+
   (id, placed_at) = (reply.text_at("id"), moment_at(reply, "placed_at"))
   @orders.push(ModelOrder {
     id,
@@ -162,13 +194,15 @@ fn Model.place(edit self, customer: Who, cells: [Cell], span_days: Int, priority
     span: 24h * span_days,
     priority,
     placed_at,
+    starts_at,
+    ends_at,
   })
 }
 
 data Forecast is json.Json { x: Int, y: Int, cloud: Int }
 
 fn Model.claim_strip(edit self, round: Round) {
-  at = if round.lead == 0 { Clock.now() } else { Clock.now().round_down(tick) + tick * round.lead }
+  at = if round.lead == 0 { Clock.now() } else { ticks_from_last(round.lead) }
   strip = @best_strip(round, at)
   targets =
     strip.filter(cell => @worth(cell, at, round.cloud(cell)) > 0 and round.cloud(cell) <= 50)
@@ -230,7 +264,7 @@ fn Model.report(edit self, index: Int, cloudy: [Cell]) {
 
   @passes[index].clear = clear
   for at in 0..@orders.size {
-    if @orders[at].is_complete { continue }
+    if @orders[at].status() != "open" { continue }
     @orders[at].receive(flown, clear)
     if @passes.any(last => @missing(@orders[at], last.at).is_empty()) {
       @orders[at].finish()
@@ -241,13 +275,18 @@ fn Model.report(edit self, index: Int, cloudy: [Cell]) {
 }
 
 fn ModelOrder.receive(edit self, flown: ModelPass, clear: [Cell]) {
-  for cell in clear {
-    if @cells.has(cell) and flown.at >= @placed_at {
-      @held.push(Shot { cell, pass_id: flown.id, at: flown.at })
-    }
+  shots = clear
+    .filter(cell => @cells.has(cell) and @is_in_window(flown.at))
+    .map(cell => Shot { cell, pass_id: flown.id, at: flown.at })
+
+  if not shots.is_empty() and @credited.any(shot => shot.at > flown.at) {
+    @gone_before_late_report = @credited.filter(
+      shot => shot.at >= flown.at - @span and not @held.has(shot)
+    ) + @gone_before_late_report
   }
 
-  @held.sort_by(shot => shot.at)
+  @held = (@held + shots).sorted_by(shot => shot.at)
+  @credited = (@credited + shots).sorted_by(shot => shot.at)
 }
 
 fn ModelOrder.drop_needless(edit self) {
@@ -265,13 +304,29 @@ fn is_between(shot: Shot, shots: [Shot], span: Duration) -> Bool {
   shots[..place].any(older => shots[place + 1..].any(newer => newer.at - older.at <= span))
 }
 
-// Keeps the newest mosaic, with each cell from the newest picture that fits.
+// Takes each cell from the newest of these that fits.
+fn ModelOrder.mosaic(self, shots: [Shot], end: Moment) -> List<Shot> {
+  newest = @cells.filter_map(cell => {
+    shots.filter(shot => shot.cell == cell and end - @span <= shot.at <= end).pop()
+  })
+
+  shots.filter(shot => newest.has(shot))
+}
+
+fn ModelOrder.best_partial(self) -> List<Shot> {
+  var best = List<Shot>()
+  for last in @credited {
+    rival = @mosaic(@credited, last.at)
+    if rival.size >= best.size { best = rival }
+  }
+
+  best
+}
+
+// Keeps the newest mosaic.
 fn ModelOrder.finish(edit self) {
   for last in @held.reversed() {
-    sources = @cells.filter_map(cell => {
-      @held.filter(shot => shot.cell == cell and last.at - @span <= shot.at <= last.at).pop()
-    })
-
+    sources = @mosaic(@held, last.at)
     if sources.size == @cells.size {
       @held.retain(shot => sources.has(shot))
       @is_complete = true
@@ -282,9 +337,15 @@ fn ModelOrder.finish(edit self) {
   panic("a picture that the mosaic needs was dropped or retired")
 }
 
-fn ModelOrder.retire(edit self) {
-  if @is_complete { return }
-  old_shots = @held.filter(shot => Clock.now() >= shot.at + @span + 24h)
+fn ModelOrder.age(edit self) {
+  if @status() != "open" { return }
+  var now = Clock.now()
+  if @ends_at is some(end) and now >= end + 24h {
+    @is_expired = true
+    now = end + 24h
+  }
+
+  old_shots = @held.filter(shot => now >= shot.at + @span + 24h)
   @retired_count += Set.of(old_shots.map(shot => copy shot.pass_id)).size
   @held.retain(shot => not old_shots.has(shot))
 }
@@ -301,15 +362,15 @@ fn Model.pass(self, id: Str) -> ModelPass {
   @passes.first_where(flown => flown.id == id) else panic("there's no such pass")
 }
 
-fn Model.pictures(self, order: ModelOrder) -> List<Shown> {
-  var pass_ids = order.held.reversed().map(shot => copy shot.pass_id)
+fn Model.pictures(self, shots: [Shot]) -> List<Shown> {
+  var pass_ids = shots.reversed().map(shot => copy shot.pass_id)
   pass_ids.dedup()
   pass_ids.map(id => Shown {
     pass_id: id,
     satellite: "satellite {@pass(id).operator}",
     image: "{id}.tif",
     taken_at: @pass(id).at,
-    cells: order.held.filter(shot => shot.pass_id == id).map(shot => shot.cell).sorted(),
+    cells: shots.filter(shot => shot.pass_id == id).map(shot => shot.cell).sorted(),
   })
 }
 
@@ -337,9 +398,16 @@ fn Model.check_order(self, order: ModelOrder) {
 
   expect reply.text_at("status") == order.status()
   expect reply.int_at("retired_count") == order.retired_count
-  shown = reply.json_at(if order.is_complete { "sources" } else { "pictures" })
-  expect json.try_decode<List<Shown>>(shown) == @pictures(order)
-  if not order.is_complete {
+  is_open = order.status() == "open"
+  shown = reply.json_at(if is_open { "pictures" } else { "sources" })
+  shots = if order.is_expired { order.best_partial() } else { copy order.held }
+
+  // NOTES.md lets a partial mosaic pass over a picture that was dropped before a late report.
+  if not shots.any(shot => order.is_expired and order.gone_before_late_report.has(shot)) {
+    expect json.try_decode<List<Shown>>(shown) == @pictures(shots)
+  }
+
+  if is_open {
     expect cells_at(reply, "missing") == @missing(order, Clock.now())
     return
   }
@@ -348,14 +416,21 @@ fn Model.check_order(self, order: ModelOrder) {
   for n in 0..reply.int_at("sources.size") {
     source = @pass(reply.text_at("sources.{n}.pass_id"))
     given = cells_at(reply, "sources.{n}.cells")
-    expect given.all(cell => source.saw(cell)) and source.at >= order.placed_at
+    expect given.all(cell => source.saw(cell)) and order.is_in_window(source.at)
     expect moment_at(reply, "sources.{n}.taken_at") == source.at
     cells.extend(given)
     dates.push(source.at)
   }
 
-  expect cells.sorted() == order.cells
   expect dates.all(a => dates.all(b => a - b <= order.span))
+  if order.is_complete {
+    expect cells.sorted() == order.cells
+    return
+  }
+
+  expect cells.sorted() == shots.map(shot => shot.cell).sorted()
+  expect cells_at(reply, "missing") == order.cells.filter(cell => not cells.has(cell))
+  expect moment_at(reply, "expired_at") - 24h == order.ends_at
 }
 
 // Hands the model to `check` at the end.
@@ -370,7 +445,9 @@ fn play(rounds: [Round], check: fn(Model)) {
     model.place(0, world, span_days: 2, priority: 1)
     for round in rounds {
       if round.order is some((who, mask, span_days, priority)) and mask != 0 {
-        model.place(who, picked(mask), span_days, priority)
+        starts_at = round.starts.map(ticks => ticks_from_last(ticks))
+        ends_at = round.ends.map(ticks => ticks_from_last(ticks))
+        model.place(who, picked(mask), span_days, priority, starts_at, ends_at)
       }
 
       model.claim_strip(round)
@@ -379,7 +456,7 @@ fn play(rounds: [Round], check: fn(Model)) {
       wait(tick * round.pause + 1m, jumps: 10)
       if round.crashes { start([]) }
       wait(3s)  // The server does what's due.
-      for edit order in model.orders { order.retire() }
+      for edit order in model.orders { order.age() }
 
       if not round.is_report_late {
         for n in 0..model.passes.size {
@@ -418,9 +495,7 @@ test "a mosaic's pictures may be exactly a span apart, even if the last is repor
 }
 
 // Generated runs are mostly too short for pictures to age. These last about two weeks.
-test "the server agrees with the model over long, cloudy runs" with scenarios {
-  set_time_limit(120s)
-  seed = each(0..16)
+fn long_run(seed: Int) -> List<Round> {
   var rng = random.new(seed), rounds = List<Round>()
   for number in 0..48 {
     order: (Who, Mask, Few, Few) =
@@ -458,5 +533,25 @@ test "the server agrees with the model over long, cloudy runs" with scenarios {
     }
   }
 
-  play(rounds, _ => {})
+  rounds
+}
+
+test "the server agrees with the model over long, cloudy runs" with scenarios {
+  set_time_limit(120s)
+  play(long_run(each(0..16)), _ => {})
+}
+
+test "the server agrees with the model over long runs of orders with dates" with scenarios {
+  set_time_limit(120s)
+  seed = each(8..16)
+  var rng = random.new(seed), rounds = long_run(seed)
+  for edit round in rounds {
+    if rng.chance(0.4) { round.starts = rng.between(-1, 4) }
+    if rng.chance(0.9) { round.ends = rng.between(0, 24) }
+
+    // One cell never clears, so most orders that want it run out of time.
+    round.cloudy = round.cloudy | 1
+  }
+
+  play(rounds, model => { expect model.orders.any(order => order.is_expired) })
 }
