@@ -178,6 +178,16 @@ fn fill_with_ending(edit state: Unruled, customer_id: Str) {
   for number in 0..10_000 { state.orders.insert((customer_id, "{number}"), Order(terms)) }
 }
 
+fn count_orders(client: scenarios.TestClient, status: Str) -> Int {
+  var from = "", count = 0
+  loop {
+    page = client.get("/orders?limit=200&from={from}")
+    count += page.body.count("\"status\":\"{status}\"")
+    if not page.contains(`"next"`) { return count }
+    from = page.text_at("next")
+  }
+}
+
 test "a report that's accepted at the last moment completes every order, even after an outage"
     with scenarios {
   set_time_limit(120s)
@@ -194,15 +204,26 @@ test "a report that's accepted at the last moment completes every order, even af
     wait(minute)
 
     // An expired order never changes, so none of these was ever shown as one.
-    a = log_in("a")
-    var from = "", count = 0
-    loop {
-      page = a.get("/orders?limit=200&from={from}")
-      count += page.body.count(`"status":"complete"`)
-      if not page.contains(`"next"`) { break }
-      from = page.text_at("next")
-    }
+    expect count_orders(log_in("a"), "complete") == 10_000
+  })
+}
 
-    expect count == 10_000
+test "when all the orders expire at once, that's soon over and holds up no other change"
+    with scenarios {
+  set_time_limit(120s)
+  with_old_data(:customer, fill_with_ending, () => {
+    (a, op, bo) = (log_in("a"), operator("op"), scenes.customer("bo"))
+    ends_at = scenes.moment_at(a.get("/orders/0"), "ends_at")
+    _ = report(op, claim_strip(op, region).text_at("id"), region)
+    expect scenes.place(bo, region).status() == 409
+
+    since = scenarios.checkpoint()
+    wait(ends_at + day - Clock.now())
+    statuses = tasks.map_index(4, y => claim_strip(op, [wide_region[y + 10]]).status())
+    expect statuses == [204, 204, 204, 204]
+    wait(10s)
+    expect count_orders(a, "expired") == 10_000 and not since.was_logged("make other changes wait")
+    expect cells_at(a.get("/orders/0"), "sources.0.cells") == region
+    expect scenes.place(bo, region).status() == 201
   })
 }
