@@ -2,7 +2,7 @@
 import error
 import ./grid { Cell }
 import ./history { is_credited, is_on_the_way, is_served }
-import ./order { Order, Picture }
+import ./order { Order, Picture, credited_twice }
 import ./pass { Opportunity, Pass, Report }
 import ./state { Delivery, RowKey, State }
 import ./strip { Worth }
@@ -253,7 +253,15 @@ pub fn deliver(
     // The order may have been removed since the report.
     _ = state.orders.update(order_key, order => {
       bytes_before = rough_bytes(order)
+      spec earlier = order
       order.credit(delivery.picture, now)
+      prove if (old state.orders).row(order_key) is some(first) {
+        order.is_credited(first, delivery.picture)
+      } by {
+        if (old state.orders).row(order_key) is some(first) {
+          credited_twice(order, earlier, first, delivery.picture)
+        }
+      }
 
       // An order may shrink, since a finished one keeps only its sources.
       spent += max(bytes_before, rough_bytes(order))
@@ -289,7 +297,11 @@ pub fn age_order(edit state: State, key: RowKey, now: Moment) {
     and identical(order.terms, before.terms)
     and (before.is_open() or identical(order, before))
     and (before.is_stuck() or not order.is_stuck())
+    and order.keeps_best(before)
     and every held in order.pictures { before.holds(held) or is_on_the_way(held, old state) }
+    and every held in order.best_partial {
+      before.remembers(held) or is_on_the_way(held, old state)
+    }
 
   claim every pass_id: Text {
     identical(state.deliveries.row(pass_id)?.picture, (old state.deliveries).row(pass_id)?.picture)
@@ -297,25 +309,20 @@ pub fn age_order(edit state: State, key: RowKey, now: Moment) {
 
   claim history.drops_no_delivery(old state, state, now)
 
+  claim history.expires_no_order_early(old state, state, now)
+
   var order = state.orders.get(key) else panic("an order that's due is there")
   spec before = order
-  var past_ids = List<Text>()
-  for row in state.deliveries.all() {
-    invariant order.keeps_ground(before, now) and identical(order.terms, before.terms)
-    invariant before.is_open() or identical(order, before)
-    invariant before.is_stuck() or not order.is_stuck()
-    invariant every held in order.pictures { before.holds(held) or is_on_the_way(held, state) }
-    invariant every id in past_ids {
-      state.deliveries.row(id) is some(past) and before.terms.is_past(past.picture, now)
-    }
-
-    delivery = row.value()
-    if not delivery.order_keys.has(key) { continue }
-    order.credit(delivery.picture, now)
-    if order.terms.is_past(delivery.picture, now) { past_ids.push(row.key()) }
+  past_ids = catch_up(edit order, state, key, now)
+  spec caught_up = order
+  order.age(now)
+  prove order.keeps_best(before)
+  prove if caught_up.is_open() and not order.is_open() {
+    history.had_every_chance(order, before, state, key)
+  } by {
+    ends_with_all_it_could_have(order, caught_up, before, state, key)
   }
 
-  order.age(now)
   is_open = order.is_open()
   state.orders.put(key, order)
 
@@ -330,6 +337,62 @@ pub fn age_order(edit state: State, key: RowKey, now: Moment) {
       delivery => delivery.order_keys.retain(other => other != key),
     )
   }
+}
+
+// Credits an order with every picture that it's in line for, and returns the ids of those that are
+// already old enough to retire.
+fn catch_up(edit order: Order, state: State, key: RowKey, now: Moment) -> List<Text> {
+  claim has_gone_on(order, old order, state, now)
+  claim every id in result {
+    state.deliveries.row(id) is some(past) and order.terms.is_past(past.picture, now)
+  }
+
+  claim every cell: Cell {
+    every end: Moment {
+      if order.is_open() and order.lacks(cell, end) {
+        history.stays_a_gap(cell, end, old order, state, key)
+      }
+    }
+  }
+
+  var past_ids = List<Text>()
+  for row in state.deliveries.all() {
+    invariant has_gone_on(order, old order, state, now)
+    invariant every id in past_ids {
+      state.deliveries.row(id) is some(past) and order.terms.is_past(past.picture, now)
+    }
+
+    invariant every held in order.pictures {
+      (old order).holds(held) or not _rest.rows_left().has(held.pass_id)
+    }
+
+    invariant every cell: Cell {
+      every end: Moment {
+        if order.is_open() and order.lacks(cell, end) {
+          (old order).lacks(cell, end) and every id: Text {
+            _rest.rows_left().has(id)
+              or not (state.deliveries.row(id) is some(done)
+                and done.order_keys.has(key)
+                and (old order).could_fill(cell, end, done.picture))
+          }
+        }
+      }
+    }
+
+    delivery = row.value()
+    if not delivery.order_keys.has(key) { continue }
+    if delivery.picture.pass_id != row.key() { panic("a delivery is saved under its pass's id") }
+    spec earlier = order
+    order.credit(delivery.picture, now)
+    proof credit_goes_on(order, earlier, old order, state, row.key(), now)
+    prove if earlier.is_open() and (old order).wants(delivery.picture) {
+      earlier.wants(delivery.picture)
+    }
+
+    if order.terms.is_past(delivery.picture, now) { past_ids.push(row.key()) }
+  }
+
+  past_ids
 }
 
 fn orders_served(state: State, picture: Picture) -> List<RowKey> {
@@ -406,4 +469,78 @@ proof fn wanted_has_worth(state: State, cell: Cell, at: Moment) {
   }
 
   prove is_wanted(state, cell, at) == any entry in entries { entry.value.asks_for(cell, at) }
+}
+
+// Whether the order is as `before`, but for being credited with pictures that are on the way.
+spec fn has_gone_on(order: Order, before: Order, state: State, now: Moment) -> Bool {
+  order.keeps_ground(before, now)
+    and identical(order.terms, before.terms)
+    and order.expired_at == before.expired_at
+    and (before.is_open() or identical(order, before))
+    and (before.is_stuck() or not order.is_stuck())
+    and order.keeps_best(before)
+    and every held in order.pictures { before.holds(held) or is_on_the_way(held, state) }
+    and every held in order.best_partial { before.remembers(held) or is_on_the_way(held, state) }
+}
+
+proof fn credit_goes_on(
+  order: Order,
+  earlier: Order,
+  before: Order,
+  state: State,
+  id: Text,
+  now: Moment,
+) {
+  require has_gone_on(earlier, before, state, now)
+  require state.deliveries.row(id) is some(delivery)
+    and order.is_credited(earlier, delivery.picture)
+  claim has_gone_on(order, before, state, now)
+
+  prove every held: Picture {
+    if earlier.holds(held) { before.holds(held) or is_on_the_way(held, state) }
+  }
+
+  prove every held: Picture {
+    if earlier.remembers(held) { before.remembers(held) or is_on_the_way(held, state) }
+  }
+
+  prove order.keeps_best(before)
+}
+
+proof fn ends_with_all_it_could_have(
+  ended: Order,
+  caught_up: Order,
+  before: Order,
+  state: State,
+  key: RowKey,
+) {
+  require caught_up.is_open(), caught_up.keeps_best(before), before.terms.ends_at is not none
+  require before.is_stuck() or not caught_up.is_stuck()
+  require identical(caught_up.terms, before.terms), ended.shortfall() == caught_up.shortfall()
+  require every cell: Cell {
+    every end: Moment {
+      if caught_up.lacks(cell, end) { history.stays_a_gap(cell, end, before, state, key) }
+    }
+  }
+
+  claim history.had_every_chance(ended, before, state, key)
+
+  cells = before.terms.region.keys()
+  prove every end: Moment {
+    caught_up.gap_count(end)
+      <= cells.count(cell => history.stays_a_gap(cell, end, before, state, key))
+  } by {
+    order.count_is_monotone(
+      cells,
+      cell => caught_up.lacks(cell, end),
+      cell => history.stays_a_gap(cell, end, before, state, key),
+    )
+  }
+
+  prove every end: Moment {
+    (before.is_stuck() or cells.is_empty() or caught_up.gap_count(end) > 0)
+      and (not before.has_best() or ended.shortfall() <= caught_up.gap_count(end))
+  } by {
+    order.no_span_does_better(caught_up, end)
+  }
 }

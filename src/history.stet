@@ -1,7 +1,7 @@
 // What every route and job is proved to keep to, from one State to the next. These would be too
 // slow to test at each change, so none of this runs. `State.rules` asks for the proofs.
 import ./grid { Cell }
-import ./order { Picture }
+import ./order { Order, Picture, is_over }
 import ./state { RowKey, State }
 
 // Whatever an order holds, or is in line for, is what an operator reported.
@@ -12,6 +12,10 @@ pub spec fn invents_no_picture(before: State, after: State) -> Bool {
         (before.orders.row(key) is some(earlier) and earlier.holds(picture))
           or is_reported(picture, before, after)
       }
+        and every source in order.best_partial {
+          (before.orders.row(key) is some(earlier) and earlier.remembers(source))
+            or is_reported(source, before, after)
+        }
     }
   }
 
@@ -54,6 +58,50 @@ pub spec fn sets_no_order_back(before: State, after: State, now: Moment) -> Bool
         none => not order.is_stuck()
       }
     }
+  }
+}
+
+// No order's partial mosaic shrinks, or has fewer cells than its pictures could give it.
+pub spec fn keeps_best_mosaics(before: State, after: State) -> Bool {
+  every key: RowKey {
+    if after.orders.row(key) is some(order) {
+      match before.orders.row(key) {
+        some(earlier) => order.keeps_best(earlier)
+        none => order.has_best()
+      }
+    }
+  }
+}
+
+// An order expires only once its time is over, and with all that it's in line for taken into
+// account.
+pub spec fn expires_no_order_early(before: State, after: State, now: Moment) -> Bool {
+  every key: RowKey {
+    if after.orders.row(key) is some(order) and order.expired_at is not none {
+      before.orders.row(key) is some(earlier)
+        and (identical(order, earlier)
+          or (is_over(earlier.terms, now) and had_every_chance(order, earlier, before, key)))
+    }
+  }
+}
+
+// What the order held and what it was in line for make no mosaic, nor a better partial one.
+pub spec fn had_every_chance(order: Order, earlier: Order, before: State, key: RowKey) -> Bool {
+  opaque
+  cells = earlier.terms.region.keys()
+  every end: Moment {
+    gap_count = cells.count(cell => stays_a_gap(cell, end, earlier, before, key))
+    (earlier.is_stuck() or cells.is_empty() or gap_count > 0)
+      and (not earlier.has_best() or order.shortfall() <= gap_count)
+  }
+}
+
+// Whether the order would still lack the cell once every report had reached it.
+pub spec fn stays_a_gap(cell: Cell, end: Moment, order: Order, state: State, key: RowKey) -> Bool {
+  order.lacks(cell, end) and every pass_id: Text {
+    not (state.deliveries.row(pass_id) is some(delivery)
+      and delivery.order_keys.has(key)
+      and order.could_fill(cell, end, delivery.picture))
   }
 }
 

@@ -155,7 +155,7 @@ fn fit_together(pictures: [Picture], terms: Terms) -> Bool {
 fn end_of(pictures: [Picture]) -> Moment? { pictures.map(picture => picture.taken_at).max() }
 
 pub fn Order.new(take terms: Terms) -> Order {
-  claim result.is_open() and result.pictures.is_empty()
+  claim result.is_open() and result.pictures.is_empty() and result.best_partial.is_empty()
 
   Order { terms }
 }
@@ -216,8 +216,26 @@ pub fn Order.credit(edit self, picture: Picture, now: Moment) {
     @completed_at = now
     @best_partial = []
   } else {
+    spec unthinned = @pictures
     if @terms.ends_at is not none { improve(edit @best_partial, @pictures, part, @terms) }
+    prove every source in @best_partial {
+      is_part_of(source, picture) or (old self).remembers(source)
+    }
+
     thin(edit @pictures, picture.cells, @terms)
+    prove could_finish(old @pictures, @terms) or not could_finish(@pictures, @terms)
+    prove every end: Moment {
+      stale_count(@pictures, end, @terms) == stale_count(unthinned, end, @terms)
+    }
+
+    prove every end: Moment {
+      if not is_fresh(part, end, @terms) {
+        stale_count(unthinned, end, @terms) == stale_count(old @pictures, end, @terms)
+      }
+    }
+
+    prove @has_best() or not (old self).has_best()
+    prove @keeps_best(old self)
   }
 }
 
@@ -436,6 +454,13 @@ fn Terms.expires_at(self) -> Moment? { @ends_at.map(end => end + pass.report_win
 
 // Returns when the order next has a picture to retire, or expires.
 pub fn Order.next_due(self) -> Moment? {
+  claim every now: Moment {
+    if now < now + 1us {
+      (result is some(due) and due <= now)
+        == (@has_old_picture(now) or (@is_open() and is_over(@terms, now)))
+    }
+  }
+
   if not @is_open() { return none }
   expires_at = @terms.expires_at() else return @next_retirement()
   min(@next_retirement() else expires_at, expires_at)
@@ -443,6 +468,28 @@ pub fn Order.next_due(self) -> Moment? {
 
 // Retires an open order's old pictures, and ends it if its time has run out.
 pub fn Order.age(edit self, now: Moment) {
+  claim identical(@terms, old @terms) and identical(@best_partial, old @best_partial)
+  claim @completed_at == old @completed_at and @keeps_best(old self)
+  claim (old self).is_stuck() or not @is_stuck()
+  claim every held in @pictures { (old self).holds(held) }
+  claim if not (old self).is_open() { identical(self, old self) }
+  claim if (old self).is_open() { @is_open() == not is_over(@terms, now) }
+  claim if (old self).is_open() and not @is_open() {
+    @expired_at == @terms.ends_at.map(end => end + 24h)
+  }
+
+  claim if @is_open() {
+    identical(@pictures, (old @pictures).filter(picture => not is_too_old(picture, now, @terms)))
+      and @retired_count + @pictures.size == old @retired_count + old @pictures.size
+  }
+
+  // No order expires while a pass that flew in its window may still report.
+  claim every flown: pass.Pass {
+    if (old self).is_open() and is_in_window(flown.at, @terms) and now < flown.report_by() {
+      @is_open()
+    }
+  }
+
   if @is_open() and @terms.expires_at() is some(expires_at) and expires_at <= now {
     // It ends just as it would have on time, however late this is.
     @retire(expires_at)
@@ -466,6 +513,10 @@ pub spec fn Order.is_credited(self, before: Order, picture: Picture) -> Bool {
   // No cell is credited that wasn't seen clear.
   was_seen = every held in @pictures { is_part_of(held, picture) or before.holds(held) }
 
+  is_partial_seen = every source in @best_partial {
+    is_part_of(source, picture) or before.remembers(source)
+  }
+
   // Until it's complete, an order loses nothing that it had, and gains what it can use.
   has_gained = not @is_open() or every cell: Cell {
     every end: Moment {
@@ -479,8 +530,30 @@ pub spec fn Order.is_credited(self, before: Order, picture: Picture) -> Bool {
     and @retired_count == before.retired_count
     and @expired_at is none
     and was_seen
+    and is_partial_seen
+    and @keeps_best(before)
     and has_gained
     and (before.is_stuck() or not @is_stuck())
+}
+
+// Crediting a picture again does no harm.
+pub proof fn credited_twice(order: Order, earlier: Order, first: Order, picture: Picture) {
+  require order.is_credited(earlier, picture)
+  require identical(earlier, first) or earlier.is_credited(first, picture)
+  claim order.is_credited(first, picture)
+
+  if not identical(earlier, first) and earlier.wants(picture) {
+    prove first.wants(picture)
+    prove every part: Picture {
+      if earlier.holds(part) { is_part_of(part, picture) or first.holds(part) }
+    }
+
+    prove every part: Picture {
+      if earlier.remembers(part) { is_part_of(part, picture) or first.remembers(part) }
+    }
+
+    prove order.keeps_best(first)
+  }
 }
 
 pub spec fn Order.holds(self, part: Picture) -> Bool {
@@ -493,6 +566,10 @@ pub spec fn Order.is_stuck(self) -> Bool { @is_open() and could_finish(@pictures
 // Whether a mosaic whose last picture is taken at `end` would have no picture of this cell.
 pub spec fn Order.lacks(self, cell: Cell, end: Moment) -> Bool {
   @terms.region.has(cell) and not has_fresh(@pictures, cell, end, @terms)
+}
+
+pub spec fn Order.could_fill(self, cell: Cell, end: Moment, picture: Picture) -> Bool {
+  @wants(picture) and picture.cells.has(cell) and is_fresh(picture, end, @terms)
 }
 
 // Whether a pass at this time could give the order a cell that it lacks.
@@ -517,6 +594,10 @@ pub spec fn Order.keeps_ground(self, before: Order, now: Moment) -> Bool {
       }
     }
   }
+}
+
+pub spec fn is_over(terms: Terms, now: Moment) -> Bool {
+  terms.ends_at is some(end) and now >= end + 24h
 }
 
 spec fn is_too_old(picture: Picture, now: Moment, terms: Terms) -> Bool {

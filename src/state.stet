@@ -136,6 +136,8 @@ pub State is saved_state.Stored {
     if not tx.skips_proof {
       proved require history.invents_no_picture(before, after)
       proved require history.sets_no_order_back(before, after, tx.now)
+      proved require history.keeps_best_mosaics(before, after)
+      proved require history.expires_no_order_early(before, after, tx.now)
       proved require history.serves_every_order(before, after)
       proved require history.drops_no_delivery(before, after, tx.now)
       proved require history.keeps_each_claim(before, after)
