@@ -1,10 +1,11 @@
 # Notes
 
 ## Open questions
-- May a partial mosaic pass over a picture that the order has dropped? It does in one case. If a late
-  report makes another span the best, that span's sources come from the pictures that the order still
-  holds, as a complete mosaic's do. It has the same cells, but one may come from an older picture than
-  the newest that was credited. Ruling that out would mean keeping a day of retakes in every order.
+- May a partial mosaic pass over a picture that the order has dropped? It does in one case. If a
+  late report makes another span the best, that span's sources come from the pictures that the order
+  still holds, as a complete mosaic's do. It has the same cells, but one may come from an older
+  picture than the newest that was credited. Ruling that out would mean keeping a day of retakes in
+  every order.
 
 ## Rules that must always hold
 1. My order is complete only when every cell has a clear picture, and all their dates fit my span.
@@ -69,7 +70,8 @@
 - A retired picture can be a source of that partial mosaic, but never helps to complete an order.
 - An expired order's `retired_count` is as it was at `expired_at`, even if the server was down then.
 - What an order stores doesn't grow with the length of its window.
-- An expired order draws no strips and isn't open in any quota, but counts among its customer's 2,000.
+- An expired order draws no strips and isn't open in any quota, but counts among its customer's
+  2,000.
 - A cell that an order lists twice counts once. A reach that lists one twice is refused.
 - A report that serves very many orders may take some seconds to reach them all, or longer if others
   are ahead of it. Its clear cells stay off offer meanwhile. A report is never refused because

@@ -6,7 +6,8 @@ ground, and puts cloudy cells back on offer.
 A customer orders a region of grid cells, to be pictured clear within a span of days. An operator
 sends the cells that a pass can reach, with a cloud forecast, and gets one strip. When they report
 which cells came out clear, every order that wants those is credited. Pictures that grow too old are
-retired, and a finished order lists its mosaic's sources. NOTES.md has the finer rules.
+retired, and a finished order lists its mosaic's sources. An order may have dates, and if its time
+runs out, it ends with the best partial mosaic that it got. NOTES.md has the finer rules.
 
 ## Running it
 
@@ -41,11 +42,24 @@ post "$orbit" "/passes/$pass/report" '{"image": "second.tif", "clear": [{"x": 4,
 
 # The order is complete, with both pictures as its sources.
 curl -s "127.0.0.1:8080/orders/$order" -H "Authorization: Bearer $ann"
+
+# This order only wants pictures from 30 to 44 days ahead.
+ahead() { python3 -c "from time import *; print(strftime('%FT%TZ', gmtime(time() + $1 * 86400)))"; }
+post "$ann" /orders "{\"cells\": [{\"x\": 4, \"y\": 7}], \"span_days\": 3,
+                      \"starts_at\": \"$(ahead 30)\", \"ends_at\": \"$(ahead 44)\"}"
 ```
 
 The last admin may leave, and nobody can then be approved. To get another, restart the server on the
-same data with a new `ADMIN_NAME` and its `ADMIN_PASSWORD`. The name can't be a member's, or one that
-`ADMIN_NAME` has had before.
+same data with a new `ADMIN_NAME` and its `ADMIN_PASSWORD`. The name can't be a member's, or one
+that `ADMIN_NAME` has had before.
+
+Reports that wait to be credited aren't limited, and they're kept in memory. Each holds a list of
+the orders that it has yet to reach, which is about 1 MB for 10,000 orders. With that many on the
+same ground, 300 reports in a row took the server from 45 MB to 260 MB. When each also left a new
+picture in the orders, it reached 920 MB, and a claim took 0.6 s. An order with `ends_at` may hold
+each picture twice. Once three quarters of `STET_MEMORY` is in use, writes that add data get 507.
+
+Data from before orders had dates opens as it is, but going back to that version takes a backup.
 
 ## Routes
 
@@ -61,13 +75,19 @@ keep that.
 | Member | `POST /logout`, `DELETE /me` | Ends the session, or deletes the account |
 | Admin | `GET /members`, `DELETE /members/:id` | Lists members, or removes one |
 | Admin | `POST /members/:id/approval` | Gives a new member the `role` of `customer` or `operator` |
-| Customer | `POST /orders` | Takes `cells` (up to 2,500), `span_days` (1 to 30) and `priority` (1 to 10, or 1 if left out) |
-| Customer | `GET /orders`, `GET /orders/:id` | An `open` order shows its `missing` cells and its `pictures`. A `complete` one shows its `sources` |
+| Customer | `POST /orders` | Takes `cells` (up to 2,500), `span_days` (1 to 30) and `priority` (1 to 10, or 1 if left out), and may take `starts_at` and `ends_at` |
+| Customer | `GET /orders`, `GET /orders/:id` | An `open` order shows its `missing` cells and its `pictures`. A `complete` one shows its `sources`. An `expired` one shows `expired_at`, its `sources` and its `missing` cells |
 | Customer | `DELETE /orders/:id` | Cancels an order, or deletes a finished one |
 | Operator | `POST /passes` | Claims a strip, or gets 204 if there's nothing worth taking |
 | Operator | `POST /passes/:id/report` | Takes `image`, which says where the picture is, and the `clear` cells. The rest of the strip counts as cloudy |
 | Operator | `GET /passes`, `GET /passes/:id` | A pass is `waiting`, `reported` or `lapsed` |
 | Operator | `DELETE /passes/:id` | Deletes a pass, which gives its cells back if it's waiting |
+
+An order only draws passes, and counts pictures, that are dated in its window. That runs from its
+placing or `starts_at`, whichever is later, to any `ends_at`. `ends_at` has to be later than both
+now and `starts_at`, and neither may be more than 366 days ahead, or the reply is 400 with
+`bad_time`. An order that isn't complete 24 hours after `ends_at` expires. Its `sources` are then
+the mosaic with the most cells that its pictures made within one span. Lists show the dates too.
 
 A claim has `satellite`, `max_length` (1 to 1,000 cells) and `reach` (up to 50,000 cells, each with
 `cloud`, the percent chance that it's cloudy). It may have `at`, the time of the pass, which is
@@ -83,8 +103,15 @@ either gets 409, until some passes are deleted or forgotten.
 
 **Of every route and job:**
 - A complete order has exactly one source for each cell of its region, and no other cells. Its
-  sources were taken since it was placed, and no two are further apart than its span. It never
-  changes.
+  sources are no further apart than its span. It never changes.
+- No order holds a picture from outside its window.
+- An order expires no sooner than 24 hours after its end, and only if the pictures that it holds and
+  those that it's in line for make no whole mosaic.
+- An expired order has at most one source for each cell, and they're no further apart than its span.
+  It never changes.
+- Until an order with an end is complete, its partial mosaic never shrinks, and has as many cells as
+  any span of the pictures that it holds. When it expires, that goes for those that it was in line
+  for too. That a picture is credited before any that it fits with is retired is only tested.
 - Each picture in an order has the date and satellite of a claimed pass, the image that its operator
   reported, and only cells of its strip that they reported clear. No order holds a pass twice.
 - The change that saves a report credits every open order that can use it, or puts that order in
@@ -103,18 +130,20 @@ either gets 409, until some passes are deleted or forgotten.
 that their answer is what's sent, is only tested.
 - A strip is straight and unbroken, and within the pass's reach and length limit. No other such
   strip is worth more, with each cell's worth worked out from the stored orders and passes as
-  NOTES.md says. Which of equal strips wins is only tested.
+  NOTES.md says. So an order gives no worth to a pass outside its window. Which of equal strips wins
+  is only tested.
 - A strip starts and ends on cells that have worth. Its targets are just its cells that have worth
   and are forecast at most 50% cloudy, so a claim takes no cloudier cell off offer.
-- A pass gets nothing only if each cell in its reach is sure to be cloudy, lacked by no open order,
-  promised to a waiting pass, or seen clear by a report that's still being credited. So a cell that
-  came back cloudy, or whose pass lapsed or was deleted, is on offer again, unless another pass holds
-  it in one of those ways.
+- A pass gets nothing only if each cell in its reach is sure to be cloudy, lacked by no open order
+  whose window it's in, promised to a waiting pass, or seen clear by a report that's still being
+  credited. So a cell that came back cloudy, or whose pass lapsed or was deleted, is on offer again,
+  unless another pass holds it in one of those ways.
 - A report is taken just when its pass is waiting and flew in the last 24 hours, and its clear cells
   are in the strip. Each later batch leaves fewer orders in line.
 - An open order is due for retirement just when a picture is a day past its span, and retiring drops
-  and counts just those pictures. A waiting pass is due to lapse 24 hours after it flies, and any
-  other to be forgotten after 30 days. That the jobs run when they're due is only tested.
+  and counts just those pictures. It's due to expire just when its end is 24 hours past, and no pass
+  in its window can still report then. A waiting pass is due to lapse 24 hours after it flies, and
+  any other to be forgotten after 30 days. That the jobs run when they're due is only tested.
 - Reading an order gives the same reply or refusal whatever anyone else's orders are, and likewise
   for a pass. A list's items are only its caller's.
 - The checks on saved orders at a restart pass every order that the server could have saved.
@@ -124,12 +153,15 @@ that panics, runs out of time or is over a quota, which saves nothing. Those abo
 job cover each change, and not rows that an earlier version saved.
 
 **Also checked at every change:** the quotas, no cell being promised twice, a pass being reported
-once, a finished mosaic not changing, who may change an order or a pass, and that only a few are
-removed at a time.
+once, a complete or expired order not changing, who may change an order or a pass, and that only a
+few are removed at a time.
 
 **Only tested:**
 - The routes, their JSON and the roles, with races, crashes, disk faults and the largest bodies.
 - Which picture a mosaic takes each cell from, and that pictures which no mosaic needs are dropped.
+- Which dates an order may have, which of equal partial mosaics wins, an expired order's
+  `retired_count`, and that a long window doesn't make an order larger.
+- That orders from before there were dates read as they did.
 - That no reply, apart from a claim's, tells an outsider of an order or a waiting pass while the
   service has room for more orders.
 - That passes from an earlier version keep their promises, and that being at or over the quota of
@@ -139,3 +171,5 @@ removed at a time.
   tenth of a second. test/late_report.py checks that a late report takes about as long as a prompt
   one, on orders that each hold a thousand pictures from one day. Other tests check that a batch of
   credits stays small, and that the largest mosaics are quick to read at a restart.
+  test/dated_load.py runs the largest orders with dates, and a scene has 10,000 expire at once.
+  Claims and reports were timed during that only by hand, and took as long as usual.
