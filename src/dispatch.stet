@@ -357,11 +357,7 @@ fn catch_up(edit order: Order, state: State, key: RowKey, now: Moment) -> List<T
 
   var past_ids = List<Text>()
   for row in state.deliveries.all() {
-    invariant has_gone_on(order, old order, state, now)
-    invariant every id in past_ids {
-      state.deliveries.row(id) is some(past) and order.terms.is_past(past.picture, now)
-    }
-
+    // So the order still wants each picture when its turn comes, if it did at first.
     invariant every held in order.pictures {
       (old order).holds(held) or not _rest.rows_left().has(held.pass_id)
     }
@@ -385,9 +381,6 @@ fn catch_up(edit order: Order, state: State, key: RowKey, now: Moment) -> List<T
     spec earlier = order
     order.credit(delivery.picture, now)
     proof credit_goes_on(order, earlier, old order, state, row.key(), now)
-    prove if earlier.is_open() and (old order).wants(delivery.picture) {
-      earlier.wants(delivery.picture)
-    }
 
     if order.terms.is_past(delivery.picture, now) { past_ids.push(row.key()) }
   }
@@ -467,8 +460,6 @@ proof fn wanted_has_worth(state: State, cell: Cell, at: Moment) {
     share(entry.value, cell, at) >= 0
       and (share(entry.value, cell, at) > 0) == entry.value.asks_for(cell, at)
   }
-
-  prove is_wanted(state, cell, at) == any entry in entries { entry.value.asks_for(cell, at) }
 }
 
 // Whether the order is as `before`, but for being credited with pictures that are on the way.
@@ -529,12 +520,6 @@ proof fn ends_with_all_it_could_have(
   prove every end: Moment {
     caught_up.gap_count(end)
       <= cells.count(cell => history.stays_a_gap(cell, end, before, state, key))
-  } by {
-    order.count_is_monotone(
-      cells,
-      cell => caught_up.lacks(cell, end),
-      cell => history.stays_a_gap(cell, end, before, state, key),
-    )
   }
 
   prove every end: Moment {

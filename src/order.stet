@@ -204,11 +204,6 @@ pub fn Order.credit(edit self, picture: Picture, now: Moment) {
         and not is_fresh(picture, last.taken_at, @terms) {
       could_finish(old @pictures, @terms)
     }
-  } by {
-    if is_covered(@pictures, last.taken_at, @terms)
-        and not is_fresh(picture, last.taken_at, @terms) {
-      prove is_covered(old @pictures, last.taken_at, @terms)
-    }
   }
 
   if @end_of_mosaic_with(picture) is some(end) {
@@ -234,7 +229,6 @@ pub fn Order.credit(edit self, picture: Picture, now: Moment) {
       }
     }
 
-    prove @has_best() or not (old self).has_best()
     prove @keeps_best(old self)
   }
 }

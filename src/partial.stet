@@ -183,16 +183,10 @@ proof fn ends_with_a_picture(pictures: [Picture], new: Picture, end: Moment, ter
 
   if pictures.filter(held => held.taken_at <= end).max_by(held => held.taken_at) is some(last) {
     prove every held in pictures { held.taken_at > end or held.taken_at <= last.taken_at }
-    prove pictures.has(last) and is_fresh(new, last.taken_at, terms)
-    count_is_monotone(
-      terms.region.keys(),
-      cell => not has_fresh(pictures, cell, last.taken_at, terms),
-      cell => not has_fresh(pictures, cell, end, terms),
-    )
   }
 }
 
-pub proof fn count_is_monotone(cells: [Cell], fewer: fn(Cell) -> Bool, more: fn(Cell) -> Bool) {
+proof fn count_is_monotone(cells: [Cell], fewer: fn(Cell) -> Bool, more: fn(Cell) -> Bool) {
   require every cell in cells { not fewer(cell) or more(cell) }
   claim cells.count(fewer) <= cells.count(more)
 }
@@ -211,7 +205,7 @@ proof fn counts_complement<A: Exact, B: Exact>(
   }
 }
 
-// What an open order that isn't stuck, and has its best partial mosaic, can say of any span.
+// No span of an open order's pictures makes a whole mosaic, or beats its partial one.
 pub proof fn no_span_does_better(order: Order, end: Moment) {
   require order.is_open()
   claim order.is_stuck() or order.terms.region.is_empty() or order.gap_count(end) > 0
@@ -227,7 +221,5 @@ pub proof fn no_span_does_better(order: Order, end: Moment) {
       is_covered(order.pictures, last.taken_at, order.terms)
         or stale_count(order.pictures, last.taken_at, order.terms) > 0
     }
-  } else if order.terms.region.keys().first() is some(cell) {
-    prove order.lacks(cell, end)
   }
 }
