@@ -1,11 +1,9 @@
 # Notes
 
 ## Open questions
-- May a partial mosaic pass over a picture that the order has dropped? It does in one case. If a
-  late report makes another span the best, that span's sources come from the pictures that the order
-  still holds, as a complete mosaic's do. It has the same cells, but one may come from an older
-  picture than the newest that was credited. Ruling that out would mean keeping a day of retakes in
-  every order.
+- May an order be given an end if it retired pictures before ends could be moved? It gets 409. An
+  order without an end used to keep nothing of a retired picture, so its partial mosaic could break
+  rule 11. Allowing it would mean an exception to that rule.
 
 ## Rules that must always hold
 1. My order is complete only when every cell has a clear picture, and all their dates fit my span.
@@ -25,6 +23,8 @@
     cell missing.
 11. My expired order's sources fit my span and never change, and no pictures that it was credited
     with would make a mosaic of more cells.
+12. Once my order's end has moved, it draws passes up to the new end, and none after it.
+13. A move that's refused changes nothing, and nobody else can move my order's end.
 
 ## Other rules
 - Anyone may join, but can do nothing until an admin makes them a customer or an operator.
@@ -36,6 +36,16 @@
 - An order's window runs from its placing or `starts_at`, whichever is later, to `ends_at`, or for
   ever if it has none. Both ends are included, and it may be shorter than the span.
 - What has to be in the window is a pass's `at`, whenever it's claimed or reported.
+- An order's end may be moved until 24 hours after it. From then on the reply is 409, even in the
+  seconds before the order shows as expired.
+- If an end that has passed is moved, the order is credited at once with the pictures that were
+  taken since and have already been reported, as rule 3 asks. They may complete it. They're credited
+  together, and of two with one date, the one claimed last is newer.
+- That includes the picture of a pass that has been deleted, or whose operator has been removed. If
+  an open order missed it, it's kept until 24 hours after it was taken, and counts in no quota.
+- An end can't be moved to before a picture that the order has, which gets 409. That only arises if
+  the server's clock is set back.
+- A move of another customer's order gets 404 even if its body is bad.
 - Before its window, an order is open, and counts towards the quotas.
 - A span is a number of 24-hour days. Pictures that are exactly a span apart fit.
 - A picture's date is its pass's `at`, which is from now to 24 hours ahead when it's claimed.
@@ -62,11 +72,12 @@
 - An open order drops a cell's picture that lies between two others within one span, since no mosaic
   could need it. If several do, the oldest goes first. That isn't counted in `retired_count`.
 - An order shows its pictures newest first. Of two with one date, the one credited last is newer.
-- A mosaic takes each cell from the newest picture that the order holds and that fits.
+- A mosaic takes each cell from the newest picture that the order holds and that fits. So a cell
+  may come from an older picture when the order has dropped the newer one.
 - An order that's still open 24 hours after `ends_at` expires, which may take some seconds. Every
   report that was accepted by then is credited first, and may complete it.
 - An expired order's sources are the mosaic with the most cells, out of all the pictures that it was
-  credited with. Of equal ones, the one that ends latest wins.
+  credited with, even before it had an end. Of equal ones, the one that ends latest wins.
 - A retired picture can be a source of that partial mosaic, but never helps to complete an order.
 - An expired order's `retired_count` is as it was at `expired_at`, even if the server was down then.
 - What an order stores doesn't grow with the length of its window.
