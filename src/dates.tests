@@ -1,10 +1,12 @@
 // Orders with dates, on the whole server. Each is placed shortly before hour 0.
+import json
 import tasks
 import time
 import server/scenarios { Reply, TestClient, kill, start, wait }
 import ./grid { Cell }
 import ./scenes {
-  cells_at, claim_strip, column, customer, log_in, moment_at, operator, report, with_server,
+  cells_at, claim_strip, column, customer, log_in, moment_at, move_end, operator, report,
+  with_server,
 }
 
 // A scene begins an hour before hour 0.
@@ -205,5 +207,155 @@ test "whatever fails, an order is completed by a last report just when that's sa
     expect order.text_at("status") == if is_saved { "complete" } else { "expired" }
     expect sources(order).map(source => copy source.0)
       == if is_saved { [last, first] } else { [first] }
+  })
+}
+
+test "an order whose end is moved later keeps its pictures, and draws passes up to the new end"
+    with scenarios {
+  with_server(() => {
+    (ann, op, last) = (customer("ann"), operator("op"), column(0, [1]))
+    path = place(ann, column(0, [0, 1]), until: 10)
+    placed = ann.get(path)
+    a = picture(op, column(0, [0]), 2)
+    wait_until(hour(5))
+    expect claim_strip(op, last, at: hour(20)).status() == 204
+
+    moved = move_end(ann, path, hour(30))
+    expect moved.status() == 200 and moved.body == ann.get(path).body
+    for name in ["id", "placed_at", "span_days", "priority", "cells"] {
+      expect moved.json_at(name) == placed.json_at(name)
+    }
+
+    expect moment_at(moved, "ends_at") == hour(30) and cells_at(moved, "missing") == last
+    expect moved.int_at("pictures.size") == 1 and moved.text_at("pictures.0.pass_id") == a
+
+    claimed = claim_strip(op, last, at: hour(20))
+    expect claimed.status() == 201
+    wait_until(hour(20) + 1m)
+    _ = report(op, claimed.text_at("id"), last)
+    expect ann.get(path).text_at("status") == "complete"
+    expect sources(ann.get(path)) == [(claimed.text_at("id"), last), (a, column(0, [0]))]
+  })
+}
+
+test "an order whose end is moved earlier has nothing from a pass after it, which keeps its strip"
+    with scenarios {
+  with_server(() => {
+    (ann, op, first, second) = (customer("ann"), operator("op"), column(1, [1]), column(5, [1]))
+    path = place(ann, first + second, until: 48)
+    wait_until(hour(1))
+    id = claim_strip(op, first, at: hour(20)).text_at("id")
+    expect move_end(ann, path, hour(10)).status() == 200
+    kept = op.get("/passes/{id}")
+    expect kept.text_at("status") == "waiting"
+    expect cells_at(kept, "strip") == first and cells_at(kept, "targets") == first
+
+    expect claim_strip(op, second, at: hour(10) + 1s).status() == 204
+    in_time = claim_strip(op, second, at: hour(10))
+    expect in_time.status() == 201
+    delete_pass(op, in_time)
+    wait_until(hour(20) + 1m)
+    expect report(op, id, first).status() == 200
+
+    wait_until(hour(33))
+    expect ann.get(path).text_at("status") == "open" and ann.get(path).int_at("pictures.size") == 0
+    wait_until(hour(35))
+    ended = ann.get(path)
+    expect ended.text_at("status") == "expired" and moment_at(ended, "expired_at") == hour(34)
+    expect sources(ended).is_empty()
+  })
+}
+
+test "an end may be moved again and outlasts a kill, but can't be moved once the order has expired"
+    with scenarios {
+  with_server(() => {
+    ann = customer("ann")
+    path = place(ann, column(2, [2]), until: 10)
+    for (at, until) in [(1, 20), (2, 60)] {
+      wait_until(hour(at))
+      expect move_end(ann, path, hour(until)).status() == 200
+    }
+
+    kill()
+    start([])
+    expect moment_at(ann.get("/orders"), "orders.0.ends_at") == hour(60)
+    wait_until(hour(83))
+    expect ann.get(path).text_at("status") == "open"
+
+    wait_until(hour(85))
+    ended = ann.get(path)
+    expect ended.text_at("status") == "expired" and moment_at(ended, "expired_at") == hour(84)
+    refused = move_end(ann, path, hour(200))
+    expect refused.status() == 409 and refused.contains("time has run out")
+    expect ann.get(path).body == ended.body
+  })
+}
+
+test "an order that had no end may be given one" with scenarios {
+  with_server(() => {
+    (ann, region) = (customer("ann"), column(3, [3]))
+    path = place(ann, region)
+    wait_until(hour(1))
+    expect move_end(ann, path, hour(5)).status() == 200
+
+    wait_until(hour(30))
+    ended = ann.get(path)
+    expect ended.text_at("status") == "expired" and moment_at(ended, "expired_at") == hour(29)
+    expect cells_at(ended, "missing") == region
+  })
+}
+
+fn is_bad_time(reply: Reply) -> Bool {
+  reply.status() == 400 and reply.text_at("error") == "bad_time"
+}
+
+test "a move with a bad time or a bad body changes nothing, and nor does one to the same end"
+    with scenarios {
+  with_server(() => {
+    ann = customer("ann")
+    path = place(ann, column(0, [0]), from: 24, until: 48)
+    wait_until(hour(1))
+    before = ann.get(path).body
+    for end in [hour(1) - 1m, hour(24), hour(1 + 367 * 24)] {
+      expect is_bad_time(move_end(ann, path, end))
+    }
+
+    with_priority = json.object().put("ends_at", hour(60)).put("priority", 2).finish()
+    for body in [`{}`, `{"ends_at":null}`, `{"ends_at":"soon"}`, with_priority[..]] {
+      expect ann.patch(path, body).status() == 400
+    }
+
+    expect ann.get(path).body == before
+    expect move_end(ann, path, hour(48)).status() == 200
+    expect ann.get(path).body == before
+  })
+}
+
+test "a new end may be 366 days from now, however long ago the order was placed" with scenarios {
+  with_server(() => {
+    path = place(customer("ann"), column(0, [0]), until: 300 * 24)
+    wait_until(hour(200 * 24))
+    ann = log_in("ann")
+    expect is_bad_time(move_end(ann, path, hour(567 * 24)))
+    expect move_end(ann, path, hour(560 * 24)).status() == 200
+  })
+}
+
+test "a move is refused first for whose order it is, then for its time, and then for its status"
+    with scenarios {
+  with_server(() => {
+    (ann, bo, op) = (customer("ann"), customer("bo"), operator("op"))
+    (done, open) = (place(ann, column(4, [4]), until: 48), place(ann, column(6, [6]), until: 48))
+    _ = picture(op, column(4, [4]), 2)
+    wait_until(hour(3))
+    before = [done, open].map(path => copy ann.get(path).body)
+
+    refused = move_end(ann, done, hour(60))
+    expect refused.status() == 409 and refused.contains("is complete")
+    expect is_bad_time(move_end(ann, done, hour(3) - 1m))
+    for end in [hour(60), hour(3) - 1m] { expect move_end(bo, open, end).status() == 404 }
+    expect bo.patch(open, `{}`).status() == 404
+    expect move_end(op, open, hour(60)).status() == 403
+    expect [done, open].map(path => copy ann.get(path).body) == before
   })
 }

@@ -10,7 +10,8 @@ fn set_up_customer(name: Str) -> Customer {
   (owner, spare, pilot) = (customer(name), log_in(name), scenes.operator("{name}_pilot"))
   (small, large) = (column(name.size, [0]), column(name.size, [0, 1, 2, 3, 4]))
   _ = place(owner, small)
-  _ = place(owner, large)
+  open = place(owner, large).text_at("id")
+  _ = scenes.move_end(owner, "/orders/{open}", Clock.now() + 30 * day)
 
   flown = scenes.claim_strip(pilot, small).text_at("id")
   _ = scenes.report(pilot, flown, small, image: "{name}.tif")

@@ -1,5 +1,5 @@
 // One customer's order, and the clear pictures that it collects until they make a mosaic.
-part partial
+part moving, partial
 
 import error
 import server/store
@@ -10,7 +10,7 @@ pub type Region = Set<Cell> where it.size <= 2_500
 pub type SpanDays = Int where 1 <= it <= 30
 pub type Priority = Int where 1 <= it <= 10
 
-// What the customer asked for, which never changes.
+// What the customer asked for. Only its end may change.
 pub data Terms {
   region: Region,
   span_days: SpanDays,
@@ -22,16 +22,20 @@ pub data Terms {
 
 pub fn Terms.span(self) -> Duration { 24h * @span_days }
 
-// How far ahead of its placing an order may start or end.
+// How far ahead an order's start or end may be set.
 const max_lead_time = 366 * 24h
 
 // Returns why an order can't be placed with these dates, if it can't.
 pub fn Terms.date_problem(self) -> error.Sentence? {
   latest = @placed_at + max_lead_time
   if @starts_at is some(start) and start > latest { return "starts_at has to be within 366 days" }
-  end = try @ends_at
-  if end > latest { return "ends_at has to be within 366 days" }
-  if end <= @opens_at() { return "ends_at has to be later than both now and starts_at" }
+  @end_problem(try @ends_at, @placed_at)
+}
+
+// Returns why an order can't now be given this end, if it can't.
+fn Terms.end_problem(self, end: Moment, now: Moment) -> error.Sentence? {
+  if end > now + max_lead_time { return "ends_at has to be within 366 days" }
+  if end <= max(now, @opens_at()) { return "ends_at has to be later than both now and starts_at" }
   none
 }
 

@@ -229,6 +229,27 @@ test "an order expires a day after its end, with its count of retired pictures a
   expect order == expired
 }
 
+test "a new end has to be after now, and within 366 days of it" {
+  (now, terms) = (at_hour(100), dated_order().terms)
+  expect terms.end_problem(now, now) is not none and terms.end_problem(now + 1us, now) is none
+  last = now + 366 * 24h
+  expect terms.end_problem(last, now) is none and terms.end_problem(last + 1us, now) is not none
+}
+
+test "an end can't be moved once the order is due to expire, even if it hasn't yet" {
+  order = Order(Terms { ..dated_order().terms, ends_at: at_hour(10) })
+  expect order.move_problem(at_hour(99), at_hour(34) - 1us) is none
+  expect order.move_problem(at_hour(99), at_hour(34)) is not none
+}
+
+test "an end can't be moved to before a picture, held or retired, when the clock is set back" {
+  var order = dated_order()
+  order.receive("a", at_hour(9), [0])
+  if each(false, true) { order.age(at_hour(100)) }
+  expect order.move_problem(at_hour(9), at_hour(1)) is none
+  expect order.move_problem(at_hour(9) - 1us, at_hour(1)) is not none
+}
+
 // Tries every span, with every picture. A shot is a day and a row, and its place is its pass's id.
 fn best_of_all(shots: [(Day, Row)]) -> List<(Text, List<Int>)> {
   var best = List<Int>()

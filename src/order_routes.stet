@@ -13,6 +13,7 @@ pub fn add_routes(edit router: http.Router<Text>) {
   router.with(http.Options { max_body: 1 << 20 }, group => group.write("POST /orders", place))
   router.read("GET /orders", list)
   router.read("GET /orders/:id", show)
+  router.write("PATCH /orders/:id", move_end)
   router.write("DELETE /orders/:id", remove)
 }
 
@@ -158,6 +159,17 @@ fn own_orders(state: State, customer_id: Str, paging: Paging) -> OrderList {
   rows = state.orders.all().under(customer_id)
   page = rows.page(paging.from, paging.limit, ((_, id), order) => summary(id, order))
   OrderList { orders: page.items, next: page.next }
+}
+
+data NewEnd is Json { ends_at: Moment }
+
+fn move_end(customer: Customer, request: Request, id: Str, new: http.Later<NewEnd>) -> Response {
+  database.write(request, customer.member, (state, tx) => {
+    var order = error.found(state.orders.get((tx.user_id, id)))
+    order.move_end(new.read().ends_at, tx.now)
+    state.orders.put((tx.user_id, id), order)
+    http.json_of(200, view(id, order, tx.now))
+  })
 }
 
 fn remove(customer: Customer, request: Request, id: Str) -> Response {

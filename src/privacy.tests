@@ -10,13 +10,17 @@ test "nobody else can tell that a customer has an order" with scenarios {
   set_time_limit(120s)
   two_worlds.run(with_server, except: telling, worlds => {
     (ann, bo, op) = (customer("ann"), customer("bo"), operator("op"))
-    _ = place(bo, column(0, [0, 1]))
+    own = place(bo, column(0, [0, 1]))
     claimed = claim_strip(op, column(0, [0, 1]), at: Clock.now() + 1m).text_at("id")
-    _ = worlds.secretly(
+    secret = worlds.secretly(
       owner: ann,
       outsiders: [bo, op, admin(), anonymous()],
       () => place(ann, column(0, [1, 2])),
     )
+
+    for placed in [own, secret] {
+      _ = scenes.move_end(bo, "/orders/{placed.text_at("id")}", Clock.now() + 48h)
+    }
 
     // The report is credited to the secret order too.
     scenarios.wait(2m)

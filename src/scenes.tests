@@ -45,6 +45,10 @@ pub fn place(
   client.post("/orders", body.put("starts_at", starts_at).put("ends_at", ends_at).finish())
 }
 
+pub fn move_end(client: TestClient, path: Str, ends_at: Moment) -> Reply {
+  client.patch(path, json.object().put("ends_at", ends_at).finish())
+}
+
 data Forecast is json.Json { x: Int, y: Int, cloud: Int }
 
 // Claims a strip for a pass that can reach these cells, with a clear forecast.
