@@ -359,3 +359,26 @@ test "a move is refused first for whose order it is, then for its time, and then
     expect [done, open].map(path => copy ann.get(path).body) == before
   })
 }
+
+test "an order that's given an end expires with the best of the pictures that it had before"
+    with scenarios {
+  with_server(() => {
+    (ann, op) = (customer("ann"), operator("op"))
+    path = place(ann, column(0, [0, 1, 2, 3]))
+    a = picture(op, column(0, [0, 1]), 2)
+    b = picture(op, column(0, [2]), 26)
+    _ = picture(op, column(0, [3]), 40)
+
+    // By then, none of its pictures has been retired, or one has, or all of them.
+    (at, retired_count) = each((41, 0), (51, 1), (100, 3))
+    wait_until(hour(at))
+    kill()
+    start([])
+    moved = move_end(ann, path, hour(at + 1))
+    expect moved.status() == 200 and moved.int_at("retired_count") == retired_count
+
+    wait_until(hour(at + 26))
+    expect sources(ann.get(path)) == [(b, column(0, [2])), (a, column(0, [0, 1]))]
+    expect cells_at(ann.get(path), "missing") == column(0, [3])
+  })
+}

@@ -195,7 +195,14 @@ fn outcomes(steps: [Step], ends_at: Moment?, budget: Int) -> List<(Bool, Bool, S
   }
 
   for rest in state.deliveries.all().values() { deliver(edit state, rest, now) }
-  state.orders.all().values().map(order => {
+
+  // An order with no end may not have worked out its partial mosaic until it's given one.
+  var orders = state.orders.all().values()
+  for edit order in orders {
+    if order.is_open() and ends_at is none { order.move_end(now + 1h, now) }
+  }
+
+  orders.map(order => {
     (order.is_open(), order.completed_at is not none, order.terms.left_out_of(order.best_partial))
   })
 }

@@ -5,6 +5,7 @@ part of order
 pub fn Order.move_end(edit self, end: Moment, now: Moment) {
   if @terms.end_problem(end, now) is some(why) { fail error.bad_request(why, code: "bad_time") }
   if @move_problem(end, now) is some(why) { fail error.conflict(why) }
+  if not @keeps_partial() { @best_partial = best_mosaic(@pictures, @terms) }
   @terms.ends_at = end
 }
 
@@ -16,8 +17,8 @@ fn Order.move_problem(self, end: Moment, now: Moment) -> error.Sentence? {
   is_overdue = @terms.expires_at() is some(expires_at) and expires_at <= now
   if @expired_at is not none or is_overdue { return "this order's time has run out" }
 
-  if @terms.ends_at is none and (@retired_count > 0 or not @pictures.is_empty()) {
-    return "this order hasn't kept its best partial mosaic, so it can't be given an end"
+  if @has_lost_pictures() {
+    return "this order's retired pictures weren't kept, so it couldn't end with its best mosaic"
   }
 
   // No picture is dated after now, unless the clock has been set back.

@@ -169,6 +169,33 @@ test "saved orders without dates show none, and never expire" with scenarios {
   })
 }
 
+// The last version retired a picture as `retire` does, and kept nothing of it.
+fn fill_with_retired(edit state: Unruled, customer_id: Str) {
+  fill_with_undated(edit state, customer_id)
+  var order = state.orders.get((customer_id, "open")) else panic("that was just saved")
+  order.retire(Clock.now() + 4 * day)
+  state.orders.insert((customer_id, "retired"), order)
+}
+
+test "a saved order may be given an end, unless pictures that it retired are lost" with scenarios {
+  with_old_data(:customer, fill_with_retired, () => {
+    (a, op) = (log_in("a"), operator("op"))
+    before = a.get("/orders/retired").body
+    refused = scenes.move_end(a, "/orders/retired", Clock.now() + hour)
+    expect refused.status() == 409 and refused.contains("retired pictures")
+    expect a.get("/orders/retired").body == before
+    expect scenes.move_end(a, "/orders/open", Clock.now() + hour).status() == 200
+
+    // Retiring a later picture doesn't make up for those.
+    wait(2 * hour)
+    _ = report(op, claim_strip(op, [region[1]]).text_at("id"), [region[1]])
+    wait(5 * day)
+    expect a.get("/orders/retired").int_at("retired_count") == 2
+    expect scenes.move_end(a, "/orders/retired", Clock.now() + hour).status() == 409
+    expect a.get("/orders/open").text_at("sources.0.pass_id") == "p"
+  })
+}
+
 const wide_region: List<Cell> = column(0, List.filled_by(50, y => y))
 
 // One change can't credit this many. A report reaches the first of them last.

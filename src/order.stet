@@ -57,7 +57,7 @@ pub data Picture { pass_id: Text, satellite: Text, image: Text, taken_at: Moment
 //
 // An order that has an end also keeps its best partial mosaic so far, until it's complete. That has
 // its own copy of each source, which retiring or dropping a picture leaves alone. An expired order
-// keeps only that.
+// keeps only that. Any other order may be given an end, so it keeps one from its first retirement.
 pub type Order {
   pub readonly terms: Terms,
   pub readonly pictures: List<Picture> = [],
@@ -216,7 +216,7 @@ pub fn Order.credit(edit self, picture: Picture, now: Moment) {
     @best_partial = []
   } else {
     spec unthinned = @pictures
-    if @terms.ends_at is not none { improve(edit @best_partial, @pictures, part, @terms) }
+    if @keeps_partial() { improve(edit @best_partial, @pictures, part, @terms) }
     prove every source in @best_partial {
       is_part_of(source, picture) or (old self).remembers(source)
     }
@@ -466,7 +466,9 @@ pub fn Order.next_due(self) -> Moment? {
 
 // Retires an open order's old pictures, and ends it if its time has run out.
 pub fn Order.age(edit self, now: Moment) {
-  claim identical(@terms, old @terms) and identical(@best_partial, old @best_partial)
+  claim identical(@terms, old @terms)
+  claim if (old self).keeps_partial() { identical(@best_partial, old @best_partial) }
+  claim every source in @best_partial { (old self).remembers(source) }
   claim @completed_at == old @completed_at and @keeps_best(old self)
   claim (old self).is_stuck() or not @is_stuck()
   claim every held in @pictures { (old self).holds(held) }
@@ -486,6 +488,10 @@ pub fn Order.age(edit self, now: Moment) {
     if (old self).is_open() and is_in_window(flown.at, @terms) and now < flown.report_by() {
       @is_open()
     }
+  }
+
+  if @is_open() and not @keeps_partial() and not @has_lost_pictures() {
+    @best_partial = best_mosaic(@pictures, @terms)
   }
 
   if @is_open() and @terms.expires_at() is some(expires_at) and expires_at <= now {

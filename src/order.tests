@@ -191,7 +191,7 @@ test "a late picture can make an earlier span the best" {
   expect order.best() == [("b", [1]), ("late", [2]), ("a", [0])]
 }
 
-test "only an unfinished order with an end keeps a partial mosaic" {
+test "a finished order keeps no partial mosaic, nor a young one with no end" {
   var undated = new_order(), finished = dated_order()
   undated.receive("a", at_hour(0), [0])
   finished.receive("a", at_hour(0), [0])
@@ -200,9 +200,9 @@ test "only an unfinished order with an end keeps a partial mosaic" {
 }
 
 test "an order keeps only a few pictures, however long its window" {
-  var order = dated_order()
+  var order = Order(Terms { ..dated_order().terms, ends_at: each(some(at_hour(8_000)), none) })
   for hour in 0..8_000 {
-    order.retire(at_hour(hour))
+    order.age(at_hour(hour))
     order.receive("{hour}", at_hour(hour), [hour % 3])
     expect order.pictures.size <= 12 and order.best_partial.size <= 3
   }
@@ -282,6 +282,29 @@ test "the best partial mosaic is the best of all the pictures, whichever order t
       expect found == expected
     }
   }
+}
+
+test "an order that's given an end has as good a partial mosaic as if it had always had one" (
+  drawn: List<(Day, Row)>,
+  moved_after: Day,
+  is_in_order: Bool,
+) {
+  shots = if is_in_order { drawn.sorted_by(shot => shot.0) } else { copy drawn }
+  var order = Order(Terms { ..new_order().terms, region: cells([0, 1, 2, 3, 4]) })
+  for number, (day, row) in shots {
+    if number == moved_after { order.move_end(at_hour(999), at_hour(0)) }
+    if is_in_order and order.has_due_picture(at_hour(24 * day)) { order.age(at_hour(24 * day)) }
+    order.receive("{number}", at_hour(24 * day), [row])
+  }
+
+  order.move_end(at_hour(999), at_hour(200))
+  (found, expected) = (order.best(), best_of_all(shots))
+  expect found.flat_map(it => it.1).sorted() == expected.flat_map(it => it.1).sorted()
+  if expected.all(source => order.sources().has(source)) { expect found == expected }
+}
+
+fn Order.has_due_picture(self, now: Moment) -> Bool {
+  @next_retirement() is some(due) and due <= now
 }
 
 fn saved<T: store.Row>(row: T) -> List<u8> {

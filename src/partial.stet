@@ -21,6 +21,29 @@ pub fn Terms.left_out_of(self, pictures: [Picture]) -> Set<Cell> {
   @region.difference(covered)
 }
 
+// Whether an open order's partial mosaic is brought up to date with each new picture. Until it is,
+// the order's own pictures are enough to work it out.
+pub fn Order.keeps_partial(self) -> Bool {
+  @terms.ends_at is not none or not @best_partial.is_empty()
+}
+
+// An earlier version kept nothing of the pictures that it retired from an order with no end.
+pub fn Order.has_lost_pictures(self) -> Bool { @retired_count > 0 and not @keeps_partial() }
+
+fn best_mosaic(pictures: [Picture], terms: Terms) -> List<Picture> {
+  // One search covers every mosaic that ends within a span after its picture. So going from the
+  // oldest, it only takes a few.
+  var best = List<Picture>(), searched: read Picture? = none
+  for picture in reverse pictures {
+    if searched is some(earlier) and terms.fits(earlier, picture.taken_at) { continue }
+    searched = picture
+    rival = sources(pictures, terms, best_end_with(pictures, picture, terms))
+    if rank(rival, terms) > rank(best, terms) { best = rival }
+  }
+
+  best
+}
+
 // Brings the best mosaic up to date with `new`, which has just been added to `pictures`.
 fn improve(edit best: List<Picture>, pictures: [Picture], new: Picture, terms: Terms) {
   proved require is_partial_mosaic(best, terms) and belongs(new, terms)
@@ -133,11 +156,11 @@ pub spec fn Order.remembers(self, part: Picture) -> Bool {
 // How many cells the order would end without, if it expired now.
 pub spec fn Order.shortfall(self) -> Int { left_out_count(@best_partial, @terms) }
 
-// Whether an open order with an end has no pictures that would beat its partial mosaic.
+// Whether an open order that keeps a partial mosaic has no pictures that would beat it.
 pub spec fn Order.has_best(self) -> Bool {
   opaque
   not @is_open()
-    or @terms.ends_at is none
+    or not @keeps_partial()
     or every end: Moment { @shortfall() <= stale_count(@pictures, end, @terms) }
 }
 
