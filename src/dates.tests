@@ -382,3 +382,75 @@ test "an order that's given an end expires with the best of the pictures that it
     expect cells_at(ann.get(path), "missing") == column(0, [3])
   })
 }
+
+test "an end that has passed may be moved, and the order gets the pictures that were taken since"
+    with scenarios {
+  with_server(() => {
+    (ann, bo, op) = (customer("ann"), customer("bo"), operator("op"))
+    whole = place(ann, column(0, [0, 1]), until: 10)
+    part = place(ann, column(0, [1, 2, 3]), until: 10)
+    elsewhere = place(ann, column(1, [0]), until: 10)
+    _ = place(bo, column(0, [1, 2]))
+    a = picture(op, column(0, [0]), 2)
+    b = picture(op, column(0, [1]), 12)
+    c = claim_for(op, column(0, [2]), hour(14)).text_at("id")
+    wait_until(hour(15))
+    expect ann.get(part).int_at("pictures.size") == 0
+
+    done = move_end(ann, whole, hour(20))
+    expect done.text_at("status") == "complete" and done.body == ann.get(whole).body
+    expect sources(done) == [(b, column(0, [1])), (a, column(0, [0]))]
+    expect move_end(ann, elsewhere, hour(20)).int_at("pictures.size") == 0
+    for end in [hour(30), hour(20)] {
+      moved = move_end(ann, part, end)
+      expect moved.int_at("pictures.size") == 1 and moved.text_at("pictures.0.pass_id") == b
+    }
+
+    // This pass flew before the move, but reports after it.
+    _ = report(op, c, column(0, [2]))
+    wait_until(hour(45))
+    expect sources(ann.get(part)) == [(c, column(0, [2])), (b, column(0, [1]))]
+  })
+}
+
+test "a report that races with moves of a passed end is credited once" with scenarios {
+  with_server(() => {
+    (ann, op) = (customer("ann"), operator("op"))
+    path = place(ann, column(0, [0, 1]), until: 1)
+    _ = place(customer("bo"), column(0, [0]))
+    id = claim_for(op, column(0, [0]), hour(2)).text_at("id")
+    wait_until(hour(3))
+    reporter = each(0..3)
+    statuses = simulate(only: [], () => {
+      tasks.map_index(3, i => {
+        if i == reporter { return report(op, id, column(0, [0])).status() }
+        move_end(ann, path, hour(10 + i)).status()
+      })
+    })
+
+    expect statuses == [200, 200, 200]
+    expect ann.get(path).int_at("pictures.size") == 1
+  })
+}
+
+test "whatever fails, a last-moment move is saved with its pictures, or the order expires on time"
+    with scenarios {
+  set_time_limit(120s)
+  with_server(() => {
+    (ann, op) = (customer("ann"), operator("op"))
+    path = place(ann, column(0, [0, 1]), until: 1)
+    _ = place(ann, column(0, [0]))
+    _ = picture(op, column(0, [0]), 2)
+    wait_until(hour(25) - each(1s, 0s))
+    reply = simulate(() => move_end(ann, path, hour(30)))
+
+    wait(2m)
+    order = ann.get(path)
+    if reply.end is :status(200) or order.text_at("status") == "open" {
+      expect moment_at(order, "ends_at") == hour(30) and order.int_at("pictures.size") == 1
+    } else {
+      expect moment_at(order, "ends_at") == hour(1) and moment_at(order, "expired_at") == hour(25)
+      expect sources(order).is_empty()
+    }
+  })
+}

@@ -408,6 +408,30 @@ fn orders_served(state: State, picture: Picture) -> List<RowKey> {
   keys
 }
 
+// Moves an order's end, and credits it with any pictures that this brings into its window.
+pub fn move_end(edit state: State, key: RowKey, end: Moment, now: Moment) -> Order {
+  var order = error.found(state.orders.get(key))
+  order.move_end(end, now, missed_pictures(state, order))
+  state.orders.put(key, order)
+  order
+}
+
+// Returns the pictures of an open order's ground that were taken after its end, newest first.
+fn missed_pictures(state: State, order: Order) -> List<Picture> {
+  if not order.is_open() { return [] }
+  end = order.terms.ends_at else return []
+  var missed = List<Picture>()
+  for row in state.passes.all_by(it => it.pictured_at).after(end) {
+    :reported(report) = row.value().status else panic("only reported passes are in that index")
+    picture = picture_of(row.key().1, row.value(), report)
+    if order.has_missed(picture) { missed.push(picture) }
+  }
+
+  // Ids are in the order of their claims.
+  missed.sort_with((a, b) => (a.taken_at, a.pass_id[..]) > (b.taken_at, b.pass_id[..]))
+  missed
+}
+
 spec fn strip_worth(state: State, cells: [Cell], opportunity: Opportunity) -> Int {
   cells.sum(cell => worth(state, cell, opportunity))
 }

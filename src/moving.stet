@@ -1,12 +1,45 @@
 // Moving an order's end.
 part of order
 
-// Gives the order a new end, or fails and changes nothing.
-pub fn Order.move_end(edit self, end: Moment, now: Moment) {
+// Whether the picture has some of an open order's ground, but was taken after its end.
+pub fn Order.has_missed(self, picture: Picture) -> Bool {
+  @is_open()
+    and @terms.ends_at is some(end)
+    and picture.taken_at > end
+    and @terms.region.has_any(picture.cells)
+}
+
+// Gives the order a new end, or fails and changes nothing. `missed` has the pictures that were
+// taken after the old one, newest first.
+pub fn Order.move_end(edit self, end: Moment, now: Moment, missed: [Picture] = []) {
   if @terms.end_problem(end, now) is some(why) { fail error.bad_request(why, code: "bad_time") }
   if @move_problem(end, now) is some(why) { fail error.conflict(why) }
-  if not @keeps_partial() { @best_partial = best_mosaic(@pictures, @terms) }
   @terms.ends_at = end
+
+  // There may be thousands, and crediting each in turn would take too long for one change.
+  var pictures = @terms.parts_of(missed) + @pictures
+  if not has_no_pass_twice(pictures) { panic("no two passes have the same id") }
+  thin(edit pictures, @terms.region, @terms)
+  best = best_mosaic(pictures, @terms)
+  if @terms.left_out_of(best).is_empty() {
+    @pictures = best
+    @completed_at = now
+    @best_partial = []
+  } else {
+    @pictures = pictures
+    if rank(best, @terms) > rank(@best_partial, @terms) { @best_partial = best }
+  }
+}
+
+// Returns the order's part of each picture that it could use.
+fn Terms.parts_of(self, pictures: [Picture]) -> List<Picture> {
+  var parts = List<Picture>()
+  for picture in pictures {
+    part = Picture { ..picture, cells: @region.intersection(picture.cells) }
+    if @includes(part.taken_at) and not part.cells.is_empty() { parts.push(part) }
+  }
+
+  parts
 }
 
 // Returns why this order can't take an end that another could, if it can't.

@@ -303,6 +303,30 @@ test "an order that's given an end has as good a partial mosaic as if it had alw
   if expected.all(source => order.sources().has(source)) { expect found == expected }
 }
 
+test "pictures that were missed do as much for an order as if its end had always been later" (
+  drawn: List<(Day, Row)>,
+  last_day: Day,
+) {
+  shots = drawn.sorted_by(shot => shot.0)
+  var moved = Order(Terms { ..dated_order().terms, ends_at: at_hour(24 * last_day) })
+  var later = dated_order(), missed = List<Picture>()
+  for number, (day, row) in shots {
+    (pass_id, taken_at) = ("{number}", at_hour(24 * day))
+    picture = Picture { pass_id, satellite: "s", image: "i", taken_at, cells: cells([row, 9]) }
+    if moved.has_missed(picture) { missed.insert(0, picture) }
+    moved.credit(picture, taken_at)
+    later.credit(picture, taken_at)
+  }
+
+  if moved.is_open() { moved.move_end(at_hour(8_000), at_hour(0), missed) }
+  expect moved.is_open() == later.is_open()
+  if later.is_open() {
+    expect moved.pictures == later.pictures
+    expect moved.terms.left_out_of(moved.best_partial)
+      == later.terms.left_out_of(later.best_partial)
+  }
+}
+
 fn Order.has_due_picture(self, now: Moment) -> Bool {
   @next_retirement() is some(due) and due <= now
 }

@@ -4,6 +4,7 @@ import json { Json }
 import server/http { Created, Reply, Request, Response }
 import server/verbs { Verbs }
 import ./access { Customer }
+import ./dispatch
 import ./grid { Cell }
 import ./order { Order, Picture, Priority, SpanDays, Terms }
 import ./paging { Paging }
@@ -13,7 +14,7 @@ pub fn add_routes(edit router: http.Router<Text>) {
   router.with(http.Options { max_body: 1 << 20 }, group => group.write("POST /orders", place))
   router.read("GET /orders", list)
   router.read("GET /orders/:id", show)
-  router.write("PATCH /orders/:id", move_end)
+  router.with(http.Options { cpu: 2s }, group => group.write("PATCH /orders/:id", move_end))
   router.write("DELETE /orders/:id", remove)
 }
 
@@ -165,10 +166,9 @@ data NewEnd is Json { ends_at: Moment }
 
 fn move_end(customer: Customer, request: Request, id: Str, new: http.Later<NewEnd>) -> Response {
   database.write(request, customer.member, (state, tx) => {
-    var order = error.found(state.orders.get((tx.user_id, id)))
-    order.move_end(new.read().ends_at, tx.now)
-    state.orders.put((tx.user_id, id), order)
-    http.json_of(200, view(id, order, tx.now))
+    if not state.orders.has((tx.user_id, id)) { fail error.not_found() }
+    moved = dispatch.move_end(edit state, (tx.user_id, id), new.read().ends_at, tx.now)
+    http.json_of(200, view(id, moved, tx.now))
   })
 }
 

@@ -26,6 +26,7 @@ pub OrderIndexes is store.Indexes<RowKey, Order> {
 pub data PassIndexes {
   promised: store.Index<Cell>,
   strip_cells: store.Index<Text>,  // by operator
+  pictured_at: store.Index<Moment>,
   expires: store.Due,
 }
 
@@ -37,6 +38,7 @@ pub PassIndexes is store.Indexes<RowKey, Pass> {
 
     @strip_cells.add_amount(key.0, pass.strip.size)
     @expires.add(pass.expires_at())
+    if pass.status is :reported(_) { @pictured_at.add(pass.at) }
     if pass.status is not :waiting { return }
 
     // The store refuses any change that would promise a cell to two passes.
