@@ -454,3 +454,28 @@ test "whatever fails, a last-moment move is saved with its pictures, or the orde
     }
   })
 }
+
+test "a missed picture outlasts its pass and its operator, but only while an order could get it"
+    with scenarios {
+  with_server(() => {
+    (ann, op, region) = (customer("ann"), operator("op"), column(0, [0]))
+    path = place(ann, region, until: 10)
+    _ = place(customer("bo"), column(0, [0, 1]))
+    ids = [picture(op, region, 11), picture(op, column(0, [1]), 12)]
+    if each(false, true) {
+      expect op.call("DELETE", "/me", `{"password":"op password"}`).status() == 204
+    } else {
+      for id in ids { expect op.delete("/passes/{id}").status() == 204 }
+    }
+
+    wait(1m)
+    kill()
+    expect scenarios.stored_rows("passes").is_empty() and scenarios.stored_rows("spares").size == 1
+    start([])
+    wait_until(hour(34) - 1s)
+    expect sources(move_end(ann, path, hour(40))) == [(ids[0], region)]
+
+    wait_until(hour(35) + 1m)
+    expect scenarios.stored_rows("spares").is_empty()
+  })
+}

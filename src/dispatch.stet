@@ -427,9 +427,34 @@ fn missed_pictures(state: State, order: Order) -> List<Picture> {
     if order.has_missed(picture) { missed.push(picture) }
   }
 
+  for row in state.spares.all() {
+    if order.has_missed(row.value()) { missed.push(row.value()) }
+  }
+
   // Ids are in the order of their claims.
   missed.sort_with((a, b) => (a.taken_at, a.pass_id[..]) > (b.taken_at, b.pass_id[..]))
   missed
+}
+
+// Deletes a pass, but keeps its picture if an order could still get that by moving its end.
+pub fn remove_pass(edit state: State, key: RowKey, now: Moment) {
+  flown = state.passes.get(key) else panic("a pass that's to be removed is there")
+  if flown.status is :reported(report) {
+    picture = picture_of(key.1, flown, report)
+    if now < picture.last_chance() and is_missed(state, picture) {
+      state.spares.put(key.1, picture)
+    }
+  }
+
+  state.passes.remove(key)
+}
+
+fn is_missed(state: State, picture: Picture) -> Bool {
+  for row in state.orders.all_with_key(it => it.is_open, true) {
+    if row.value().has_missed(picture) { return true }
+  }
+
+  false
 }
 
 spec fn strip_worth(state: State, cells: [Cell], opportunity: Opportunity) -> Int {

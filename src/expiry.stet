@@ -17,6 +17,10 @@ pub fn add_jobs(edit router: http.Router<Text>) {
   router.background(() => {
     jobs.when_due(database, s => s.deliveries.times(it => it.due), go_on_delivering)
   })
+
+  router.background(() => {
+    jobs.when_due(database, s => s.spares.times(it => it.expires), forget_spare)
+  })
 }
 
 fn age_order(edit state: State, edit tx: Tx, key: RowKey) {
@@ -36,4 +40,10 @@ fn expire_pass(edit state: State, edit tx: Tx, key: RowKey) {
     some(lapsed) => state.passes.put(key, lapsed)
     none => state.passes.remove(key)
   }
+}
+
+fn forget_spare(edit state: State, edit tx: Tx, pass_id: Str) {
+  spare = state.spares.get(pass_id) else panic("a spare that's due is there")
+  if tx.now < spare.last_chance() { panic("a spare isn't due before its last chance") }
+  state.spares.remove(pass_id)
 }

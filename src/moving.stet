@@ -9,6 +9,9 @@ pub fn Order.has_missed(self, picture: Picture) -> Bool {
     and @terms.region.has_any(picture.cells)
 }
 
+// By this time, any order that missed the picture has run out of time to move its end.
+pub fn Picture.last_chance(self) -> Moment { @taken_at + pass.report_window }
+
 // Gives the order a new end, or fails and changes nothing. `missed` has the pictures that were
 // taken after the old one, newest first.
 pub fn Order.move_end(edit self, end: Moment, now: Moment, missed: [Picture] = []) {

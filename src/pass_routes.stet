@@ -135,7 +135,8 @@ fn own_passes(state: State, operator_id: Str, paging: Paging) -> PassList {
 fn remove(operator: Operator, request: Request, id: Str) -> Response {
   database.write(request, operator.member, (state, tx) => {
     if not state.passes.has((tx.user_id, id)) { fail error.not_found() }
-    state.passes.remove((tx.user_id, id))
+    tx.allow_when_full()  // Its picture may be kept, but that's smaller than the pass.
+    dispatch.remove_pass(edit state, (tx.user_id, id), tx.now)
     http.empty(204)
   })
 }

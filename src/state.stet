@@ -1,6 +1,7 @@
 // The stored data, and the rules that every change to it has to pass.
 import server/saved_state { Tx }
 import server/store
+import ./dispatch
 import ./grid { Cell }
 import ./history
 import ./order { Order, Picture }
@@ -55,10 +56,19 @@ pub DeliveryIndexes is store.Indexes<Text, Delivery> {
   fn add_keys(edit self, _pass_id: Text, delivery: Delivery) { @due.add(delivery.due_at) }
 }
 
+pub data SpareIndexes { expires: store.Due }
+
+pub SpareIndexes is store.Indexes<Text, Picture> {
+  fn add_keys(edit self, _pass_id: Text, spare: Picture) { @expires.add(spare.last_chance()) }
+}
+
 pub type State {
   pub orders: store.Table<RowKey, Order, store.InMemory, OrderIndexes> = store.Table(),
   pub passes: store.Table<RowKey, Pass, store.InMemory, PassIndexes> = store.Table(),
   pub deliveries: store.Table<Text, Delivery, store.InMemory, DeliveryIndexes> = store.Table(),
+
+  // The pictures of deleted passes that an order has missed, and would get by moving its end.
+  pub spares: store.Table<Text, Picture, store.InMemory, SpareIndexes> = store.Table(),
 }
 
 pub State is store.Tables
@@ -83,9 +93,10 @@ const max_removed = 8
 // it as that member. A picture that they've reported is still delivered.
 pub fn State.remove_member(edit self, edit tx: Tx, _member_id: Str) -> Bool {
   // A new table won't compile until it's listed here.
-  State { orders: _, passes: _, deliveries: _ } = self
+  State { orders: _, passes: _, deliveries: _, spares: _ } = self
   orders = @orders.remove_range(:under(tx.user_id), limit: max_removed)
-  passes = @passes.remove_range(:under(tx.user_id), limit: max_removed)
+  passes = @passes.all().under(tx.user_id).limit(max_removed).keys()
+  for key in passes { dispatch.remove_pass(edit self, key, tx.now) }
   orders.size == max_removed or passes.size == max_removed
 }
 
@@ -94,7 +105,7 @@ pub State is saved_state.Stored {
 
   fn rules(before: State, after: State, edit tx: Tx) {
     // A new table won't compile until it's listed here.
-    State { orders, passes, deliveries: _ } = after
+    State { orders, passes, deliveries: _, spares: _ } = after
 
     only_own_orders = orders.all_changes(before.orders, ((owner, _), old_order, new_order) => {
       owner == tx.user_id or old_order?.terms == new_order?.terms
