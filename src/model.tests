@@ -52,6 +52,9 @@ data Round {
   reports_oldest_first: Bool = false,
   cloudy: Mask = 0,
   crashes: Bool = false,
+  move: (Who, Few, EndTicks)? = none,  // who asks, for which of the last few orders, and its end
+  // The customer of each order whose end has passed asks for this one.
+  extension: EndTicks? = none,
 }
 
 fn Round.cloud(self, cell: Cell) -> Int {
@@ -82,7 +85,8 @@ data ModelOrder {
   ends_at: Moment?,
   held: List<Shot> = [],
   credited: List<Shot> = [],
-  gone_before_late_report: List<Shot> = [],
+  dropped: List<Shot> = [],
+  may_be_passed_over: List<Shot> = [],
   retired_count: Int = 0,
   is_complete: Bool = false,
   is_expired: Bool = false,
@@ -104,6 +108,7 @@ data Model {
   operators: List<TestClient>,
   orders: List<ModelOrder> = [],
   passes: List<ModelPass> = [],
+  missed_count: Int = 0,  // how many shots a move has brought into a window
 }
 
 fn ModelPass.saw(self, cell: Cell) -> Bool { @clear is some(cells) and cells.has(cell) }
@@ -274,15 +279,47 @@ fn Model.report(edit self, index: Int, cloudy: [Cell]) {
   }
 }
 
+fn Model.move_end(edit self, who: Who, index: Int, end: Moment) {
+  var order = copy (@orders.get(index) else return)
+  status = if order.customer != who or order.is_deleted {
+    404
+  } else if end <= Clock.now() or end <= (order.starts_at else Clock.now()) {
+    400
+  } else if order.status() != "open" {
+    409
+  } else {
+    200
+  }
+
+  expect scenes.move_end(@customers[who], "/orders/{order.id}", end).status() == status
+  if status != 200 { return }
+
+  // A picture serves every open order whose window it's in, whatever has become of its pass.
+  before = copy order
+  order.ends_at = end
+  for flown in @passes.sorted_by(flown => flown.at) {
+    if flown.clear is some(clear) and not before.is_in_window(flown.at) {
+      order.receive(flown, clear)
+    }
+  }
+
+  order.drop_needless()
+  if @passes.any(last => @missing(order, last.at).is_empty()) { order.finish() }
+  missed_count = order.credited.size - before.credited.size
+  if before.ends_at is none or missed_count > 0 { order.may_be_passed_over += copy order.dropped }
+  @missed_count += missed_count
+  @orders[index] = order
+}
+
 fn ModelOrder.receive(edit self, flown: ModelPass, clear: [Cell]) {
   shots = clear
     .filter(cell => @cells.has(cell) and @is_in_window(flown.at))
     .map(cell => Shot { cell, pass_id: flown.id, at: flown.at })
 
   if not shots.is_empty() and @credited.any(shot => shot.at > flown.at) {
-    @gone_before_late_report = @credited.filter(
+    @may_be_passed_over = @credited.filter(
       shot => shot.at >= flown.at - @span and not @held.has(shot)
-    ) + @gone_before_late_report
+    ) + @may_be_passed_over
   }
 
   @held = (@held + shots).sorted_by(shot => shot.at)
@@ -294,7 +331,8 @@ fn ModelOrder.drop_needless(edit self) {
     loop {
       shots = @held.filter(shot => shot.cell == cell)
       middle = shots.first_where(shot => is_between(shot, shots, @span)) else break
-      @held.retain(shot => shot != middle)
+      @dropped.push(middle)
+      @held.retain(shot => shot != @dropped.last())
     }
   }
 }
@@ -397,13 +435,15 @@ fn Model.check_order(self, order: ModelOrder) {
   if order.is_deleted { return }
 
   expect reply.text_at("status") == order.status()
+  if order.ends_at is some(end) { expect moment_at(reply, "ends_at") == end }
   expect reply.int_at("retired_count") == order.retired_count
   is_open = order.status() == "open"
   shown = reply.json_at(if is_open { "pictures" } else { "sources" })
   shots = if order.is_expired { order.best_partial() } else { copy order.held }
 
-  // NOTES.md lets a partial mosaic pass over a picture that was dropped before a late report.
-  if not shots.any(shot => order.is_expired and order.gone_before_late_report.has(shot)) {
+  // NOTES.md lets a partial mosaic pass over a picture that was dropped before a late report or a
+  // move.
+  if not shots.any(shot => order.is_expired and order.may_be_passed_over.has(shot)) {
     expect json.try_decode<List<Shown>>(shown) == @pictures(shots)
   }
 
@@ -462,6 +502,16 @@ fn play(rounds: [Round], check: fn(Model)) {
         for n in 0..model.passes.size {
           index = if round.reports_oldest_first { n } else { model.passes.size - 1 - n }
           if model.passes[index].clear is none { model.report(index, picked(round.cloudy)) }
+        }
+      }
+
+      if round.move is some((who, back, ticks)) {
+        model.move_end(who, model.orders.size - back, ticks_from_last(ticks))
+      }
+
+      for index, order in copy model.orders {
+        if round.extension is some(ticks) and order.ends_at is some(end) and end < Clock.now() {
+          model.move_end(order.customer, index, ticks_from_last(ticks))
         }
       }
 
@@ -554,4 +604,28 @@ test "the server agrees with the model over long runs of orders with dates" with
   }
 
   play(rounds, model => { expect model.orders.any(order => order.is_expired) })
+}
+
+test "the server agrees with the model over long runs in which ends are moved" with scenarios {
+  set_time_limit(120s)
+  seed = each(8..16)
+  var rng = random.new(seed), rounds = long_run(seed)
+  for edit round in rounds {
+    // More orders for the same ground draw long, prompt passes that the others miss.
+    round.max_length = 3
+    round.lead = min(round.lead, 1)
+    if rng.chance(0.5) { round.order = (rng.below(2), 63, 1, 1) }
+    if rng.chance(0.2) { round.starts = rng.between(-1, 2) }
+    if rng.chance(0.7) { round.ends = rng.between(1, 4) }
+    if rng.chance(0.3) {
+      round.move = (rng.below(2), rng.between(1, 3), rng.between(0, 6))
+    }
+
+    if rng.chance(0.4) { round.extension = rng.between(0, 2) }
+    round.cloudy = round.cloudy | 1
+  }
+
+  play(rounds, model => {
+    expect model.missed_count > 0 and model.orders.any(order => order.is_expired)
+  })
 }
