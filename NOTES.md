@@ -40,7 +40,8 @@
   seconds before the order shows as expired.
 - If an end that has passed is moved, the order is credited at once with the pictures that were
   taken since and have already been reported, as rule 3 asks. They may complete it. They're credited
-  together, and of two with one date, the one claimed last is newer.
+  together, and of two with one date, the one claimed last is newer. If there are 500 or more, those
+  that lie between two others of them may be dropped first, whatever their age.
 - That includes the picture of a pass that has been deleted, or whose operator has been removed. If
   an open order missed it, it's kept until 24 hours after it was taken, and counts in no quota.
 - An end can't be moved to before a picture that the order has, which gets 409. That only arises if

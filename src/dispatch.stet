@@ -2,7 +2,7 @@
 import error
 import ./grid { Cell }
 import ./history { is_credited, is_on_the_way, is_served }
-import ./order { Order, Picture, credited_twice }
+import ./order { Missed, Order, Picture, Terms, credited_twice }
 import ./pass { Opportunity, Pass, Report }
 import ./state { Delivery, RowKey, State }
 import ./strip { Worth }
@@ -411,28 +411,28 @@ fn orders_served(state: State, picture: Picture) -> List<RowKey> {
 // Moves an order's end, and credits it with any pictures that this brings into its window.
 pub fn move_end(edit state: State, key: RowKey, end: Moment, now: Moment) -> Order {
   var order = error.found(state.orders.get(key))
-  order.move_end(end, now, missed_pictures(state, order))
+  old_end = order.terms.ends_at
+  order.move_end(end, now)
+  if old_end is some(since) {
+    order.credit_all(pictures_since(state, since, order.terms), now)
+  }
+
   state.orders.put(key, order)
   order
 }
 
-// Returns the pictures of an open order's ground that were taken after its end, newest first.
-fn missed_pictures(state: State, order: Order) -> List<Picture> {
-  if not order.is_open() { return [] }
-  end = order.terms.ends_at else return []
-  var missed = List<Picture>()
-  for row in state.passes.all_by(it => it.pictured_at).after(end) {
+// Returns an order's parts of the reported pictures that were taken after `since`.
+fn pictures_since(state: State, since: Moment, terms: Terms) -> Missed {
+  var missed = Missed()
+  for row in state.passes.all_by(it => it.pictured_at).after(since) {
     :reported(report) = row.value().status else panic("only reported passes are in that index")
-    picture = picture_of(row.key().1, row.value(), report)
-    if order.has_missed(picture) { missed.push(picture) }
+    missed.add(picture_of(row.key().1, row.value(), report), terms)
   }
 
   for row in state.spares.all() {
-    if order.has_missed(row.value()) { missed.push(row.value()) }
+    if row.value().taken_at > since { missed.add(row.value(), terms) }
   }
 
-  // Ids are in the order of their claims.
-  missed.sort_with((a, b) => (a.taken_at, a.pass_id[..]) > (b.taken_at, b.pass_id[..]))
   missed
 }
 

@@ -306,22 +306,32 @@ test "an order that's given an end has as good a partial mosaic as if it had alw
 test "pictures that were missed do as much for an order as if its end had always been later" (
   drawn: List<(Day, Row)>,
   last_day: Day,
+  small_batch: Day?,
 ) {
   shots = drawn.sorted_by(shot => shot.0)
   var moved = Order(Terms { ..dated_order().terms, ends_at: at_hour(24 * last_day) })
-  var later = dated_order(), missed = List<Picture>()
+  var later = dated_order(), missed = Missed()
   for number, (day, row) in shots {
-    (pass_id, taken_at) = ("{number}", at_hour(24 * day))
+    (pass_id, taken_at) = (number.zero_pad(6), at_hour(24 * day))
     picture = Picture { pass_id, satellite: "s", image: "i", taken_at, cells: cells([row, 9]) }
-    if moved.has_missed(picture) { missed.insert(0, picture) }
+    if moved.has_missed(picture) { missed.add(picture, later.terms, small_batch else 999_999) }
     moved.credit(picture, taken_at)
     later.credit(picture, taken_at)
   }
 
-  if moved.is_open() { moved.move_end(at_hour(8_000), at_hour(0), missed) }
+  if moved.is_open() {
+    moved.move_end(at_hour(8_000), at_hour(0))
+    moved.credit_all(missed, at_hour(0))
+  }
+
   expect moved.is_open() == later.is_open()
   if later.is_open() {
-    expect moved.pictures == later.pictures
+    // Thinning in batches may keep other pictures, but they make the same mosaics.
+    if small_batch is none { expect moved.pictures == later.pictures }
+    for day in 0..=9 {
+      expect moved.gaps(at_hour(24 * day)) == later.gaps(at_hour(24 * day))
+    }
+
     expect moved.terms.left_out_of(moved.best_partial)
       == later.terms.left_out_of(later.best_partial)
   }
