@@ -1,8 +1,8 @@
 // Where passes meet orders. This is the only code that looks at every customer's orders.
 import error
 import ./grid { Cell }
-import ./history { is_credited, is_on_the_way, is_served }
-import ./order { Missed, Order, Picture, Terms, credited_twice }
+import ./history { is_credited, is_on_the_way, is_saved, is_served }
+import ./order { Missed, Order, Picture, Terms, credited_twice, is_over }
 import ./pass { Opportunity, Pass, Report }
 import ./state { Delivery, RowKey, State }
 import ./strip { Worth }
@@ -410,6 +410,22 @@ fn orders_served(state: State, picture: Picture) -> List<RowKey> {
 
 // Moves an order's end, and credits it with any pictures that this brings into its window.
 pub fn move_end(edit state: State, key: RowKey, end: Moment, now: Moment) -> Order {
+  claim succeeds == ((old state.orders).row(key) is some(before) and before.can_take(end, now))
+  claim if fails { identical(state, old state) }
+  claim identical(state, State { ..old state, orders: state.orders })
+  claim if succeeds {
+    state.orders.differs_only_at(old state.orders, key)
+      and identical(state.orders.row(key), some(result))
+      and (old state.orders).row(key) is some(before)
+      and identical(result.terms, Terms { ..before.terms, ends_at: end })
+      and result.expired_at is none
+      and result.keeps_ground(before, now)
+      and result.keeps_best(before)
+      and (before.is_stuck() or not result.is_stuck())
+      and every held in result.pictures { before.holds(held) or is_saved(held, old state) }
+      and every held in result.best_partial { before.remembers(held) or is_saved(held, old state) }
+  }
+
   var order = error.found(state.orders.get(key))
   old_end = order.terms.ends_at
   order.move_end(end, now)
@@ -423,13 +439,19 @@ pub fn move_end(edit state: State, key: RowKey, end: Moment, now: Moment) -> Ord
 
 // Returns an order's parts of the reported pictures that were taken after `since`.
 fn pictures_since(state: State, since: Moment, terms: Terms) -> Missed {
+  claim result.suits(terms) and every part in result.parts { is_saved(part, state) }
+
   var missed = Missed()
   for row in state.passes.all_by(it => it.pictured_at).after(since) {
+    invariant missed.suits(terms) and every part in missed.parts { is_saved(part, state) }
+
     :reported(report) = row.value().status else panic("only reported passes are in that index")
     missed.add(picture_of(row.key().1, row.value(), report), terms)
   }
 
   for row in state.spares.all() {
+    invariant missed.suits(terms) and every part in missed.parts { is_saved(part, state) }
+
     if row.value().taken_at > since { missed.add(row.value(), terms) }
   }
 
@@ -438,6 +460,24 @@ fn pictures_since(state: State, since: Moment, terms: Terms) -> Missed {
 
 // Deletes a pass, but keeps its picture if an order could still get that by moving its end.
 pub fn remove_pass(edit state: State, key: RowKey, now: Moment) {
+  claim identical(state, State { ..old state, passes: state.passes, spares: state.spares })
+  claim state.passes.row(key) is none and state.passes.differs_only_at(old state.passes, key)
+  claim state.spares.differs_only_at(old state.spares, key.1)
+  claim identical(state.spares, old state.spares)
+    or (state.spares.row(key.1) is some(spare) and is_saved(spare, old state))
+
+  // No order loses a picture that it still has time to get.
+  claim if (old state.passes).row(key) is some(flown) and flown.status is :reported(report) {
+    picture = picture_of(key.1, flown, report)
+    every order_key: RowKey {
+      if state.orders.row(order_key) is some(order)
+          and order.came_too_late(picture)
+          and not is_over(order.terms, now) {
+        identical(state.spares.row(key.1), some(picture))
+      }
+    }
+  }
+
   flown = state.passes.get(key) else panic("a pass that's to be removed is there")
   if flown.status is :reported(report) {
     picture = picture_of(key.1, flown, report)
@@ -450,7 +490,16 @@ pub fn remove_pass(edit state: State, key: RowKey, now: Moment) {
 }
 
 fn is_missed(state: State, picture: Picture) -> Bool {
+  claim result == any key: RowKey {
+    state.orders.row(key) is some(order) and order.came_too_late(picture)
+  }
+
   for row in state.orders.all_with_key(it => it.is_open, true) {
+    invariant every key: RowKey {
+      _rest.rows_left().has(key)
+        or not (state.orders.row(key) is some(order) and order.came_too_late(picture))
+    }
+
     if row.value().has_missed(picture) { return true }
   }
 

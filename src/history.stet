@@ -19,15 +19,62 @@ pub spec fn invents_no_picture(before: State, after: State) -> Bool {
     }
   }
 
-  orders_are_true and every pass_id: Text {
-    if after.deliveries.row(pass_id) is some(delivery) {
-      is_reported(delivery.picture, before, after)
+  orders_are_true
+    and every pass_id: Text {
+      if after.deliveries.row(pass_id) is some(delivery) {
+        is_reported(delivery.picture, before, after)
+      }
+    }
+    and every pass_id: Text {
+      if after.spares.row(pass_id) is some(spare) { is_saved(spare, before) }
+    }
+}
+
+spec fn is_reported(picture: Picture, before: State, after: State) -> Bool {
+  is_on_the_way(picture, before)
+    or is_saved(picture, before)
+    or any key: RowKey { is_reported_by(key, picture, before, after) }
+}
+
+// Whether the picture is as a saved report says, or as it said until its pass was deleted.
+pub spec fn is_saved(picture: Picture, state: State) -> Bool {
+  any key: RowKey {
+    state.passes.row(key) is some(flown)
+      and flown.status is :reported(report)
+      and picture.pass_id == key.1
+      and picture.satellite == flown.satellite
+      and picture.taken_at == flown.at
+      and picture.image == report.image
+      and every cell in picture.cells { report.clear.has(cell) }
+  }
+    or any pass_id: Text {
+      state.spares.row(pass_id) is some(spare) and order.is_part_of(picture, spare)
+    }
+}
+
+// A saved report is of a pass as it was claimed, and has only cells of its strip.
+pub spec fn saves_only_true_reports(before: State, after: State) -> Bool {
+  every key: RowKey {
+    if after.passes.row(key) is some(flown) and flown.status is :reported(report) {
+      before.passes.row(key) is some(claimed)
+        and (identical(flown, claimed)
+          or (flown.satellite == claimed.satellite
+            and flown.at == claimed.at
+            and every cell in report.clear { claimed.strip.has(cell) }))
     }
   }
 }
 
-spec fn is_reported(picture: Picture, before: State, after: State) -> Bool {
-  is_on_the_way(picture, before) or any key: RowKey { is_reported_by(key, picture, before, after) }
+// Of an order's terms only the end changes, and only to one that the order can take.
+pub spec fn moves_only_ends(before: State, after: State, now: Moment) -> Bool {
+  every key: RowKey {
+    if before.orders.row(key) is some(earlier) and after.orders.row(key) is some(order) {
+      identical(order.terms, earlier.terms)
+        or (identical(order.terms.without_end(), earlier.terms.without_end())
+          and order.terms.ends_at is some(end)
+          and earlier.can_take(end, now))
+    }
+  }
 }
 
 pub spec fn is_on_the_way(picture: Picture, state: State) -> Bool {

@@ -483,6 +483,11 @@ pub fn Order.age(edit self, now: Moment) {
       and @retired_count + @pictures.size == old @retired_count + old @pictures.size
   }
 
+  // Nothing is retired that would have made a better partial mosaic, even if there's no end yet.
+  claim if (old self).is_open() and (old self).has_best() and not (old self).has_lost_pictures() {
+    every end: Moment { @shortfall() <= (old self).gap_count(end) }
+  }
+
   // No order expires while a pass that flew in its window may still report.
   claim every flown: pass.Pass {
     if (old self).is_open() and is_in_window(flown.at, @terms) and now < flown.report_by() {

@@ -31,14 +31,42 @@ pub fn Order.keeps_partial(self) -> Bool {
 pub fn Order.has_lost_pictures(self) -> Bool { @retired_count > 0 and not @keeps_partial() }
 
 fn best_mosaic(pictures: [Picture], terms: Terms) -> List<Picture> {
+  proved require counts_each_once(pictures)
+  proved require every picture in pictures { belongs(picture, terms) }
+  claim is_partial_mosaic(result, terms)
+  claim every source in result { is_from(source, pictures) }
+  claim every end: Moment {
+    left_out_count(result, terms) <= stale_count(pictures, end, terms)
+  }
+
   // One search covers every mosaic that ends within a span after its picture. So going from the
   // oldest, it only takes a few.
   var best = List<Picture>(), searched: read Picture? = none
-  for picture in reverse pictures {
+  for at, picture in reverse pictures {
+    invariant is_partial_mosaic(best, terms)
+    invariant every source in best { is_from(source, pictures) }
+    invariant every end: Moment {
+      if searched is some(earlier) and is_fresh(earlier, end, terms) {
+        left_out_count(best, terms) <= stale_count(pictures, end, terms)
+      }
+    }
+
+    invariant every i in at..pictures.size {
+      left_out_count(best, terms) <= stale_count(pictures, pictures[i].taken_at, terms)
+    }
+
     if searched is some(earlier) and terms.fits(earlier, picture.taken_at) { continue }
     searched = picture
     rival = sources(pictures, terms, best_end_with(pictures, picture, terms))
     if rank(rival, terms) > rank(best, terms) { best = rival }
+  }
+
+  prove every end: Moment {
+    left_out_count(best, terms) <= stale_count(pictures, end, terms)
+  } by {
+    if pictures.first_where(held => is_fresh(held, end, terms)) is some(held) {
+      ends_with_a_picture(pictures, held, end, terms)
+    }
   }
 
   best

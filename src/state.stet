@@ -96,7 +96,19 @@ pub fn State.remove_member(edit self, edit tx: Tx, _member_id: Str) -> Bool {
   State { orders: _, passes: _, deliveries: _, spares: _ } = self
   orders = @orders.remove_range(:under(tx.user_id), limit: max_removed)
   passes = @passes.all().under(tx.user_id).limit(max_removed).keys()
-  for key in passes { dispatch.remove_pass(edit self, key, tx.now) }
+  for key in passes {
+    invariant every other: RowKey {
+      identical(@passes.row(other), (old @passes).row(other))
+        or (@passes.row(other) is none and other.0 == tx.user_id)
+    }
+
+    invariant every pass_id: Text {
+      if @spares.row(pass_id) is some(spare) { history.is_saved(spare, old self) }
+    }
+
+    dispatch.remove_pass(edit self, key, tx.now)
+  }
+
   orders.size == max_removed or passes.size == max_removed
 }
 
@@ -148,6 +160,8 @@ pub State is saved_state.Stored {
     // Only the tests that break a rule on purpose skip these.
     if not tx.skips_proof {
       proved require history.invents_no_picture(before, after)
+      proved require history.saves_only_true_reports(before, after)
+      proved require history.moves_only_ends(before, after, tx.now)
       proved require history.sets_no_order_back(before, after, tx.now)
       proved require history.keeps_best_mosaics(before, after)
       proved require history.expires_no_order_early(before, after, tx.now)
