@@ -200,8 +200,4 @@ pub spec fn Missed.fills(self, cell: Cell, end: Moment, terms: Terms) -> Bool {
 proof fn finishes_nothing(pictures: [Picture], terms: Terms) {
   require every end: Moment { stale_count(pictures, end, terms) > 0 }
   claim not could_finish(pictures, terms)
-
-  if pictures.first_where(last => is_covered(pictures, last.taken_at, terms)) is some(last) {
-    prove stale_count(pictures, last.taken_at, terms) == 0
-  }
 }
