@@ -7,7 +7,8 @@ A customer orders a region of grid cells, to be pictured clear within a span of 
 sends the cells that a pass can reach, with a cloud forecast, and gets one strip. When they report
 which cells came out clear, every order that wants those is credited. Pictures that grow too old are
 retired, and a finished order lists its mosaic's sources. An order may have dates, and if its time
-runs out, it ends with the best partial mosaic that it got. NOTES.md has the finer rules.
+runs out, it ends with the best partial mosaic that it got. Its customer may move its end. NOTES.md
+has the finer rules.
 
 ## Running it
 
@@ -45,8 +46,12 @@ curl -s "127.0.0.1:8080/orders/$order" -H "Authorization: Bearer $ann"
 
 # This order only wants pictures from 30 to 44 days ahead.
 ahead() { python3 -c "from time import *; print(strftime('%FT%TZ', gmtime(time() + $1 * 86400)))"; }
-post "$ann" /orders "{\"cells\": [{\"x\": 4, \"y\": 7}], \"span_days\": 3,
-                      \"starts_at\": \"$(ahead 30)\", \"ends_at\": \"$(ahead 44)\"}"
+later=$(post "$ann" /orders "{\"cells\": [{\"x\": 4, \"y\": 7}], \"span_days\": 3,
+  \"starts_at\": \"$(ahead 30)\", \"ends_at\": \"$(ahead 44)\"}" | field id)
+
+# Its crop runs late, so Ann gives it three more days.
+curl -s -X PATCH "127.0.0.1:8080/orders/$later" -H "Authorization: Bearer $ann" \
+  --json "{\"ends_at\": \"$(ahead 47)\"}"
 ```
 
 The last admin may leave, and nobody can then be approved. To get another, restart the server on the
@@ -56,10 +61,15 @@ that `ADMIN_NAME` has had before.
 Reports that wait to be credited aren't limited, and they're kept in memory. Each holds a list of
 the orders that it has yet to reach, which is about 1 MB for 10,000 orders. With that many on the
 same ground, 300 reports in a row took the server from 45 MB to 260 MB. When each also left a new
-picture in the orders, it reached 920 MB, and a claim took 0.6 s. An order with `ends_at` may hold
-each picture twice. Once three quarters of `STET_MEMORY` is in use, writes that add data get 507.
+picture in the orders, it reached 920 MB, and a claim took 0.6 s. An order that has `ends_at`, or
+has retired a picture, may hold each picture twice. Once three quarters of `STET_MEMORY` is in use,
+writes that add data get 507.
 
-Data from before orders had dates opens as it is, but going back to that version takes a backup.
+Moving an end that has passed reads every report since, in one change. That took 0.4 s when one
+operator's whole quota was on the order's ground, and 1.6 s for four. The route is stopped at 2 s,
+and then changes nothing.
+
+Data from earlier versions opens as it is, but going back to one takes a backup.
 
 ## Routes
 
@@ -77,6 +87,7 @@ keep that.
 | Admin | `POST /members/:id/approval` | Gives a new member the `role` of `customer` or `operator` |
 | Customer | `POST /orders` | Takes `cells` (up to 2,500), `span_days` (1 to 30) and `priority` (1 to 10, or 1 if left out), and may take `starts_at` and `ends_at` |
 | Customer | `GET /orders`, `GET /orders/:id` | An `open` order shows its `missing` cells and its `pictures`. A `complete` one shows its `sources`. An `expired` one shows `expired_at`, its `sources` and its `missing` cells |
+| Customer | `PATCH /orders/:id` | Takes `ends_at` and nothing else, moves the order's end, and returns the order |
 | Customer | `DELETE /orders/:id` | Cancels an order, or deletes a finished one |
 | Operator | `POST /passes` | Claims a strip, or gets 204 if there's nothing worth taking |
 | Operator | `POST /passes/:id/report` | Takes `image`, which says where the picture is, and the `clear` cells. The rest of the strip counts as cloudy |
@@ -88,6 +99,19 @@ placing or `starts_at`, whichever is later, to any `ends_at`. `ends_at` has to b
 now and `starts_at`, and neither may be more than 366 days ahead, or the reply is 400 with
 `bad_time`. An order that isn't complete 24 hours after `ends_at` expires. Its `sources` are then
 the mosaic with the most cells that its pictures made within one span. Lists show the dates too.
+
+An order's end may be moved earlier or later, any number of times, and an order with no end may be
+given one. Its window then runs to the new end, and it expires 24 hours after that. It keeps its
+pictures and its other terms, and claimed passes keep their strips and promises. If the old end had
+passed, the order is credited with the pictures that were taken since. A move that's refused changes
+nothing, and gets the first of these that applies:
+
+| Reply | When |
+|-|-|
+| 404 | The order isn't the caller's |
+| 400 | The body lacks `ends_at`, has it as null or not as a time, or has any other field |
+| 400 with `bad_time` | The new end isn't later than both now and `starts_at`, or is more than 366 days from now |
+| 409, with a message that says why | The order is complete, or its end is 24 hours past. Or it has no end, and an earlier version retired some of its pictures. Or the clock was set back, and it has a picture from after the new end |
 
 A claim has `satellite`, `max_length` (1 to 1,000 cells) and `reach` (up to 50,000 cells, each with
 `cloud`, the percent chance that it's cloudy). It may have `at`, the time of the pass, which is
@@ -105,6 +129,8 @@ either gets 409, until some passes are deleted or forgotten.
 - A complete order has exactly one source for each cell of its region, and no other cells. Its
   sources are no further apart than its span. It never changes.
 - No order holds a picture from outside its window.
+- Of an order's terms only the end ever changes, and only while the order is open and its old end
+  isn't 24 hours past. The new one is later than now and `starts_at`, and within 366 days.
 - An order expires no sooner than 24 hours after its end, and only if the pictures that it holds and
   those that it's in line for make no whole mosaic.
 - An expired order has at most one source for each cell, and they're no further apart than its span.
@@ -140,6 +166,15 @@ that their answer is what's sent, is only tested.
   unless another pass holds it in one of those ways.
 - A report is taken just when its pass is waiting and flew in the last 24 hours, and its clear cells
   are in the strip. Each later batch leaves fewer orders in line.
+- A move succeeds just when the table above gives no refusal for the order or the time, and one
+  that fails changes nothing. The order's window then reaches the new end and no further, and no
+  other order and no pass changes.
+- An order with no end retires nothing until its partial mosaic has as many cells as any span of its
+  pictures, unless it shows retired pictures and no such mosaic. That only an earlier version's
+  orders do is only tested.
+- Deleting a pass keeps its picture if an order has missed that and can still move its end.
+  Gathering missed pictures and crediting them loses nothing that a mosaic could use. That a move
+  finds and credits them all is only tested.
 - An open order is due for retirement just when a picture is a day past its span, and retiring drops
   and counts just those pictures. It's due to expire just when its end is 24 hours past, and no pass
   in its window can still report then. A waiting pass is due to lapse 24 hours after it flies, and
@@ -159,7 +194,7 @@ few are removed at a time.
 **Only tested:**
 - The routes, their JSON and the roles, with races, crashes, disk faults and the largest bodies.
 - Which picture a mosaic takes each cell from, and that pictures which no mosaic needs are dropped.
-- Which dates an order may have, which of equal partial mosaics wins, an expired order's
+- Which dates an order may be placed with, which of equal partial mosaics wins, an expired order's
   `retired_count`, and that a long window doesn't make an order larger.
 - That orders from before there were dates read as they did.
 - That no reply, apart from a claim's, tells an outsider of an order or a waiting pass while the
@@ -173,3 +208,4 @@ few are removed at a time.
   credits stays small, and that the largest mosaics are quick to read at a restart.
   test/dated_load.py runs the largest orders with dates, and a scene has 10,000 expire at once.
   Claims and reports were timed during that only by hand, and took as long as usual.
+  test/moved_end.py moves the largest order's end after it has missed a whole quota of passes.

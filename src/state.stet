@@ -90,7 +90,7 @@ pub const database = saved_state.Database<State>.new()
 const max_removed = 8
 
 // Deletes some of a removed member's rows, and returns whether there may be more. The library calls
-// it as that member. A picture that they've reported is still delivered.
+// it as that member. A picture that they've reported is still delivered, or kept as a spare.
 pub fn State.remove_member(edit self, edit tx: Tx, _member_id: Str) -> Bool {
   // A new table won't compile until it's listed here.
   State { orders: _, passes: _, deliveries: _, spares: _ } = self
