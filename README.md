@@ -125,35 +125,46 @@ either gets 409, until some passes are deleted or forgotten.
 
 ## What's proved
 
+The proofs are about what's saved, and what the functions answer. Reading a request, telling who
+sent it, writing the reply and running the server's own jobs on time are only tested.
+
+No proof says that there's time or room for a change. One that panics, is over a quota, or runs out
+of time or memory saves nothing, even where a rule below says that it succeeds. REVIEWS.md has
+cases.
+
+A report that serves many orders credits them in batches, and an order that's waiting for its batch
+is *in line*. An order has *missed* a picture of its ground that was taken after its end.
+
 **Of every route and job:**
 - A complete order has exactly one source for each cell of its region, and no other cells. Its
   sources are no further apart than its span. It never changes.
 - No order holds a picture from outside its window.
-- Of an order's terms only the end ever changes, and only while the order is open and its old end
-  isn't 24 hours past. The new one is later than now and `starts_at`, and within 366 days.
+- Of what a customer ordered, only the end can change, and only while the order is open and less
+  than 24 hours past its old end. The new end is later than now and `starts_at`, and within 366
+  days.
 - An order expires no sooner than 24 hours after its end, and only if the pictures that it holds and
   those that it's in line for make no whole mosaic.
 - An expired order has at most one source for each cell, and they're no further apart than its span.
   It never changes.
-- Until an order with an end is complete, its partial mosaic never shrinks, and has as many cells as
-  any span of the pictures that it holds. When it expires, that goes for those that it was in line
-  for too. That a picture is credited before any that it fits with is retired is only tested.
+- An order with an end keeps a partial mosaic, which becomes its sources if it expires. That never
+  shrinks, and has as many cells as any mosaic of the pictures that the order holds. At expiry, the
+  pictures that it's in line for count too. That it's the best of all the pictures that the order
+  was ever credited with is only tested.
 - Each picture in an order has the date and satellite of a claimed pass, the image that its operator
   reported, and only cells of its strip that they reported clear. No order holds a pass twice.
 - The change that saves a report credits every open order that can use it, or puts that order in
-  line for a later batch. An order stays in line until it's credited or deleted, or the picture is
-  old enough to retire. That batches run, and that an order is credited in that last case, are only
-  tested.
+  line. An order stays in line until it's credited or deleted, or the picture is old enough to
+  retire. That it's credited in that last case is only tested. Batches can stall while memory is
+  short.
 - No order is left open when its pictures make a mosaic. None loses a picture that it needs for a
   mosaic that a report could still finish.
 - No cell is promised to two passes. A pass's strip and targets never change, and it's reported only
   once.
-- Only its customer can place, alter or remove an order. Only its operator can claim, report or
-  remove a pass, though the service lapses or forgets it once its time has come. Telling who sent a
-  request is only tested.
+- Only its customer can place or remove an order, or move its end. Only its operator can claim,
+  report or remove a pass, though the service lapses or forgets it once its time has come. An admin
+  who removes a member also removes their orders and passes, which counts as that member's doing.
 
-**Of the functions that the routes and jobs call.** That they're given what the request says, and
-that their answer is what's sent, is only tested.
+**Of the functions that the routes and jobs call:**
 - A strip is straight and unbroken, and within the pass's reach and length limit. No other such
   strip is worth more, with each cell's worth worked out from the stored orders and passes as
   NOTES.md says. So an order gives no worth to a pass outside its window. Which of equal strips wins
@@ -167,24 +178,23 @@ that their answer is what's sent, is only tested.
 - A report is taken just when its pass is waiting and flew in the last 24 hours, and its clear cells
   are in the strip. Each later batch leaves fewer orders in line.
 - A move succeeds just when the table above gives no refusal for the order or the time, and one
-  that fails changes nothing. The order's window then reaches the new end and no further, and no
-  other order and no pass changes.
-- An order with no end retires nothing until its partial mosaic has as many cells as any span of its
-  pictures, unless it shows retired pictures and no such mosaic. That only an earlier version's
-  orders do is only tested.
-- Deleting a pass keeps its picture if an order has missed that and can still move its end.
-  Gathering missed pictures and crediting them loses nothing that a mosaic could use. That a move
-  finds and credits them all is only tested.
+  that fails changes nothing. After a move, the order's window reaches the new end and no further,
+  and no other order and no pass has changed. A move that takes too long still gets 422.
+- An order with no end saves its best partial mosaic before it retires a picture, in case it's given
+  an end. The exception is one that has already retired pictures without saving a mosaic. That only
+  an earlier version did so is only tested.
+- Deleting a pass keeps its picture if an order has missed it and can still move its end. Of the
+  missed pictures that a move finds, it drops none that a mosaic needs. That a picture is kept for
+  long enough, and that a move finds and credits them all, are only tested.
 - An open order is due for retirement just when a picture is a day past its span, and retiring drops
   and counts just those pictures. It's due to expire just when its end is 24 hours past, and no pass
   in its window can still report then. A waiting pass is due to lapse 24 hours after it flies, and
-  any other to be forgotten after 30 days. That the jobs run when they're due is only tested.
+  any other to be forgotten after 30 days.
 - Reading an order gives the same reply or refusal whatever anyone else's orders are, and likewise
   for a pass. A list's items are only its caller's.
 - The checks on saved orders at a restart pass every order that the server could have saved.
 
-The proofs take the store's word for how its tables and indexes work. They say nothing of a change
-that panics, runs out of time or is over a quota, which saves nothing. Those about every route and
+The proofs take the store's word for how its tables and indexes work. Those about every route and
 job cover each change, and not rows that an earlier version saved.
 
 **Also checked at every change:** the quotas, no cell being promised twice, a pass being reported
