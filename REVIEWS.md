@@ -47,3 +47,57 @@ These are gaps that README.md or NOTES.md already names.
   says that writes get 507, but not that reports which got 200 stop being credited.
 - **May an order whose pictures an earlier version retired be given an end?** It gets 409, as the
   open question in NOTES.md says. Its customer can only place it again, and lose its pictures.
+
+## 2027-01-09, a second look, at 7ff6062
+
+**Tried on the built server, with its date shifted between restarts:**
+- 26 random seasons against a new model, written apart from the project's own. They had 2,907
+  strips, 849 moves and 716 finished orders, with many exact ties, and the two always agreed.
+- Upgrades from data that the builds of 3bb86be and 76b9a7a saved. Every order and pass read the
+  same.
+- Backlogs of up to 3,000 reports, some with an outage of one or two days.
+- 10,000 orders that each held about 200 pictures, and one order with 5,000 and the longest names.
+  Nothing was refused, though claims and reports took up to 0.8 s with the former.
+- Full memory across a lapse, an expiry and 31 days, and 80,000 claims with idempotency keys.
+- Leaving, joining again under the same name, a second admin, and a second server on the same data.
+- Data that was linked, damaged, cut short or swapped while in use. A damaged or missing journal
+  stops the start. One that's cut in half opens with what's left, and logs that. After a swap, one
+  order got 201 and went to the old folder, and the next got 503. That's all the store's doing.
+
+No mosaic or strip was wrong, and the program's own code lost no data.
+
+### Bugs
+
+**3. After an outage with reports still to credit, orders take minutes to expire.**
+- *Input:* Five customers place 9,999 orders for (0,0) to (0,49), with a span of 1 day and an end an
+  hour ahead. An operator claims those cells 300 times at cloud 60, and then reports the passes in a
+  row, each with one of (0,1) to (0,48) clear in turn. One more order then wants (0,1), with no
+  dates. The server is killed, and started 26 hours later.
+- *Right answer:* The orders expire in "some seconds", as NOTES.md says, or at worst in about the
+  time that those reports take to credit. With 2 reports they all expired within 2 s. With no end
+  and no outage, crediting all 300 took 152 s.
+- *What it did:* The last order showed as open for 416 s, and claims of (0,1) got 204 for 396 s. The
+  orders that were read had the right number of sources. With no end and an outage of 50 hours,
+  claims got 204 for 349 s, though every picture was by then too old to keep. Meanwhile the log said
+  95 times that an order's job was stuck, since it would write over 64 MiB. Both runs recovered by
+  themselves.
+
+**Bug 2 needs far fewer passes than it says, and holds up other writes.** With those 10,000 orders
+of about 200 pictures, an operator with about 900 passes from the last day was removed. Their
+promised cell stayed off offer for 235 s, and another operator's claims took up to 2.1 s.
+
+**4. A time is shown that isn't RFC 3339.** This one is slight. An order with a `starts_at` of
+`0000-01-01T00:00:00+23:59` gets 201, and shows it as `-000001-12-31T00:01:00.000Z`. README.md says
+that times are RFC 3339, so it should be refused or shown in that form.
+
+### For the owner to decide
+- **How should an admin whose password has leaked be put out?** No route changes a password. A
+  second admin, added as README.md says, gets 403 `outranked` for `DELETE /members/:id` on the
+  first, whose token goes on working. The only way is to log in as that admin and leave. Until then
+  they can remove any customer, with all their mosaics.
+- **Is it all right for a backlog to keep ground off offer for minutes?** NOTES.md says "some
+  seconds", "or longer if others are ahead of it", and README.md gives a backlog's cost in memory
+  but not how long it lasts. The 300 reports above were accepted in 20 s, and with no outage or
+  shortage of memory they kept a new order's cell off offer for 152 s.
+- **Should README.md say that `DELETE /me` may need the password?** An hour after logging in, it got
+  403 with "the password is wrong", though none was sent and the table of routes asks for none.
