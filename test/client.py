@@ -8,8 +8,8 @@ import time
 log = open("server.log", "w")
 
 
-def start():
-    settings = {"ADMIN_NAME": "boss", "ADMIN_PASSWORD": "a long password"}
+def start(**settings):
+    settings |= {"ADMIN_NAME": "boss", "ADMIN_PASSWORD": "a long password"}
     began = time.monotonic()
     server = subprocess.Popen(
         [os.environ["PROGRAM"]], env=os.environ | settings, stdout=subprocess.PIPE, stderr=log
