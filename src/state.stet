@@ -195,18 +195,26 @@ fn guard_quotas(before: State, after: State, edit tx: Tx) {
     )
   }
 
+  used = after.quota_used(tx.user_id)
   tx.guard_rule(
     "an operator's passes are within their quota",
-    after.passes.count_under(tx.user_id) <= 50_000,
+    used.passes <= 50_000,
     message: "You may keep 50,000 passes.",
   )
 
   // An earlier version may have saved more than this, which only stops that operator adding to it.
-  strip_cells = after.passes.sum_by(it => it.strip_cells, tx.user_id)
   tx.guard_rule(
     "an operator's strips are within their quota",
-    strip_cells <= 5_000_000
-      or strip_cells <= before.passes.sum_by(it => it.strip_cells, tx.user_id),
+    used.strip_cells <= 5_000_000 or used.strip_cells <= before.quota_used(tx.user_id).strip_cells,
     message: "You may keep 5,000,000 cells in the strips of your passes.",
   )
+}
+
+data QuotaUsed { passes: Int, strip_cells: Int }
+
+fn State.quota_used(self, operator_id: Str) -> QuotaUsed {
+  QuotaUsed {
+    passes: @passes.count_under(operator_id),
+    strip_cells: @passes.sum_by(it => it.strip_cells, operator_id),
+  }
 }

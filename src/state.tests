@@ -210,3 +210,44 @@ test "being at or over the quota of cells stops nothing but new strips" {
   expect is_allowed(full, "", state => state.passes.put(("op", "0"), lapsed), 24h)
   expect is_allowed(full, "", state => state.passes.remove(("op", "1")), 720h)
 }
+
+type Length = Int where 1 <= it <= 4
+
+// A pass flies along a column from row 0. It's reported if it has `clear`, and may then be deleted.
+data Flight { is_rivals: Bool, length: Length, clear: Length?, is_deleted: Bool }
+
+fn Flight.operator_id(self) -> Str {
+  if @is_rivals { "rival" } else { "op" }
+}
+
+test "an operator's quotas count just the passes of which anything is kept" (
+  flights: List<Flight>,
+) {
+  // This order has missed every picture of row 1.
+  var state = State {}
+  (region, now) = (Set.of([Cell { x: 1, y: 1 }]), Moment.epoch() + 2h)
+  terms = Terms { ..small_order().terms, region, ends_at: now - 1h }
+  state.orders.insert(("ann", "1"), Order(terms))
+
+  for number, flight in flights {
+    key: RowKey = (flight.operator_id(), "{number}")
+    claimed = Pass { ..cloudy_pass(flight.length), at: now }
+    state.passes.insert(key, claimed)
+    if flight.clear is some(count) {
+      clear = Set.of(claimed.strip.first_items(count))
+      _ = dispatch.settle(edit state, key, Report { image: "i", clear }, now)
+    }
+
+    if flight.is_deleted { dispatch.remove_pass(edit state, key, now) }
+  }
+
+  for operator_id in ["op", "rival"] {
+    var kept = List<Int>()
+    for number, flight in flights {
+      is_kept = state.passes.has((operator_id, "{number}")) or state.spares.has("{number}")
+      if is_kept and flight.operator_id() == operator_id { kept.push(flight.length) }
+    }
+
+    expect state.quota_used(operator_id) == QuotaUsed { passes: kept.size, strip_cells: kept.sum() }
+  }
+}
