@@ -25,6 +25,7 @@
     with would make a mosaic of more cells.
 12. Once my order's end has moved, it draws passes up to the new end, and none after it.
 13. A move that's refused changes nothing, and nobody else can move my order's end.
+14. No operator can make the service keep more than their quotas allow, whatever they delete.
 
 ## Other rules
 - Anyone may join, but can do nothing until an admin makes them a customer or an operator.
@@ -43,7 +44,7 @@
   together, and of two with one date, the one claimed last is newer. If there are 500 or more, those
   that lie between two others of them may be dropped first, whatever their age.
 - That includes the picture of a pass that has been deleted, or whose operator has been removed. If
-  an open order missed it, it's kept until 24 hours after it was taken, and counts in no quota.
+  an open order missed it, it's kept until 24 hours after it was taken.
 - An end can't be moved to before a picture that the order has, which gets 409. That only arises if
   the server's clock is set back.
 - A move of another customer's order gets 404 even if its body is bad.
@@ -96,7 +97,8 @@
   open orders, with 500,000 cells. Past those, the reply is 409. So five customers can fill the
   service, and an admin can remove one who does.
 - An operator may keep 50,000 passes, with 5,000,000 cells in their strips. Each cell of each strip
-  counts, promised or not and whatever its pass's status, until the pass is deleted or forgotten.
+  counts, promised or not and whatever its pass's status, until the pass is forgotten, or is deleted and
+  its picture isn't kept.
 - A claim whose strip would pass either limit gets 409, and saves and promises nothing. The strip
   isn't shortened to fit. A claim with nothing worth taking still gets 204.
 - Saved data that's over the limit on cells still opens. Its operator can read, report and delete

@@ -121,7 +121,10 @@ cell that's forecast more than 50% cloudy isn't promised, and stays on offer, so
 empty. Any cell of the strip that's reported clear is credited.
 
 An operator may keep 50,000 passes, with 5,000,000 cells in their strips. A claim that would go past
-either gets 409, until some passes are deleted or forgotten.
+either gets 409, until some passes are deleted or forgotten. If a deleted pass's picture is kept for
+an order that missed it, the pass goes on counting in both quotas until 24 hours after it flew,
+though it's no longer listed. Any other deleted pass stops counting at once, and a delete is never
+refused for this. Pictures that an earlier version had already kept count in no quota.
 
 ## What's proved
 

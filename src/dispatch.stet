@@ -4,7 +4,7 @@ import ./grid { Cell }
 import ./history { is_credited, is_on_the_way, is_saved, is_served }
 import ./order { Missed, Order, Picture, Terms, credited_twice, is_over }
 import ./pass { Opportunity, Pass, Report }
-import ./state { Delivery, RowKey, State }
+import ./state { Delivery, RowKey, Spare, State }
 import ./strip { Worth }
 
 // What finishing an order of priority 1 is worth. It's large so that little is lost by rounding
@@ -452,7 +452,8 @@ fn pictures_since(state: State, since: Moment, terms: Terms) -> Missed {
   for row in state.spares.all() {
     invariant missed.suits(terms) and every part in missed.parts { is_saved(part, state) }
 
-    if row.value().taken_at > since { missed.add(row.value(), terms) }
+    picture = row.value().picture
+    if picture.taken_at > since { missed.add(picture, terms) }
   }
 
   missed
@@ -464,7 +465,7 @@ pub fn remove_pass(edit state: State, key: RowKey, now: Moment) {
   claim state.passes.row(key) is none and state.passes.differs_only_at(old state.passes, key)
   claim state.spares.differs_only_at(old state.spares, key.1)
   claim identical(state.spares, old state.spares)
-    or (state.spares.row(key.1) is some(spare) and is_saved(spare, old state))
+    or (state.spares.row(key.1) is some(spare) and history.is_true_spare(key.1, spare, old state))
 
   // No order loses a picture that it still has time to get.
   claim if (old state.passes).row(key) is some(flown) and flown.status is :reported(report) {
@@ -473,7 +474,7 @@ pub fn remove_pass(edit state: State, key: RowKey, now: Moment) {
       if state.orders.row(order_key) is some(order)
           and order.came_too_late(picture)
           and not is_over(order.terms, now) {
-        identical(state.spares.row(key.1), some(picture))
+        identical(state.spares.row(key.1)?.picture, some(picture))
       }
     }
   }
@@ -482,7 +483,7 @@ pub fn remove_pass(edit state: State, key: RowKey, now: Moment) {
   if flown.status is :reported(report) {
     picture = picture_of(key.1, flown, report)
     if now < picture.last_chance() and is_missed(state, picture) {
-      state.spares.put(key.1, picture)
+      state.spares.put(key.1, Spare { picture, operator_id: key.0, strip_size: flown.strip.size })
     }
   }
 

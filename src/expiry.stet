@@ -44,6 +44,6 @@ fn expire_pass(edit state: State, edit tx: Tx, key: RowKey) {
 
 fn forget_spare(edit state: State, edit tx: Tx, pass_id: Str) {
   spare = state.spares.get(pass_id) else panic("a spare that's due is there")
-  if tx.now < spare.last_chance() { panic("a spare isn't due before its last chance") }
+  if tx.now < spare.picture.last_chance() { panic("a spare isn't due before its last chance") }
   state.spares.remove(pass_id)
 }

@@ -2,7 +2,7 @@
 // slow to test at each change, so none of this runs. `State.rules` asks for the proofs.
 import ./grid { Cell }
 import ./order { Order, Picture, is_over }
-import ./state { RowKey, State }
+import ./state { RowKey, Spare, State }
 
 // Whatever an order holds, or is in line for, is what an operator reported.
 pub spec fn invents_no_picture(before: State, after: State) -> Bool {
@@ -26,8 +26,17 @@ pub spec fn invents_no_picture(before: State, after: State) -> Bool {
       }
     }
     and every pass_id: Text {
-      if after.spares.row(pass_id) is some(spare) { is_saved(spare, before) }
+      if after.spares.row(pass_id) is some(spare) { is_true_spare(pass_id, spare, before) }
     }
+}
+
+// Whether the spare was already there, or has the picture, operator and strip's length of a pass.
+pub spec fn is_true_spare(pass_id: Text, spare: Spare, before: State) -> Bool {
+  identical(before.spares.row(pass_id), some(spare))
+    or (is_saved(spare.picture, before)
+      and spare.operator_id is some(operator_id)
+      and before.passes.row((operator_id, pass_id)) is some(flown)
+      and spare.strip_size == flown.strip.size)
 }
 
 spec fn is_reported(picture: Picture, before: State, after: State) -> Bool {
@@ -48,7 +57,7 @@ pub spec fn is_saved(picture: Picture, state: State) -> Bool {
       and every cell in picture.cells { report.clear.has(cell) }
   }
     or any pass_id: Text {
-      state.spares.row(pass_id) is some(spare) and order.is_part_of(picture, spare)
+      state.spares.row(pass_id) is some(spare) and order.is_part_of(picture, spare.picture)
     }
 }
 

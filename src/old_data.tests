@@ -18,6 +18,7 @@ type Unruled {
   orders: store.Table<RowKey, Order> = store.Table(),
   passes: store.Table<RowKey, Pass> = store.Table(),
   deliveries: store.Table<Text, Delivery> = store.Table(),
+  spares: store.Table<Text, Picture> = store.Table(),
 }
 
 Unruled is store.Tables
@@ -171,6 +172,26 @@ test "a deleted pass counts in the quota for a day, just if an order has missed 
     expect claim_strip(a, [region[0]]).status() == 409
     wait(2 * minute)
     expect claim_strip(a, [region[0]]).status() == 201
+  })
+}
+
+fn fill_with_spare(edit state: Unruled, operator_id: Str) {
+  fill_almost_to_quota(edit state, operator_id)
+  (taken_at, cells) = (Clock.now() + 2 * hour, Set.of(column(0, [7, 8])))
+  state.spares.insert("p", Picture { pass_id: "p", satellite: "s", image: "i", taken_at, cells })
+}
+
+test "a picture that an earlier version kept counts in no quota, and a move still gets it"
+    with scenarios {
+  set_time_limit(120s)
+  with_old_data(:operator, fill_with_spare, () => {
+    expect claim_strip(log_in("a"), region[..2]).int_at("strip.size") == 2
+
+    bo = scenes.customer("bo")
+    id = scenes.place(bo, column(0, [7]), ends_at: Clock.now() + minute).text_at("id")
+    wait(3 * hour)
+    moved = scenes.move_end(bo, "/orders/{id}", Clock.now() + hour)
+    expect moved.text_at("sources.0.pass_id") == "p"
   })
 }
 

@@ -56,19 +56,32 @@ pub DeliveryIndexes is store.Indexes<Text, Delivery> {
   fn add_keys(edit self, _pass_id: Text, delivery: Delivery) { @due.add(delivery.due_at) }
 }
 
-pub data SpareIndexes { expires: store.Due }
+// The picture of a deleted pass that an order has missed, and would get by moving its end. The pass
+// goes on counting in its operator's quotas, unless an earlier version deleted it.
+pub data Spare { picture: Picture, operator_id: Text?, strip_size: Size }
 
-pub SpareIndexes is store.Indexes<Text, Picture> {
-  fn add_keys(edit self, _pass_id: Text, spare: Picture) { @expires.add(spare.last_chance()) }
+pub Spare is store.Row {
+  version = 2
+  fn upgrade(take picture: Picture) -> Spare { Spare { picture, operator_id: none, strip_size: 0 } }
+}
+
+pub data SpareIndexes {
+  strip_cells: store.Index<Text>,  // by operator
+  expires: store.Due,
+}
+
+pub SpareIndexes is store.Indexes<Text, Spare> {
+  fn add_keys(edit self, _pass_id: Text, spare: Spare) {
+    if spare.operator_id is some(id) { @strip_cells.add_amount(id, spare.strip_size) }
+    @expires.add(spare.picture.last_chance())
+  }
 }
 
 pub type State {
   pub orders: store.Table<RowKey, Order, store.InMemory, OrderIndexes> = store.Table(),
   pub passes: store.Table<RowKey, Pass, store.InMemory, PassIndexes> = store.Table(),
   pub deliveries: store.Table<Text, Delivery, store.InMemory, DeliveryIndexes> = store.Table(),
-
-  // The pictures of deleted passes that an order has missed, and would get by moving its end.
-  pub spares: store.Table<Text, Picture, store.InMemory, SpareIndexes> = store.Table(),
+  pub spares: store.Table<Text, Spare, store.InMemory, SpareIndexes> = store.Table(),
 }
 
 pub State is store.Tables
@@ -103,7 +116,7 @@ pub fn State.remove_member(edit self, edit tx: Tx, _member_id: Str) -> Bool {
     }
 
     invariant every pass_id: Text {
-      if @spares.row(pass_id) is some(spare) { history.is_saved(spare, old self) }
+      if @spares.row(pass_id) is some(spare) { history.is_true_spare(pass_id, spare, old self) }
     }
 
     dispatch.remove_pass(edit self, key, tx.now)
@@ -214,7 +227,8 @@ data QuotaUsed { passes: Int, strip_cells: Int }
 
 fn State.quota_used(self, operator_id: Str) -> QuotaUsed {
   QuotaUsed {
-    passes: @passes.count_under(operator_id),
-    strip_cells: @passes.sum_by(it => it.strip_cells, operator_id),
+    passes: @passes.count_under(operator_id) + @spares.count_by(it => it.strip_cells, operator_id),
+    strip_cells: @passes.sum_by(it => it.strip_cells, operator_id)
+      + @spares.sum_by(it => it.strip_cells, operator_id),
   }
 }
