@@ -72,16 +72,28 @@ fn dated_body(name: Str, date: Str) -> Text {
   json.object().put("cells", column(0, [0])).put("span_days", 1).put(name, date).finish()
 }
 
-test "an order may start at any time in the past, in any time zone" with scenarios {
+test "an order may start at any time since the year 0000, in any time zone" with scenarios {
   with_server(() => {
     ann = customer("ann")
     for (given, shown) in [
       ("2020-06-01T02:00:00.000001+02:00", "2020-06-01T00:00:00.000001Z"),
       ("0000-01-01T00:00:00Z", "0000-01-01T00:00:00.000Z"),
-      ("0000-01-01T00:00:00+01:00", "-000001-12-31T23:00:00.000Z"),
+      ("0001-01-01T00:00:00+23:59", "0000-12-31T00:01:00.000Z"),
     ] {
       expect ann.post("/orders", dated_body("starts_at", given)).text_at("starts_at") == shown
     }
+  })
+}
+
+test "an order that starts before the year 0000 in UTC is refused" with scenarios {
+  with_server(() => {
+    ann = customer("ann")
+    for offset in ["+23:59", "+01:00", "+00:01"] {
+      reply = ann.post("/orders", dated_body("starts_at", "0000-01-01T00:00:00{offset}"))
+      expect reply.status() == 400 and reply.text_at("error") == "bad_time"
+    }
+
+    expect ann.get("/orders").int_at("orders.size") == 0
   })
 }
 
