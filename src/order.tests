@@ -1,4 +1,6 @@
 import bytes
+import json
+import time
 
 fn at_hour(hour: Int) -> Moment { Moment.epoch() + 1h * hour }
 
@@ -359,4 +361,24 @@ test "the largest mosaics are quick to read back" {
   terms = Terms { ..new_order().terms, region: cells(rows) }
   cell = saved(Order { terms, pictures, completed_at: at_hour(1) })
   for _ in 0..500 { expect bytes.read_row<Order>(cell)?.pictures.size == 2_500 }
+}
+
+type Year = Int where 0 <= it <= 9_999
+type OffsetMinutes = Int where -1_439 <= it <= 1_439
+
+fn is_shown_as_rfc_3339(date: Moment) -> Bool {
+  time.parse(json.encode(date).trim_chars("\"")) == date
+}
+
+test "an order may have just the dates that are allowed and can be shown" (
+  year: Year,
+  offset: OffsetMinutes,
+) {
+  local = time.parse("{year.zero_pad(4)}-{each("01-01T00:00", "12-31T23:59")}:00Z")
+    else panic("that's a time")
+  (date, terms) = (local - 1m * offset, new_order().terms)
+  is_good = is_shown_as_rfc_3339(date) and date <= at_hour(366 * 24)
+  expect (Terms { ..terms, starts_at: date }.date_problem() is none) == is_good
+  expect (Terms { ..terms, ends_at: date }.date_problem() is none)
+    == (is_good and date > at_hour(0))
 }
