@@ -36,6 +36,8 @@
 - The customer sets an order's priority. Nothing here bills for it.
 - An order's window runs from its placing or `starts_at`, whichever is later, to `ends_at`, or for
   ever if it has none. Both ends are included, and it may be shorter than the span.
+- An order that an earlier version took with a start before the year 0000 keeps it, and still shows
+  it in a form that isn't RFC 3339.
 - What has to be in the window is a pass's `at`, whenever it's claimed or reported.
 - An order's end may be moved until 24 hours after it. From then on the reply is 409, even in the
   seconds before the order shows as expired.

@@ -96,9 +96,10 @@ keep that.
 
 An order only draws passes, and counts pictures, that are dated in its window. That runs from its
 placing or `starts_at`, whichever is later, to any `ends_at`. `ends_at` has to be later than both
-now and `starts_at`, and neither may be more than 366 days ahead, or the reply is 400 with
-`bad_time`. An order that isn't complete 24 hours after `ends_at` expires. Its `sources` are then
-the mosaic with the most cells that its pictures made within one span. Lists show the dates too.
+now and `starts_at`, and neither may be more than 366 days ahead or before the year 0000 in UTC, or
+the reply is 400 with `bad_time`. An order that isn't complete 24 hours after `ends_at` expires. Its
+`sources` are then the mosaic with the most cells that its pictures made within one span. Lists show
+the dates too.
 
 An order's end may be moved earlier or later, any number of times, and an order with no end may be
 given one. Its window then runs to the new end, and it expires 24 hours after that. It keeps its

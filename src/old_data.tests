@@ -220,6 +220,21 @@ test "saved orders without dates show none, and never expire" with scenarios {
   })
 }
 
+fn fill_with_early_start(edit state: Unruled, customer_id: Str) {
+  starts_at = Moment.from_seconds(-62_167_219_200) - hour
+  terms = Terms { region: Set.of(region), span_days: 1, priority: 1, placed_at: Clock.now() }
+  state.orders.insert((customer_id, "early"), Order(Terms { ..terms, starts_at }))
+}
+
+test "a saved order that starts before the year 0000 is still served" with scenarios {
+  with_old_data(:customer, fill_with_early_start, () => {
+    (a, op) = (log_in("a"), operator("op"))
+    expect scenes.move_end(a, "/orders/early", Clock.now() + hour).status() == 200
+    _ = report(op, claim_strip(op, region).text_at("id"), region)
+    expect a.get("/orders/early").text_at("status") == "complete"
+  })
+}
+
 // The last version retired a picture as `retire` does, and kept nothing of it.
 fn fill_with_retired(edit state: Unruled, customer_id: Str) {
   fill_with_undated(edit state, customer_id)

@@ -25,10 +25,16 @@ pub fn Terms.span(self) -> Duration { 24h * @span_days }
 // How far ahead an order's start or end may be set.
 const max_lead_time = 366 * 24h
 
+// The start of the year 0000 in UTC. RFC 3339 has no way to show an earlier time.
+const earliest_start = Moment.from_seconds(-62_167_219_200)
+
 // Returns why an order can't be placed with these dates, if it can't.
 pub fn Terms.date_problem(self) -> error.Sentence? {
-  latest = @placed_at + max_lead_time
-  if @starts_at is some(start) and start > latest { return "starts_at has to be within 366 days" }
+  if @starts_at is some(start) {
+    if start < earliest_start { return "starts_at can't be before the year 0000 in UTC" }
+    if start > @placed_at + max_lead_time { return "starts_at has to be within 366 days" }
+  }
+
   @end_problem(try @ends_at, @placed_at)
 }
 
