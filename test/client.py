@@ -30,7 +30,8 @@ def call(token, method, path, body=None, status=200, label=None, indent=None):
     response = connection.getresponse()
     reply = response.read()
     connection.close()
-    assert response.status == status, (method, path, response.status, reply[:200])
+    statuses = status if isinstance(status, tuple) else (status,)
+    assert response.status in statuses, (method, path, response.status, reply[:200])
     if label:
         print(f"{label}: {time.monotonic() - began:.2f} s")
     return json.loads(reply) if reply else None
