@@ -126,6 +126,38 @@ test "a removed member's rows are deleted, and nobody else's are" (
   expect state.orders.all().keys() == [("bo", "2")] and state.passes.all().keys() == [("bo", "4")]
 }
 
+// A run of passes that are alike. They were each promised `target_count` cells, which may be none.
+type RunLength = Int where 1 <= it <= 40
+type TargetCount = Int where 0 <= it <= 1_000
+data Run { length: RunLength, target_count: TargetCount, is_waiting: Bool }
+type Runs = List<Run> where it.size <= 4
+
+fn State.promised_count(self) -> Int {
+  @passes.all().values().sum(held => if held.status is :waiting { held.targets.size } else { 0 })
+}
+
+test "how soon a removed operator's promises end depends only on how many there are" (runs: Runs) {
+  var state = State {}, tx = saved_state.fake_tx("op", Moment.epoch())
+  for run in runs {
+    for _ in 0..run.length {
+      x = state.passes.size()
+      strip = List.filled_by(run.target_count, y => Cell { x, y })
+      status: pass.Status = if run.is_waiting { :waiting } else { nothing_clear }
+      claimed = Pass { ..small_pass(), strip, targets: strip, status }
+      state.passes.insert(("op", x.zero_pad(3)), claimed)
+    }
+  }
+
+  for _ in 0..state.promised_count().ceil_div(5_000) {
+    before = copy state
+    _ = state.remove_member(edit tx, "op")
+    saved_state.run_rules(before, state, edit tx)
+    expect tx.broken_rule is none
+  }
+
+  expect state.promised_count() == 0
+}
+
 fn add_orders(edit state: State, owner: Str, count: Int, cell_count: Int) {
   region = Set.of(List.filled_by(cell_count, y => Cell { x: 0, y }))
   order = Order(Terms { region, span_days: 1, priority: 1, placed_at: Moment.epoch() })
