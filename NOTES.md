@@ -26,6 +26,7 @@
 12. Once my order's end has moved, it draws passes up to the new end, and none after it.
 13. A move that's refused changes nothing, and nobody else can move my order's end.
 14. No operator can make the service keep more than their quotas allow, whatever they delete.
+15. Once an operator is gone, their promises don't keep my ground off offer.
 
 ## Other rules
 - Anyone may join, but can do nothing until an admin makes them a customer or an operator.
@@ -92,8 +93,9 @@
   are ahead of it. Its clear cells stay off offer meanwhile. A report is never refused because
   others are still being credited, since that would waste a picture.
 - A pass is forgotten 30 days after it flies. The sources of a mosaic stay as long as its order.
-- A role is given once. Removing a member deletes their orders and passes, which may take some
-  seconds, but not what their pictures were credited to.
+- A role is given once. Removing a member deletes their orders and passes, but not what their
+  pictures were credited to. An operator's promises end within a few seconds, and deleting the rest
+  may take minutes.
 - The last admin may leave.
 - A customer may keep 2,000 orders, with 100,000 cells in the open ones. The service takes 10,000
   open orders, with 500,000 cells. Past those, the reply is 409. So five customers can fill the

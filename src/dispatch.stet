@@ -501,7 +501,7 @@ fn is_missed(state: State, picture: Picture) -> Bool {
         or not (state.orders.row(key) is some(order) and order.came_too_late(picture))
     }
 
-    if row.value().has_missed(picture) { return true }
+    if row.read(order => order.has_missed(picture)) { return true }
   }
 
   false

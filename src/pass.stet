@@ -130,6 +130,8 @@ pub spec fn Pass.is_promised(self, cell: Cell) -> Bool {
   @status is :waiting and @targets.has(cell)
 }
 
+pub fn Pass.has_promises(self) -> Bool { @status is :waiting and not @targets.is_empty() }
+
 pub fn Pass.report_by(self) -> Moment { @at + report_window }
 
 // Returns when the pass lapses if it's still waiting, and otherwise when it's forgotten.

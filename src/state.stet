@@ -26,7 +26,8 @@ pub OrderIndexes is store.Indexes<RowKey, Order> {
 
 pub data PassIndexes {
   promised: store.Index<Cell>,
-  strip_cells: store.Index<Text>,  // by operator
+  has_promises: store.Index<Text>,  // by operator
+  strip_cells: store.Index<Text>,   // by operator
   pictured_at: store.Index<Moment>,
   expires: store.Due,
 }
@@ -37,10 +38,16 @@ pub PassIndexes is store.Indexes<RowKey, Pass> {
       @promised.has(cell) == ((old @promised).has(cell) or pass.is_promised(cell))
     }
 
+    claim every id: Text {
+      @has_promises.has(id)
+        == ((old @has_promises).has(id) or (id == key.0 and pass.has_promises()))
+    }
+
     @strip_cells.add_amount(key.0, pass.strip.size)
     @expires.add(pass.expires_at())
     if pass.status is :reported(_) { @pictured_at.add(pass.at) }
-    if pass.status is not :waiting { return }
+    if not pass.has_promises() { return }
+    @has_promises.add(key.0)
 
     // The store refuses any change that would promise a cell to two passes.
     for cell in pass.targets { @promised.add_unique(cell) }
@@ -98,9 +105,15 @@ pub spec fn State.has_promised(self, cell: Cell) -> Bool {
 
 pub const database = saved_state.Database<State>.new()
 
-// How many orders, or passes, one change may remove. Other changes wait for it, and each pass may
-// have a thousand promised cells to take out of the index.
+// How many orders, or passes, one change may remove, since other changes wait for it. Removing a
+// reported pass takes a look at every open order.
 const max_removed = 8
+
+// One that has promises only has to be taken out of the indexes, so a change may remove as many of
+// those as have this many entries.
+const max_removed_entries = 8_000
+
+fn entry_count(waiting: Pass) -> Int { 4 + waiting.targets.size }
 
 // Deletes some of a removed member's rows, and returns whether there may be more. The library calls
 // it as that member. A picture that they've reported is still delivered, or kept as a spare.
@@ -108,7 +121,7 @@ pub fn State.remove_member(edit self, edit tx: Tx, _member_id: Str) -> Bool {
   // A new table won't compile until it's listed here.
   State { orders: _, passes: _, deliveries: _, spares: _ } = self
   orders = @orders.remove_range(:under(tx.user_id), limit: max_removed)
-  passes = @passes.all().under(tx.user_id).limit(max_removed).keys()
+  passes = @next_to_remove(tx.user_id)
   for key in passes {
     invariant every other: RowKey {
       identical(@passes.row(other), (old @passes).row(other))
@@ -122,7 +135,21 @@ pub fn State.remove_member(edit self, edit tx: Tx, _member_id: Str) -> Bool {
     dispatch.remove_pass(edit self, key, tx.now)
   }
 
-  orders.size == max_removed or passes.size == max_removed
+  orders.size == max_removed or not passes.is_empty()
+}
+
+// The passes that keep ground off offer go first, since the rest may take minutes.
+fn State.next_to_remove(self, operator_id: Str) -> List<RowKey> {
+  claim every key in result { key.0 == operator_id }
+
+  var keys = List<RowKey>(), entries = 0
+  for row in @passes.all_with_key(it => it.has_promises, operator_id) {
+    entries += row.read(entry_count)
+    if entries > max_removed_entries { break }
+    keys.push(row.key())
+  }
+
+  if keys.is_empty() { @passes.all().under(operator_id).limit(max_removed).keys() } else { keys }
 }
 
 pub State is saved_state.Stored {
@@ -163,8 +190,11 @@ pub State is saved_state.Stored {
     kept_reports_last = tx.keeps_rule("a pass is reported only once", reports_last)
     proved require kept_reports_last
 
+    only_frees_ground = passes.all_old_rows(before.passes, pass => pass.has_promises())
+      and before.passes.total_change(passes, entry_count) <= max_removed_entries
+
     removes_few = before.orders.size() - orders.size() <= max_removed
-      and before.passes.size() - passes.size() <= max_removed
+      and (before.passes.size() - passes.size() <= max_removed or only_frees_ground)
 
     tx.guard_rule("one change removes only a few rows", removes_few)
 

@@ -168,9 +168,20 @@ test "one change removes only a few orders or passes" {
   (count, is_few) = each((8, true), (9, false))
   var before = State {}
   add_orders(edit before, "ann", count, 1)
-  for y in 0..count { before.passes.insert(("ann", "{y}"), small_pass(y)) }
+  for y in 0..count { before.passes.insert(("ann", "{y}"), cloudy_pass(1)) }
   expect is_allowed(before, "ann", state => state.orders.clear()) == is_few
   expect is_allowed(before, "ann", state => state.passes.clear()) == is_few
+}
+
+test "one change removes more passes if they all have promises, but not too many of those" {
+  (count, length, is_few) = each((1_600, 1, true), (1_601, 1, false), (9, 1_000, false))
+  var before = State {}
+  for x in 0..count {
+    strip = List.filled_by(length, y => Cell { x, y })
+    before.passes.insert(("op", "{x}"), Pass { ..small_pass(), strip, targets: strip })
+  }
+
+  expect is_allowed(before, "op", state => state.passes.clear()) == is_few
 }
 
 test "a customer can fill their quota, and no more" {
