@@ -260,3 +260,21 @@ test "a change reads and writes at most one order more than its budget" (
     expect sizes.sum() - (sizes.max() else 0) <= budget
   }
 }
+
+type OrderCount = Int where 1 <= it <= 30
+type ReportCount = Int where 1 <= it <= 150
+
+// How many times the saved data names an order that has pictures still to get.
+fn State.place_count(self) -> Int { @deliveries.all().values().sum(it => it.order_keys.size) }
+
+test "a backlog doesn't grow with the number of reports, even if the job never runs" (
+  order_count: OrderCount,
+  report_count: ReportCount,
+) {
+  var state = State {}
+  for id in 0..order_count { state.add_order("{id}", 0, [0, 1, 2]) }
+  for number in 0..report_count {
+    state.see([number % 2], budget: 1)
+    expect state.deliveries.size() <= order_count and state.place_count() <= order_count
+  }
+}
