@@ -303,9 +303,8 @@ pub fn age_order(edit state: State, key: RowKey, now: Moment) {
       before.remembers(held) or is_on_the_way(held, old state)
     }
 
-  claim every pass_id: Text {
-    identical(state.deliveries.row(pass_id)?.picture, (old state.deliveries).row(pass_id)?.picture)
-  }
+  // Thousands of orders may be due at once, so what each one writes mustn't grow with the backlog.
+  claim identical(state.deliveries, old state.deliveries)
 
   claim history.drops_no_delivery(old state, state, now)
 
