@@ -2,7 +2,7 @@
 import error
 import ./grid { Cell }
 import ./history { is_credited, is_on_the_way, is_saved, is_served }
-import ./order { Missed, Order, Picture, Terms, credited_twice, is_over }
+import ./order { Bundle, Order, Picture, Terms, credited_twice, is_over }
 import ./pass { Opportunity, Pass, Report }
 import ./state { Delivery, RowKey, Spare, State }
 import ./strip { Worth }
@@ -437,10 +437,10 @@ pub fn move_end(edit state: State, key: RowKey, end: Moment, now: Moment) -> Ord
 }
 
 // Returns an order's parts of the reported pictures that were taken after `since`.
-fn pictures_since(state: State, since: Moment, terms: Terms) -> Missed {
+fn pictures_since(state: State, since: Moment, terms: Terms) -> Bundle {
   claim result.suits(terms) and every part in result.parts { is_saved(part, state) }
 
-  var missed = Missed()
+  var missed = Bundle()
   for row in state.passes.all_by(it => it.pictured_at).after(since) {
     invariant missed.suits(terms) and every part in missed.parts { is_saved(part, state) }
 

@@ -1,5 +1,5 @@
 // One customer's order, and the clear pictures that it collects until they make a mosaic.
-part moving, partial
+part bundle, moving, partial
 
 import error
 import server/store

@@ -312,7 +312,7 @@ test "pictures that were missed do as much for an order as if its end had always
 ) {
   shots = drawn.sorted_by(shot => shot.0)
   var moved = Order(Terms { ..dated_order().terms, ends_at: at_hour(24 * last_day) })
-  var later = dated_order(), missed = Missed()
+  var later = dated_order(), missed = Bundle()
   for number, (day, row) in shots {
     (pass_id, taken_at) = (number.zero_pad(6), at_hour(24 * day))
     picture = Picture { pass_id, satellite: "s", image: "i", taken_at, cells: cells([row, 9]) }
@@ -337,6 +337,43 @@ test "pictures that were missed do as much for an order as if its end had always
     expect moved.terms.left_out_of(moved.best_partial)
       == later.terms.left_out_of(later.best_partial)
   }
+}
+
+test "a bundle of any dates does as much for an order as its pictures would one at a time" (
+  held: List<(Day, Row)>,
+  bundled: List<(Day, Row)>,
+  has_end: Bool,
+) {
+  terms = Terms { ..dated_order().terms, ends_at: if has_end { at_hour(8_000) } else { none } }
+  var singly = Order(terms), together = Order(terms), bundle = Bundle()
+  for number, (day, row) in held + bundled {
+    (pass_id, taken_at) = (number.zero_pad(6), at_hour(24 * day))
+    picture = Picture { pass_id, satellite: "s", image: "i", taken_at, cells: cells([row]) }
+    singly.credit(picture, taken_at)
+    if number < held.size { together = copy singly } else { bundle.add(picture, terms) }
+  }
+
+  if together.is_open() { together.credit_all(bundle, at_hour(0)) }
+  expect together.is_open() == singly.is_open()
+  expect together.pictures.map(picture => picture.taken_at).reversed().is_sorted()
+  if not singly.is_open() { return }
+
+  for day in 0..=9 {
+    expect together.gaps(at_hour(24 * day)) == singly.gaps(at_hour(24 * day))
+  }
+
+  expect terms.left_out_of(together.best_partial).size
+    == terms.left_out_of(singly.best_partial).size
+}
+
+test "a late picture in a bundle takes an older one's place in the partial mosaic" {
+  var order = dated_order(), bundle = Bundle()
+  order.receive("a", at_hour(1), [0])
+  order.receive("c", at_hour(3), [1])
+  late = Picture { ..order.pictures[1], pass_id: "b", taken_at: at_hour(2) }
+  bundle.add(late, order.terms)
+  order.credit_all(bundle, at_hour(4))
+  expect rows_by_pass(order.best_partial) == [("c", [1]), ("b", [0])]
 }
 
 fn Order.has_due_picture(self, now: Moment) -> Bool {
