@@ -1,22 +1,22 @@
 #!/usr/bin/env python3
-"""Sends 400 reports in a row to 10,000 orders, with enough memory for the result and with too little."""
+"""Sends 400 reports in a row to 10,000 orders, with enough memory for them and with too little."""
+import time
+
 from harness import Service, claim_all, column, wait_until
 from client import call
 
 REGION = column(0, 50)
 
 
-def send_reports(service):
-    """Returns the orders, and the cells that were seen by reports which got 200."""
-    orders, seen = service.place(REGION, 10_000), set()
-    for n, claimed in enumerate(claim_all(service.operator, REGION, 400)):
+def send_reports(service, refusals):
+    """Returns the orders, and each pass with the status of its report."""
+    orders, passes = service.place(REGION, 10_000), claim_all(service.operator, REGION, 400)
+    for n, claimed in enumerate(passes):
         body = {"image": "i" * 500, "clear": [REGION[n % 50]]}
-        reply = call(service.operator, "POST", f"/passes/{claimed['id']}/report", body, (200, 507))
-        if reply.get("status") == "reported":
-            seen.add(n % 50)
+        path = f"/passes/{claimed['id']}/report"
+        claimed["status"] = call(service.operator, "POST", path, body, (200, *refusals)).get("status")
 
-    print(f"cells seen: {len(seen)}")
-    return orders, seen
+    return orders, passes
 
 
 def has_all(order, seen):
@@ -26,12 +26,21 @@ def has_all(order, seen):
 
 
 with Service(STET_MEMORY="1G") as service:
-    orders, _ = send_reports(service)
+    orders, _ = send_reports(service, [507])
     wait_until(lambda: service.count_open() == 0, 120, "completing them with 1G")
     assert all(len(call(customer, "GET", path)["sources"]) == 50 for customer, path in orders)
 
+# A report that itself runs out of memory gets 503, and may have been saved.
 with Service(STET_MEMORY="512M") as service:
-    orders, seen = send_reports(service)
+    orders, passes = send_reports(service, [503, 507])
+    time.sleep(10)
     assert service.count_open() > 0, "the orders shouldn't fit"
+
     service.restart(STET_MEMORY="2G")
+    seen = set()
+    for claimed in passes:
+        saved = call(service.operator, "GET", f"/passes/{claimed['id']}")
+        assert claimed["status"] in (None, saved["status"]), "a report that got 200 was lost"
+        seen |= {cell["y"] for cell in saved.get("clear", [])}
+
     wait_until(lambda: all(has_all(order, seen) for order in orders), 120, "finishing with 2G")

@@ -1,8 +1,8 @@
 // Where passes meet orders. This is the only code that looks at every customer's orders.
 import error
 import ./grid { Cell }
-import ./history { is_credited, is_on_the_way, is_saved, is_served }
-import ./order { Bundle, Order, Picture, Terms, credited_twice, is_over }
+import ./history { is_on_the_way, is_saved, is_served }
+import ./order { Bundle, Order, Picture, Terms, credited_twice, is_over, is_part_of }
 import ./pass { Opportunity, Pass, Report }
 import ./state { Delivery, RowKey, Spare, State }
 import ./strip { Worth }
@@ -16,8 +16,7 @@ const usual_budget = 10_000_000
 
 // Gives a pass its strip, and takes its targets off offer. Returns none if it has nothing to do.
 pub fn assign(edit state: State, key: RowKey, opportunity: Opportunity) -> Pass? {
-  claim identical(state.orders, old state.orders)
-  claim identical(state.deliveries, old state.deliveries)
+  claim identical(state, State { ..old state, passes: state.passes })
   claim if result is not none {
     state.passes.differs_only_at(old state.passes, key) and identical(state.passes.row(key), result)
   } else {
@@ -175,8 +174,6 @@ pub fn settle(
       and identical(result, Pass { ..claimed, status: :reported(report) })
       and identical(state.passes.row(key), some(result))
       and state.passes.differs_only_at(old state.passes, key)
-      and state.deliveries.differs_only_at(old state.deliveries, key.1)
-      and (old state.deliveries).row(key.1) is none
   }
 
   // No order is passed over.
@@ -187,6 +184,9 @@ pub fn settle(
   }
 
   claim history.invents_no_picture(old state, state)
+  claim history.drops_no_delivery(old state, state, now)
+  claim identical(state.spares, old state.spares)
+  claim every order_key: RowKey { only_gains(state, old state, order_key) }
 
   var flown = error.found(state.passes.get(key))
   if flown.refusal(report, now) is some(refusal) { fail refusal.to_error() }
@@ -196,7 +196,14 @@ pub fn settle(
 
   picture = picture_of(key.1, flown, report)
   order_keys = orders_served(state, picture)
-  deliver(edit state, Delivery { picture, order_keys, due_at: now }, now, budget)
+  if fits_one_change(state, order_keys, budget) {
+    credit_each(edit state, order_keys, picture, now)
+  } else {
+    // This change does more of the line's work than it adds, so no run of reports can swamp it.
+    put_in_line(edit state, order_keys, picture, now)
+    deliver(edit state, now, budget)
+  }
+
   flown
 }
 
@@ -210,70 +217,117 @@ fn picture_of(pass_id: Str, flown: Pass, report: Report) -> Picture {
   }
 }
 
-// Credits orders until about `budget` bytes of them have been rewritten, and saves the rest for
-// later, since one change can only write so much.
-pub fn deliver(
-  edit state: State,
-  take delivery: Delivery,
-  now: Moment,
-  budget: Int = usual_budget,
-) {
-  claim identical(state.passes, old state.passes)
-  claim state.deliveries.differs_only_at(old state.deliveries, (old delivery).picture.pass_id)
-  claim every key: RowKey {
-    if (old delivery).order_keys.has(key) {
-      is_served(state, old state, key, (old delivery).picture)
-    } else {
-      identical(state.orders.row(key), (old state.orders).row(key))
-    }
+fn fits_one_change(state: State, order_keys: [RowKey], budget: Int) -> Bool {
+  var bytes = 0
+  for key in order_keys {
+    bytes += state.orders.read(key, most_bytes_credited) else panic("that order was just found")
+    if bytes > budget { return false }
   }
 
-  // Each change gets further, so every order's turn comes.
-  claim if state.deliveries.row((old delivery).picture.pass_id) is some(rest) {
-    identical(rest.picture, (old delivery).picture)
-      and rest.order_keys.is_prefix_of((old delivery).order_keys)
-      and (budget <= 0 or rest.order_keys.size < (old delivery).order_keys.size)
-  }
+  true
+}
 
-  var spent = 0
-  while spent < budget {
-    invariant identical(delivery.picture, (old delivery).picture)
-    invariant delivery.order_keys.is_prefix_of((old delivery).order_keys)
-    invariant spent == 0 or delivery.order_keys.size < (old delivery).order_keys.size
-    invariant every key: RowKey {
-      if (old delivery).order_keys[delivery.order_keys.size..].has(key) {
-        is_credited(state, old state, key, delivery.picture)
-      } else {
-        identical(state.orders.row(key), (old state.orders).row(key))
-      }
-    }
+// An order may keep a new picture twice, and it may have all of its cells.
+fn most_bytes_credited(order: Order) -> Int {
+  rough_bytes(order) + 2 * (700 + 8 * order.terms.region.size)
+}
 
-    order_key = delivery.order_keys.pop() else break
+fn credit_each(edit state: State, order_keys: [RowKey], picture: Picture, now: Moment) {
+  claim identical(state, State { ..old state, orders: state.orders })
+  claim are_credited(state, old state, order_keys, picture)
 
-    // The order may have been removed since the report.
-    _ = state.orders.update(order_key, order => {
-      bytes_before = rough_bytes(order)
+  for at, key in order_keys {
+    invariant are_credited(state, old state, order_keys[..at], picture)
+
+    _ = state.orders.update(key, order => {
       spec earlier = order
-      order.credit(delivery.picture, now)
-      prove if (old state.orders).row(order_key) is some(first) {
-        order.is_credited(first, delivery.picture)
-      } by {
-        if (old state.orders).row(order_key) is some(first) {
-          credited_twice(order, earlier, first, delivery.picture)
+      order.credit(picture, now)
+      prove if (old state.orders).row(key) is some(first) { order.is_credited(first, picture) } by {
+        if (old state.orders).row(key) is some(first) {
+          credited_twice(order, earlier, first, picture)
         }
       }
-
-      // An order may shrink, since a finished one keeps only its sources.
-      spent += max(bytes_before, rough_bytes(order))
     })
   }
+}
 
-  pass_id = copy delivery.picture.pass_id
-  if delivery.order_keys.is_empty() {
-    state.deliveries.remove(pass_id)
-  } else {
-    delivery.due_at += 1ms
-    state.deliveries.put(pass_id, delivery)
+fn put_in_line(edit state: State, order_keys: [RowKey], take picture: Picture, now: Moment) {
+  state.delivery_count += 1
+  number = state.delivery_count
+  join_line(edit state, order_keys, number)
+  pass_id = copy picture.pass_id
+  state.deliveries.insert(pass_id, Delivery { picture, number, due_at: now })
+}
+
+// An order that's already in line keeps its place.
+fn join_line(edit state: State, order_keys: [RowKey], number: Int) {
+  claim identical(state, State { ..old state, line: state.line })
+  claim every key in order_keys { state.line.row(key) is some(since) and since <= number }
+  claim every key: RowKey {
+    if (old state.line).row(key) is some(was) {
+      state.line.row(key) is some(since) and since <= was
+    }
+  }
+
+  for key in order_keys {
+    if not (state.line.get(key) is some(since) and since <= number) { state.line.put(key, number) }
+  }
+}
+
+// Puts in line the orders that an earlier version listed in a delivery.
+pub fn upgrade_delivery(edit state: State, pass_id: Str) {
+  var delivery =
+    state.deliveries.get(pass_id) else panic("a delivery that's to be upgraded is there")
+  join_line(edit state, delivery.order_keys, delivery.number)
+  delivery.order_keys = []
+  state.deliveries.put(pass_id, delivery)
+}
+
+// Credits the orders that have waited longest with all that they're in line for. It stops after
+// about `budget` bytes, since one change can only write so much.
+pub fn deliver(edit state: State, now: Moment, budget: Int = usual_budget) {
+  claim identical(state.passes, old state.passes) and identical(state.spares, old state.spares)
+  claim every key: RowKey { has_had_turn_or_waits(state, old state, key) }
+  claim ends_only_finished_deliveries(state, old state)
+
+  // Each change gets further, so every order's turn comes.
+  claim budget <= 0 or state.line.size() < max(old state.line.size(), 1)
+
+  var spent = 0
+  for at, (key, _) in state.line.all().reversed().to_list().sorted_by(((_, since)) => since) {
+    invariant identical(state.deliveries, old state.deliveries)
+    invariant every other: RowKey { has_had_turn_or_waits(state, old state, other) }
+    invariant state.line.size() == old state.line.size() - at and (at > 0 or spent == 0)
+
+    if spent >= budget { break }
+    since = state.line.get(key) else panic("an order is in line once")
+    state.line.remove(key)
+
+    // The order may have been removed or finished since the report.
+    var order = state.orders.get(key) else continue
+    if not order.is_open() { continue }
+    bytes_before = rough_bytes(order)
+    catch_up(edit order, state, since, now)
+
+    // An order may shrink, since a finished one keeps only its sources. Each further picture takes
+    // about as long as writing the order's cells.
+    spent += max(bytes_before, rough_bytes(order))
+      + max(state.deliveries.size() - 1, 0) * (200 + 8 * order.terms.region.size)
+    state.orders.put(key, order)
+  }
+
+  end_finished_deliveries(edit state)
+}
+
+fn end_finished_deliveries(edit state: State) {
+  claim identical(state, State { ..old state, deliveries: state.deliveries })
+  claim ends_only_finished_deliveries(state, old state)
+
+  first_awaited = state.line.all().values().min()
+  for pass_id in state.deliveries.all().keys() {
+    is_awaited =
+      state.deliveries.read(pass_id, it => first_awaited is some(first) and first <= it.number)
+    if is_awaited == false { state.deliveries.remove(pass_id) }
   }
 }
 
@@ -306,13 +360,15 @@ pub fn age_order(edit state: State, key: RowKey, now: Moment) {
   // Thousands of orders may be due at once, so what each one writes mustn't grow with the backlog.
   claim identical(state.deliveries, old state.deliveries)
 
-  claim history.drops_no_delivery(old state, state, now)
+  claim if (old state.orders).row(key) is some(before) and before.is_due(now) {
+    history.drops_no_delivery(old state, state, now)
+  }
 
   claim history.expires_no_order_early(old state, state, now)
 
   var order = state.orders.get(key) else panic("an order that's due is there")
   spec before = order
-  past_ids = catch_up(edit order, state, key, now)
+  if state.line.get(key) is some(since) { catch_up(edit order, state, since, now) }
   spec caught_up = order
   order.age(now)
   prove order.keeps_best(before)
@@ -322,69 +378,51 @@ pub fn age_order(edit state: State, key: RowKey, now: Moment) {
     ends_with_all_it_could_have(order, caught_up, before, state, key)
   }
 
-  is_open = order.is_open()
   state.orders.put(key, order)
 
-  // A closed order takes nothing more, so it can stay in line. Rewriting a long line for each of
-  // many orders that expire together would hold up other changes.
-  if not is_open { return }
-
-  // After a long outage those may be retired too, and mustn't then be credited a second time.
-  for pass_id in past_ids {
-    _ = state.deliveries.update(
-      pass_id,
-      delivery => delivery.order_keys.retain(other => other != key),
-    )
-  }
+  // After a long outage those pictures may be retired too, and mustn't be credited a second time.
+  state.line.remove(key)
 }
 
-// Credits an order with every picture that it's in line for, and returns the ids of those that are
-// already old enough to retire.
-fn catch_up(edit order: Order, state: State, key: RowKey, now: Moment) -> List<Text> {
-  claim has_gone_on(order, old order, state, now)
-  claim every id in result {
-    state.deliveries.row(id) is some(past) and order.terms.is_past(past.picture, now)
+// Credits an order with the picture of each delivery whose number is `since` or more.
+fn catch_up(edit order: Order, state: State, since: Int, now: Moment) {
+  claim has_caught_up(order, old order, state, since)
+
+  if not order.is_open() { return }
+  bundle = awaited_by(order, state, since)
+  prove every held: Picture {
+    if bundle.holds(held) { is_on_the_way(held, state) }
   }
 
-  claim every cell: Cell {
-    every end: Moment {
-      if order.is_open() and order.lacks(cell, end) {
-        history.stays_a_gap(cell, end, old order, state, key)
-      }
-    }
-  }
+  // So a lone report does just what it would to an order that didn't have to wait.
+  if bundle.parts is [only] { order.credit(only, now) } else { order.credit_all(bundle, now) }
+  prove order.goes_on_from(old order)
+  prove has_gone_on(order, old order, state)
+}
 
-  var past_ids = List<Text>()
+fn awaited_by(order: Order, state: State, since: Int) -> Bundle {
+  claim result.suits(order.terms) and are_awaited(result.parts, order, state)
+  claim every pass_id: Text { is_in_bundle(pass_id, result, order, state, since) }
+
+  var bundle = Bundle()
   for row in state.deliveries.all() {
-    // So the order still wants each picture when its turn comes, if it did at first.
-    invariant every held in order.pictures {
-      (old order).holds(held) or not _rest.rows_left().has(held.pass_id)
+    invariant bundle.suits(order.terms) and are_awaited(bundle.parts, order, state)
+    invariant every pass_id: Text {
+      _rest.rows_left().has(pass_id) or is_in_bundle(pass_id, bundle, order, state, since)
     }
 
-    invariant every cell: Cell {
-      every end: Moment {
-        if order.is_open() and order.lacks(cell, end) {
-          (old order).lacks(cell, end) and every id: Text {
-            _rest.rows_left().has(id)
-              or not (state.deliveries.row(id) is some(done)
-                and done.order_keys.has(key)
-                and (old order).could_fill(cell, end, done.picture))
-          }
-        }
+    spec pass_id = row.key()
+    prove identical(state.deliveries.row(pass_id), some(row.value()))
+    row.read(delivery => {
+      if delivery.number >= since and order.can_use(delivery.picture) {
+        spec earlier = bundle
+        bundle.add(delivery.picture, order.terms)
+        proof are_still_awaited(bundle, earlier, order, state, pass_id)
       }
-    }
-
-    delivery = row.value()
-    if not delivery.order_keys.has(key) { continue }
-    if delivery.picture.pass_id != row.key() { panic("a delivery is saved under its pass's id") }
-    spec earlier = order
-    order.credit(delivery.picture, now)
-    proof credit_goes_on(order, earlier, old order, state, row.key(), now)
-
-    if order.terms.is_past(delivery.picture, now) { past_ids.push(row.key()) }
+    })
   }
 
-  past_ids
+  bundle
 }
 
 fn orders_served(state: State, picture: Picture) -> List<RowKey> {
@@ -401,7 +439,7 @@ fn orders_served(state: State, picture: Picture) -> List<RowKey> {
           and order.wants(picture))
     }
 
-    if row.value().can_use(picture) { keys.push(row.key()) }
+    if row.read(order => order.can_use(picture)) { keys.push(row.key()) }
   }
 
   keys
@@ -561,39 +599,100 @@ proof fn wanted_has_worth(state: State, cell: Cell, at: Moment) {
 }
 
 // Whether the order is as `before`, but for being credited with pictures that are on the way.
-spec fn has_gone_on(order: Order, before: Order, state: State, now: Moment) -> Bool {
-  order.keeps_ground(before, now)
-    and identical(order.terms, before.terms)
-    and order.expired_at == before.expired_at
-    and (before.is_open() or identical(order, before))
-    and (before.is_stuck() or not order.is_stuck())
-    and order.keeps_best(before)
+spec fn has_gone_on(order: Order, before: Order, state: State) -> Bool {
+  order.goes_on_from(before)
     and every held in order.pictures { before.holds(held) or is_on_the_way(held, state) }
     and every held in order.best_partial { before.remembers(held) or is_on_the_way(held, state) }
 }
 
-proof fn credit_goes_on(
+// Whether it has also gained all that it could from the deliveries from `since` on.
+spec fn has_caught_up(order: Order, before: Order, state: State, since: Int) -> Bool {
+  has_gone_on(order, before, state) and every pass_id: Text {
+    if state.deliveries.row(pass_id) is some(delivery) and delivery.number >= since {
+      order.has_gained(before, delivery.picture)
+    }
+  }
+}
+
+spec fn are_awaited(parts: [Picture], order: Order, state: State) -> Bool {
+  every part in parts {
+    is_on_the_way(part, state) and every held in order.pictures { held.pass_id != part.pass_id }
+  }
+}
+
+// Whether the bundle has all that the order could gain from this delivery, if it's in line for it.
+spec fn is_in_bundle(
+  pass_id: Text,
+  bundle: Bundle,
   order: Order,
-  earlier: Order,
-  before: Order,
   state: State,
-  id: Text,
-  now: Moment,
-) {
-  require has_gone_on(earlier, before, state, now)
-  require state.deliveries.row(id) is some(delivery)
-    and order.is_credited(earlier, delivery.picture)
-  claim has_gone_on(order, before, state, now)
+  since: Int,
+) -> Bool {
+  if state.deliveries.row(pass_id) is some(delivery) and delivery.number >= since {
+    every cell: Cell {
+      every end: Moment {
+        if order.terms.region.has(cell) and order.could_fill(cell, end, delivery.picture) {
+          bundle.fills(cell, end, order.terms)
+        }
+      }
+    }
+  } else {
+    true
+  }
+}
 
-  prove every held: Picture {
-    if earlier.holds(held) { before.holds(held) or is_on_the_way(held, state) }
+spec fn has_had_turn_or_waits(state: State, before: State, key: RowKey) -> Bool {
+  if state.line.row(key) == before.line.row(key) {
+    return identical(state.orders.row(key), before.orders.row(key))
   }
 
-  prove every held: Picture {
-    if earlier.remembers(held) { before.remembers(held) or is_on_the_way(held, state) }
-  }
+  state.line.row(key) is none
+    and before.line.row(key) is some(since)
+    and match before.orders.row(key) {
+      some(earlier) =>
+        state.orders.row(key) is some(order) and has_caught_up(order, earlier, before, since)
+      none => state.orders.row(key) is none
+    }
+}
 
-  prove order.keeps_best(before)
+spec fn ends_only_finished_deliveries(state: State, before: State) -> Bool {
+  every pass_id: Text {
+    identical(state.deliveries.row(pass_id), before.deliveries.row(pass_id))
+      or (state.deliveries.row(pass_id) is none
+        and before.deliveries.row(pass_id) is some(ended)
+        and every key: RowKey {
+          not (state.line.row(key) is some(since) and since <= ended.number)
+        })
+  }
+}
+
+spec fn are_credited(state: State, before: State, keys: [RowKey], picture: Picture) -> Bool {
+  every key: RowKey {
+    if keys.has(key) and before.orders.row(key) is some(earlier) {
+      state.orders.row(key) is some(order) and order.is_credited(earlier, picture)
+    } else {
+      identical(state.orders.row(key), before.orders.row(key))
+    }
+  }
+}
+
+spec fn only_gains(state: State, before: State, key: RowKey) -> Bool {
+  match before.orders.row(key) {
+    some(earlier) => state.orders.row(key) is some(order) and order.goes_on_from(earlier)
+    none => state.orders.row(key) is none
+  }
+}
+
+proof fn are_still_awaited(bundle: Bundle, earlier: Bundle, order: Order, state: State, id: Text) {
+  require are_awaited(earlier.parts, order, state)
+  require state.deliveries.row(id) is some(added)
+    and order.wants(added.picture)
+    and every part in bundle.parts { is_part_of(part, added.picture) or earlier.holds(part) }
+  claim are_awaited(bundle.parts, order, state)
+
+  prove every part: Picture {
+    if earlier.holds(part) { is_on_the_way(part, state) }
+  }
 }
 
 proof fn ends_with_all_it_could_have(

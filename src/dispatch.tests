@@ -93,10 +93,7 @@ fn clear_rows(rows: [Int]) -> Report {
 
 fn State.open_count(self) -> Int { @orders.count_by(it => it.is_open, true) }
 
-fn State.deliver_more(edit self, pass_id: Str) {
-  delivery = @deliveries.get(pass_id) else panic("the delivery has ended")
-  deliver(edit self, delivery, Moment.epoch(), budget: 1)
-}
+fn State.deliver_more(edit self) { deliver(edit self, Moment.epoch(), budget: 1) }
 
 test "a large report is credited in parts, and its cells aren't offered meanwhile" {
   var state = State {}
@@ -107,10 +104,10 @@ test "a large report is credited in parts, and its cells aren't offered meanwhil
 
   state.orders.remove(("ann", "b"))
   state.passes.remove(("op", "p"))
-  state.deliver_more("p")
+  state.deliver_more()
   expect state.open_count() == 1
 
-  state.deliver_more("p")
+  state.deliver_more()
   expect state.open_count() == 0 and state.deliveries.size() == 0
 }
 
@@ -126,7 +123,7 @@ test "a picture isn't retired while the one that finishes its mosaic is on the w
   age_order(edit state, ("ann", "a"), Moment.epoch() + 100h)
   expect state.open_count() == 0
 
-  state.deliver_more("second")
+  state.deliver_more()
   expect state.orders.all().values().all(order => order.pictures.size == 2)
 }
 
@@ -140,7 +137,7 @@ test "a picture that's still on the way after a long outage is retired only once
 
   later = Moment.epoch() + 100h
   for id in ["a", "b"] { age_order(edit state, ("ann", id), later) }
-  state.deliver_more("second")
+  state.deliver_more()
   age_order(edit state, ("ann", "a"), later)
   expect state.orders.all().values().map(order => order.retired_count) == [2, 2]
 }
@@ -158,12 +155,12 @@ test "an order doesn't expire before it's credited with the reports that are on 
   expect ended.map(order => order.expired_at) == [ends_at + 24h, none, none]
   expect ended[0].best_partial.size == 1 and state.open_count() == 0
 
-  for _ in 0..2 { state.deliver_more("0") }
+  for _ in 0..2 { state.deliver_more() }
   expect state.orders.all().values() == ended and state.deliveries.size() == 0
 }
 
 type Row = Int where 0 <= it <= 2
-type Step = report(Row) | deliver | wait_two_days
+type Step = report(Row) | report_late(Row) | deliver | wait_two_days
 
 // Returns how each order ends: whether it's open, whether it's complete, and what its best partial
 // mosaic lacks. A delivery goes on only when a step says so, so it may
@@ -176,15 +173,14 @@ fn outcomes(steps: [Step], ends_at: Moment?, budget: Int) -> List<(Bool, Bool, S
 
   for number, step in steps {
     match step {
-      :report(y) => {
+      :report(y) | :report_late(y) => {
         key = ("op", "{number}")
         cells: List<Cell> = [Cell { x: 0, y }]
-        state.passes.insert(key, Pass { satellite: "s", at: now, strip: cells, targets: cells })
+        at = if step is :report(_) { now } else { now - 23h }
+        state.passes.insert(key, Pass { satellite: "s", at, strip: cells, targets: cells })
         _ = settle(edit state, key, clear_rows([y]), now, budget)
       }
-      :deliver => if state.deliveries.all().values().pop() is some(last) {
-        deliver(edit state, last, now, budget)
-      }
+      :deliver => deliver(edit state, now, budget)
       :wait_two_days => {
         now += 48h
         for key, order in state.orders.all().to_map() {
@@ -194,7 +190,7 @@ fn outcomes(steps: [Step], ends_at: Moment?, budget: Int) -> List<(Bool, Bool, S
     }
   }
 
-  for rest in state.deliveries.all().values() { deliver(edit state, rest, now) }
+  deliver(edit state, now)
 
   // An order with no end may not have worked out its partial mosaic until it's given one.
   var orders = state.orders.all().values()
@@ -261,11 +257,46 @@ test "a change reads and writes at most one order more than its budget" (
   }
 }
 
+test "a small report is credited at once, even behind a backlog" {
+  var state = State {}
+  for id in 0..20 { state.add_order("{id}", 0, [0, 1]) }
+  state.add_order("small", 0, [5])
+  state.see([0], budget: 2_000)
+  waiting_count = state.line.size()
+
+  state.see([5], budget: 2_000)
+  expect state.open_count() == 20 and state.deliveries.all().keys() == ["0"]
+  expect waiting_count > 0 and state.line.size() == waiting_count
+}
+
+test "an order that's in line and moves its end gets each picture once" {
+  var state = State {}
+  for id in ["a", "b", "c", "d"] {
+    state.add_order(id, 0, [0, 1, 2], ends_at: Moment.epoch() + if id == "b" { 1h } else { 9h })
+  }
+
+  // The second picture comes after b's end, so b gets it by moving.
+  state.see([0], budget: 1)
+  key = ("op", "1")
+  (cells, now) = ([Cell { x: 0, y: 1 }], Moment.epoch() + 2h)
+  state.passes.insert(key, Pass { satellite: "s", at: now, strip: cells, targets: [] })
+  _ = settle(edit state, key, clear_rows([1]), now, budget: 1)
+  expect state.line.has(("ann", "b"))
+  _ = move_end(edit state, ("ann", "b"), now + 1h, now)
+
+  deliver(edit state, now)
+  for order in state.orders.all().values() {
+    expect order.pictures.map(picture => copy picture.pass_id) == ["1", "0"]
+  }
+}
+
 type OrderCount = Int where 1 <= it <= 30
 type ReportCount = Int where 1 <= it <= 150
 
 // How many times the saved data names an order that has pictures still to get.
-fn State.place_count(self) -> Int { @deliveries.all().values().sum(it => it.order_keys.size) }
+fn State.place_count(self) -> Int {
+  @line.size() + @deliveries.all().values().sum(it => it.order_keys.size)
+}
 
 test "a backlog doesn't grow with the number of reports, even if the job never runs" (
   order_count: OrderCount,

@@ -1,6 +1,7 @@
 // The changes that the server makes by itself, when their time comes.
 import server/http
 import server/jobs
+import server/rules
 import server/saved_state { Tx }
 import ./dispatch
 import ./state { database, RowKey, State }
@@ -23,14 +24,28 @@ pub fn add_jobs(edit router: http.Router<Text>) {
   })
 }
 
+// Brings up to date the deliveries that an earlier version saved, before any job looks at them.
+pub fn upgrade_deliveries() {
+  saved = database.state().deliveries.all()
+  old_ids =
+    saved.filter_map(row => if row.value().order_keys.is_empty() { none } else { row.key() })
+  for pass_id in old_ids {
+    database.change(rules.no_caller(), (state, tx) => {
+      tx.allow_when_full()
+      dispatch.upgrade_delivery(edit state, pass_id)
+    })
+  }
+}
+
 fn age_order(edit state: State, edit tx: Tx, key: RowKey) {
+  is_due = state.orders.read(key, order => order.is_due(tx.now))
+  if is_due != true { panic("an order isn't aged before it's due") }
   dispatch.age_order(edit state, key, tx.now)
 }
 
 fn go_on_delivering(edit state: State, edit tx: Tx, pass_id: Str) {
-  delivery = state.deliveries.get(pass_id) else panic("a delivery that's due is there")
-  if delivery.picture.pass_id != pass_id { panic("a delivery is saved under its pass's id") }
-  dispatch.deliver(edit state, delivery, tx.now)
+  dispatch.deliver(edit state, tx.now)
+  _ = state.deliveries.update(pass_id, delivery => delivery.due_at += 1ms)
 }
 
 fn expire_pass(edit state: State, edit tx: Tx, key: RowKey) {

@@ -2,7 +2,7 @@
 // slow to test at each change, so none of this runs. `State.rules` asks for the proofs.
 import ./grid { Cell }
 import ./order { Order, Picture, is_over }
-import ./state { RowKey, Spare, State }
+import ./state { Delivery, RowKey, Spare, State }
 
 // Whatever an order holds, or is in line for, is what an operator reported.
 pub spec fn invents_no_picture(before: State, after: State) -> Bool {
@@ -156,7 +156,7 @@ pub spec fn had_every_chance(order: Order, earlier: Order, before: State, key: R
 pub spec fn stays_a_gap(cell: Cell, end: Moment, order: Order, state: State, key: RowKey) -> Bool {
   order.lacks(cell, end) and every pass_id: Text {
     not (state.deliveries.row(pass_id) is some(delivery)
-      and delivery.order_keys.has(key)
+      and is_in_line(state, key, delivery)
       and order.could_fill(cell, end, delivery.picture))
   }
 }
@@ -181,19 +181,26 @@ pub spec fn serves_every_order(before: State, after: State) -> Bool {
   }
 }
 
-// An order stays in line until it's credited, or the picture is old enough to retire.
+// An order stays in line until it's credited. One that's due may retire pictures in that change.
 pub spec fn drops_no_delivery(before: State, after: State, now: Moment) -> Bool {
   every pass_id: Text {
-    if before.deliveries.row(pass_id) is some(delivery) {
-      every key in delivery.order_keys {
+    every key: RowKey {
+      if before.deliveries.row(pass_id) is some(delivery) and is_in_line(before, key, delivery) {
         (after.deliveries.row(pass_id) is some(rest)
             and identical(rest.picture, delivery.picture)
-            and rest.order_keys.has(key))
+            and is_in_line(after, key, rest))
           or is_credited(after, before, key, delivery.picture)
-          or (after.orders.row(key) is some(order) and order.terms.is_past(delivery.picture, now))
+          or (before.orders.row(key) is some(earlier)
+            and earlier.is_due(now)
+            and after.orders.row(key) is some(order)
+            and order.keeps_gain(earlier, delivery.picture, now))
       }
     }
   }
+}
+
+pub spec fn is_in_line(state: State, key: RowKey, delivery: Delivery) -> Bool {
+  state.line.row(key) is some(since) and since <= delivery.number
 }
 
 // Whether an order has been credited with the picture, or is untouched and in line for it.
@@ -202,12 +209,14 @@ pub spec fn is_served(state: State, before: State, key: RowKey, picture: Picture
     or (identical(state.orders.row(key), before.orders.row(key))
       and state.deliveries.row(picture.pass_id) is some(delivery)
       and identical(delivery.picture, picture)
-      and delivery.order_keys.has(key))
+      and is_in_line(state, key, delivery))
 }
 
-pub spec fn is_credited(state: State, before: State, key: RowKey, picture: Picture) -> Bool {
+spec fn is_credited(state: State, before: State, key: RowKey, picture: Picture) -> Bool {
   match before.orders.row(key) {
-    some(earlier) => state.orders.row(key) is some(order) and order.is_credited(earlier, picture)
+    some(earlier) => state.orders.row(key) is some(order)
+      and order.goes_on_from(earlier)
+      and order.has_gained(earlier, picture)
     none => state.orders.row(key) is none
   }
 }

@@ -11,7 +11,10 @@ import ./main
 import ./order { Order, Picture, Terms }
 import ./pass { Pass }
 import ./scenes { cells_at, claim_strip, column, log_in, operator, report }
-import ./state { Delivery, RowKey }
+import ./state { RowKey }
+
+// Each delivery used to list the orders that it had yet to reach.
+data Delivery { picture: Picture, order_keys: List<RowKey>, due_at: Moment }
 
 // The same rows as the server's, with none of its indexes or rules.
 type Unruled {
@@ -318,5 +321,65 @@ test "when all the orders expire at once, that's soon over and holds up no other
     expect count_orders(a, "expired") == 10_000 and not since.was_logged("make other changes wait")
     expect cells_at(a.get("/orders/0"), "sources.0.cells") == region
     expect scenes.place(bo, region).status() == 201
+  })
+}
+
+// Order "0" is listed for both pictures, "1" for the second alone, and "2" for neither.
+fn fill_with_deliveries(edit state: Unruled, customer_id: Str) {
+  now = Clock.now()
+  pictures = [0, 1].map(y => {
+    cells = Set.of([region[y]])
+    Picture { pass_id: "p{y}", satellite: "s", image: "i", taken_at: now, cells }
+  })
+
+  for number in 0..3 {
+    terms = Terms { region: Set.of(region[..2]), span_days: 1, priority: 1, placed_at: now }
+    var order = Order(terms)
+    for picture in pictures[..number] { order.credit(picture, now) }
+    state.orders.insert((customer_id, "{number}"), order)
+  }
+
+  for at, picture in pictures {
+    order_keys = List.filled_by(at + 1, number => (copy customer_id, "{number}"))
+    state.deliveries.insert(picture.pass_id, Delivery { picture, order_keys, due_at: now })
+  }
+}
+
+test "reports that an earlier version had yet to credit reach their orders" with scenarios {
+  with_old_data(:customer, fill_with_deliveries, () => {
+    wait(5s)
+    for number in 0..3 {
+      expect log_in("a").get("/orders/{number}").int_at("sources.size") == 2
+    }
+
+    kill()
+    expect scenarios.stored_rows("deliveries").is_empty()
+      and scenarios.stored_rows("line").is_empty()
+  })
+}
+
+test "after an outage with a backlog, orders expire or retire their pictures, and free the ground"
+    with scenarios {
+  set_time_limit(120s)
+  with_old_data(:customer, fill_with_ending, () => {
+    (a, op) = (log_in("a"), operator("op"))
+    ends_at = scenes.moment_at(a.get("/orders/0"), "ends_at")
+    expect scenes.move_end(a, "/orders/1", ends_at + 9 * day).status() == 200
+    reach = wide_region.map(cell => (cell, 60))
+    ids = List.filled_by(3, _ => scenes.claim_under_cloud(op, reach).text_at("id"))
+    statuses = tasks.map_index(3, y => report(op, ids[y], [wide_region[y + 1]]).status())
+    kill()
+    expect statuses == [200, 200, 200] and scenarios.stored_rows("deliveries").size > 0
+
+    wait(50 * hour)
+    since = scenarios.checkpoint()
+    start([])
+    wait(10s)
+    expect count_orders(a, "expired") == 9_999 and not since.was_logged("stuck")
+    (ended, open) = (a.get("/orders/0"), a.get("/orders/1"))
+    expect ended.int_at("sources.size") == 3 and ended.int_at("missing.size") == 47
+    expect scenes.moment_at(ended, "expired_at") == ends_at + day
+    expect open.int_at("pictures.size") == 0 and open.int_at("retired_count") == 3
+    expect cells_at(claim_strip(op, [wide_region[1]]), "targets") == [wide_region[1]]
   })
 }

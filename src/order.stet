@@ -470,6 +470,8 @@ pub fn Order.next_due(self) -> Moment? {
   min(@next_retirement() else expires_at, expires_at)
 }
 
+pub fn Order.is_due(self, now: Moment) -> Bool { @next_due() is some(due) and due <= now }
+
 // Retires an open order's old pictures, and ends it if its time has run out.
 pub fn Order.age(edit self, now: Moment) {
   claim identical(@terms, old @terms)
@@ -549,6 +551,39 @@ pub spec fn Order.is_credited(self, before: Order, picture: Picture) -> Bool {
     and @keeps_best(before)
     and has_gained
     and (before.is_stuck() or not @is_stuck())
+}
+
+// Whether this is the order `before`, which may have been credited but has lost nothing.
+pub spec fn Order.goes_on_from(self, before: Order) -> Bool {
+  identical(@terms, before.terms)
+    and @retired_count == before.retired_count
+    and @expired_at == before.expired_at
+    and (before.is_open() or identical(self, before))
+    and (before.is_stuck() or not @is_stuck())
+    and @keeps_best(before)
+    and (not @is_open() or every cell: Cell {
+      every end: Moment { not @lacks(cell, end) or before.lacks(cell, end) }
+    })
+}
+
+// Whether the order lacks nothing that the picture could have given it, as it was `before`.
+pub spec fn Order.has_gained(self, before: Order, picture: Picture) -> Bool {
+  not @is_open() or every cell: Cell {
+    every end: Moment {
+      not (@lacks(cell, end) and before.could_fill(cell, end, picture))
+    }
+  }
+}
+
+// The same, for just the mosaics that a report could still finish.
+pub spec fn Order.keeps_gain(self, before: Order, picture: Picture, now: Moment) -> Bool {
+  not @is_open() or every cell: Cell {
+    every end: Moment {
+      if now.micros() - end.micros() < 86_400_000_000 {
+        not (@lacks(cell, end) and before.could_fill(cell, end, picture))
+      }
+    }
+  }
 }
 
 // Crediting a picture again does no harm.

@@ -54,9 +54,15 @@ pub PassIndexes is store.Indexes<RowKey, Pass> {
   }
 }
 
-// A reported picture, and the orders that are still to be credited with it. Most reports need none,
-// since they're credited in the change that saves them.
-pub data Delivery { picture: Picture, order_keys: List<RowKey>, due_at: Moment }
+// A reported picture that some orders are still to be credited with. Most reports need none, since
+// they're credited in the change that saves them. Deliveries are numbered as they come.
+pub data Delivery {
+  picture: Picture,
+  number: Int = 0,
+  due_at: Moment,
+  order_keys: List<RowKey> = [],  // An earlier version listed the orders here, and had no line.
+}
+
 pub data DeliveryIndexes { due: store.Due }
 
 pub DeliveryIndexes is store.Indexes<Text, Delivery> {
@@ -88,6 +94,11 @@ pub type State {
   pub orders: store.Table<RowKey, Order, store.InMemory, OrderIndexes> = store.Table(),
   pub passes: store.Table<RowKey, Pass, store.InMemory, PassIndexes> = store.Table(),
   pub deliveries: store.Table<Text, Delivery, store.InMemory, DeliveryIndexes> = store.Table(),
+  pub delivery_count: Int = 0,
+
+  // The orders that are waiting. Each is in line for the delivery with this number, and every later
+  // one, so it has one row however many there are.
+  pub line: store.Table<RowKey, Int> = store.Table(),
   pub spares: store.Table<Text, Spare, store.InMemory, SpareIndexes> = store.Table(),
 }
 
@@ -119,7 +130,7 @@ fn entry_count(waiting: Pass) -> Int { 4 + waiting.targets.size }
 // it as that member. A picture that they've reported is still delivered, or kept as a spare.
 pub fn State.remove_member(edit self, edit tx: Tx, _member_id: Str) -> Bool {
   // A new table won't compile until it's listed here.
-  State { orders: _, passes: _, deliveries: _, spares: _ } = self
+  State { orders: _, passes: _, deliveries: _, delivery_count: _, line: _, spares: _ } = self
   orders = @orders.remove_range(:under(tx.user_id), limit: max_removed)
   passes = @next_to_remove(tx.user_id)
   for key in passes {
@@ -157,7 +168,7 @@ pub State is saved_state.Stored {
 
   fn rules(before: State, after: State, edit tx: Tx) {
     // A new table won't compile until it's listed here.
-    State { orders, passes, deliveries: _, spares: _ } = after
+    State { orders, passes, deliveries: _, delivery_count: _, line: _, spares: _ } = after
 
     only_own_orders = orders.all_changes(before.orders, ((owner, _), old_order, new_order) => {
       owner == tx.user_id or old_order?.terms == new_order?.terms
