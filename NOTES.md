@@ -1,9 +1,10 @@
 # Notes
 
 ## Open questions
-- May an order be given an end if it retired pictures before ends could be moved? It gets 409. An
-  order without an end used to keep nothing of a retired picture, so its partial mosaic could break
-  rule 11. Allowing it would mean an exception to that rule.
+- Should a deleted pass count in its operator's quotas while its report is still being credited? It
+  doesn't, since any pass whose picture isn't kept for a move has to stop counting at once. So for
+  those seconds its picture is outside rule 14. Each large report does more crediting than it adds,
+  which keeps such pictures to a few hundred in the whole service.
 
 ## Rules that must always hold
 1. My order is complete only when every cell has a clear picture, and all their dates fit my span.
@@ -27,6 +28,8 @@
 13. A move that's refused changes nothing, and nobody else can move my order's end.
 14. No operator can make the service keep more than their quotas allow, whatever they delete.
 15. Once an operator is gone, their promises don't keep my ground off offer.
+16. A report that got 200 reaches every order that can use it, without a restart, so long as those
+    orders fit in memory.
 
 ## Other rules
 - Anyone may join, but can do nothing until an admin makes them a customer or an operator.
@@ -89,14 +92,15 @@
 - An expired order draws no strips and isn't open in any quota, but counts among its customer's
   2,000.
 - A cell that an order lists twice counts once. A reach that lists one twice is refused.
-- A report that serves very many orders may take some seconds to reach them all, or longer if others
-  are ahead of it. Its clear cells stay off offer meanwhile. A report is never refused because
-  others are still being credited, since that would waste a picture.
+- A report is never refused because others are still being credited, since that would waste a
+  picture. A small one is credited at once, ahead of any backlog.
+- An order that's waiting for several reports is credited with them together, as after a move. So
+  its mosaic may use a picture that came after it could first have been finished.
 - A pass is forgotten 30 days after it flies. The sources of a mosaic stay as long as its order.
 - A role is given once. Removing a member deletes their orders and passes, but not what their
   pictures were credited to. An operator's promises end within a few seconds, and deleting the rest
   may take minutes.
-- The last admin may leave.
+- The last admin may leave, but no admin can remove another.
 - A customer may keep 2,000 orders, with 100,000 cells in the open ones. The service takes 10,000
   open orders, with 500,000 cells. Past those, the reply is 409. So five customers can fill the
   service, and an admin can remove one who does.

@@ -58,12 +58,22 @@ The last admin may leave, and nobody can then be approved. To get another, resta
 same data with a new `ADMIN_NAME` and its `ADMIN_PASSWORD`. The name can't be a member's, or one
 that `ADMIN_NAME` has had before.
 
-Reports that wait to be credited aren't limited, and they're kept in memory. Each holds a list of
-the orders that it has yet to reach, which is about 1 MB for 10,000 orders. With that many on the
-same ground, 300 reports in a row took the server from 45 MB to 260 MB. When each also left a new
-picture in the orders, it reached 920 MB, and a claim took 0.6 s. An order that has `ends_at`, or
-has retired a picture, may hold each picture twice. Once three quarters of `STET_MEMORY` is in use,
-writes that add data get 507.
+A report that serves very many orders reaches them in batches, and its clear cells stay off offer
+until it has reached them all. Each order gets all the reports that are waiting for it at once, so
+that lasts about as long as rewriting the open orders once, however many reports there are. With
+10,000 orders of about a hundred pictures each, 300 reports in a row took 40 s to send, and their
+ground was on offer 5 s after the last. After a kill and an outage of a day or two, it was 7 s from
+the start, and every order had expired or retired its pictures within 12 s. Expect longer for orders
+that hold more, and for ground that's reported again meanwhile.
+
+Orders are kept in memory, and 10,000 with 50 pictures each take about 480 MB. An order that has
+`ends_at`, or has retired a picture, may hold each picture twice. Once three quarters of
+`STET_MEMORY` is in use, writes that add data get 507, and a large request may get 503. If the
+credited orders wouldn't fit in that, reports that got 200 wait, with their cells off offer. None is
+lost, and a restart with more memory finishes them.
+
+When an operator is removed or leaves, their promises end first, usually within a second. Five
+million promised cells, which is a whole quota, took 10 s. Deleting the rest may take minutes.
 
 Moving an end that has passed reads every report since, in one change. That took 0.4 s when one
 operator's whole quota was on the order's ground, and 1.6 s for four. The route is stopped at 2 s,
@@ -157,11 +167,12 @@ is *in line*. An order has *missed* a picture of its ground that was taken after
 - Each picture in an order has the date and satellite of a claimed pass, the image that its operator
   reported, and only cells of its strip that they reported clear. No order holds a pass twice.
 - The change that saves a report credits every open order that can use it, or puts that order in
-  line. An order stays in line until it's credited or deleted, or the picture is old enough to
-  retire. That it's credited in that last case is only tested. Batches can stall while memory is
-  short.
+  line. An order stays in line until it's credited, finished or deleted. If the same change retires
+  some of its pictures, that's proved for the mosaics that a report could still finish.
 - No order is left open when its pictures make a mosaic. None loses a picture that it needs for a
   mosaic that a report could still finish.
+- A deleted pass's picture is only kept along with its true operator and the length of its strip.
+  That the quotas then count it is only tested.
 - No cell is promised to two passes. A pass's strip and targets never change, and it's reported only
   once.
 - Only its customer can place or remove an order, or move its end. Only its operator can claim,
@@ -213,6 +224,9 @@ few are removed at a time.
 - That orders from before there were dates read as they did.
 - That no reply, apart from a claim's, tells an outsider of an order or a waiting pass while the
   service has room for more orders.
+- That reports which an earlier version had yet to credit reach their orders, and that the pictures
+  that it kept count in no quota.
+- That a backlog stays short, and that a removed operator's promises end before their other passes.
 - That passes from an earlier version keep their promises, and that being at or over the quota of
   cells stops nothing but new strips. test/strip_quota.py fills that quota on the built server.
 - The whole server against a plain model, with two customers and two operators.
@@ -222,4 +236,7 @@ few are removed at a time.
   credits stays small, and that the largest mosaics are quick to read at a restart.
   test/dated_load.py runs the largest orders with dates, and a scene has 10,000 expire at once.
   Claims and reports were timed during that only by hand, and took as long as usual.
-  test/moved_end.py moves the largest order's end after it has missed a whole quota of passes.
+  test/moved_end.py moves the largest order's end after it has missed a whole quota of passes, and
+  test/deleted_passes.py fills a quota with deleted ones.
+- Backlogs with little memory or after an outage, and removing a busy operator, at full size. The
+  scripts in slow/ take minutes each, so run them by hand, as in `slow/outage.py`.
