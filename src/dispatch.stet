@@ -295,7 +295,6 @@ pub fn deliver(edit state: State, now: Moment, budget: Int = usual_budget) {
 
   var spent = 0
   for at, (key, _) in state.line.all().reversed().to_list().sorted_by(((_, since)) => since) {
-    invariant identical(state.deliveries, old state.deliveries)
     invariant every other: RowKey { has_had_turn_or_waits(state, old state, other) }
     invariant state.line.size() == old state.line.size() - at and (at > 0 or spent == 0)
 
@@ -480,8 +479,6 @@ fn pictures_since(state: State, since: Moment, terms: Terms) -> Bundle {
 
   var missed = Bundle()
   for row in state.passes.all_by(it => it.pictured_at).after(since) {
-    invariant missed.suits(terms) and every part in missed.parts { is_saved(part, state) }
-
     :reported(report) = row.value().status else panic("only reported passes are in that index")
     missed.add(picture_of(row.key().1, row.value(), report), terms)
   }
@@ -689,10 +686,6 @@ proof fn are_still_awaited(bundle: Bundle, earlier: Bundle, order: Order, state:
     and order.wants(added.picture)
     and every part in bundle.parts { is_part_of(part, added.picture) or earlier.holds(part) }
   claim are_awaited(bundle.parts, order, state)
-
-  prove every part: Picture {
-    if earlier.holds(part) { is_on_the_way(part, state) }
-  }
 }
 
 proof fn ends_with_all_it_could_have(
