@@ -34,6 +34,7 @@ pub spec fn invents_no_picture(before: State, after: State) -> Bool {
 pub spec fn is_true_spare(pass_id: Text, spare: Spare, before: State) -> Bool {
   identical(before.spares.row(pass_id), some(spare))
     or (is_saved(spare.picture, before)
+      and spare.picture.pass_id == pass_id
       and spare.operator_id is some(operator_id)
       and before.passes.row((operator_id, pass_id)) is some(flown)
       and spare.strip_size == flown.strip.size)
