@@ -4,7 +4,7 @@
 - Should a deleted pass count in its operator's quotas while its report is still being credited? It
   doesn't, since any pass whose picture isn't kept for a move has to stop counting at once. So for
   those seconds its picture is outside rule 14. Each large report does more crediting than it adds,
-  which keeps such pictures to a few hundred in the whole service.
+  which keeps such pictures to about one for each 4 MB of open orders, in the whole service.
 
 ## Rules that must always hold
 1. My order is complete only when every cell has a clear picture, and all their dates fit my span.
@@ -105,8 +105,8 @@
   open orders, with 500,000 cells. Past those, the reply is 409. So five customers can fill the
   service, and an admin can remove one who does.
 - An operator may keep 50,000 passes, with 5,000,000 cells in their strips. Each cell of each strip
-  counts, promised or not and whatever its pass's status, until the pass is forgotten, or is deleted and
-  its picture isn't kept.
+  counts, promised or not and whatever its pass's status, until the pass is deleted or forgotten and
+  its picture is no longer kept for a move.
 - A claim whose strip would pass either limit gets 409, and saves and promises nothing. The strip
   isn't shortened to fit. A claim with nothing worth taking still gets 204.
 - Saved data that's over the limit on cells still opens. Its operator can read, report and delete

@@ -29,8 +29,8 @@ def is_expired(order):
     if order["status"] != "expired":
         return False
 
-    ends_at, expired_at = (datetime.datetime.fromisoformat(order[k]) for k in ["ends_at", "expired_at"])
-    assert expired_at - ends_at == datetime.timedelta(hours=24)
+    parse = datetime.datetime.fromisoformat
+    assert parse(order["expired_at"]) - parse(order["ends_at"]) == datetime.timedelta(hours=24)
     assert len(order["sources"]) == 48 and order["missing"] == [REGION[0], REGION[49]]
     return True
 

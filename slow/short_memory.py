@@ -14,7 +14,8 @@ def send_reports(service, refusals):
     for n, claimed in enumerate(passes):
         body = {"image": "i" * 500, "clear": [REGION[n % 50]]}
         path = f"/passes/{claimed['id']}/report"
-        claimed["status"] = call(service.operator, "POST", path, body, (200, *refusals)).get("status")
+        reply = call(service.operator, "POST", path, body, (200, *refusals))
+        claimed["status"] = reply.get("status")
 
     return orders, passes
 
