@@ -1,11 +1,5 @@
 # Notes
 
-## Open questions
-- Should a deleted pass count in its operator's quotas while its report is still being credited? It
-  doesn't, since any pass whose picture isn't kept for a move has to stop counting at once. So for
-  those seconds its picture is outside rule 14. Each large report does more crediting than it adds,
-  which keeps such pictures to about one for each 4 MB of open orders, in the whole service.
-
 ## Rules that must always hold
 1. My order is complete only when every cell has a clear picture, and all their dates fit my span.
 2. My strip lies within my pass's reach and length limit, and no other such strip is worth more. I
@@ -26,7 +20,9 @@
     with would make a mosaic of more cells.
 12. Once my order's end has moved, it draws passes up to the new end, and none after it.
 13. A move that's refused changes nothing, and nobody else can move my order's end.
-14. No operator can make the service keep more than their quotas allow, whatever they delete.
+14. No operator can make the service keep more than their quotas allow, whatever they delete. The
+    one exception is a deleted pass whose report is still being credited, which doesn't count in a
+    quota just for that.
 15. Once an operator is gone, their promises don't keep my ground off offer.
 16. A report that got 200 reaches every order that can use it, without a restart, so long as those
     orders fit in memory.
