@@ -49,3 +49,20 @@ test "after the last admin leaves, a restart with a new name gives another" with
     expect approval.status() == 204
   })
 }
+
+test "no admin can remove another, but whoever logs in as one can leave" with scenarios {
+  with_server(() => {
+    boss = admin()
+    id = boss.get("/members").text_at("members.0.id")
+    scenarios.start(["ADMIN_NAME=second", "ADMIN_PASSWORD=second password"])
+    second = scenes.log_in("second")
+    refused = second.delete("/members/{id}")
+    expect refused.status() == 403 and refused.text_at("error") == "outranked"
+    expect boss.get("/members").status() == 200
+
+    expect admin().delete("/me").status() == 204
+    expect boss.get("/members").status() == 401
+    expect anonymous().post("/login", "name=boss&password=boss+password", :form).status() == 401
+    expect second.get("/members").status() == 200
+  })
+}

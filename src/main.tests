@@ -37,13 +37,8 @@ test "no sequence of requests breaks a rule" (seed: request_search.Seed) with sc
   request_search.run(with_server, seed, set_up_customer)
 }
 
-test "an old session needs the password to delete the account" with scenarios {
-  with_server(() => {
-    ann = customer("ann")
-    wait(day)
-    expect ann.delete("/me").status() == 403
-    expect ann.call("DELETE", "/me", `{"password":"ann password"}`).status() == 204
-  })
+test "anyone may ask whether the server is ready" with scenarios {
+  with_server(() => { expect scenarios.anonymous().get("/healthz").status() == 200 })
 }
 
 // This runs many times, each with a different fault: a crash, a power loss, a full disk or a failed

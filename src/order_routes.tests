@@ -10,6 +10,30 @@ test "an order keeps its terms, and counts a repeated cell once" with scenarios 
   })
 }
 
+test "an order that's sent again under its key is placed once, with a priority of 1 by default"
+    with scenarios {
+  with_server(() => {
+    ann = customer("ann")
+    keyed = ann.with_header("idempotency-key", "k")
+    body = json.object().put("cells", column(0, [0, 1, 2])).put("span_days", 1).finish()
+    (placed, again) = (keyed.post("/orders", body), keyed.post("/orders", body))
+    expect placed.status() == 201 and placed.int_at("priority") == 1
+    expect again.status() == 201 and again.body == placed.body
+    expect ann.get("/orders").int_at("orders.size") == 1
+
+    other = scenes.place(keyed, column(0, [0, 1]), span_days: 1)
+    expect other.status() == 409 and other.text_at("error") == "key_reused"
+  })
+}
+
+test "an order with a misspelled field is refused" with scenarios {
+  with_server(() => {
+    body = json.object().put("cells", column(0, [0, 1, 2])).put("span_days", 1).put("priorty", 2)
+    refused = customer("ann").post("/orders", body.finish())
+    expect refused.status() == 400 and refused.text_at("error") == "unknown_name"
+  })
+}
+
 test "an order outside the limits is refused" with scenarios {
   with_server(() => {
     ann = customer("ann")

@@ -91,6 +91,70 @@ test "a pass is reported once, by its operator, after it flies and within its st
   })
 }
 
+test "a report that's sent again under its key gets its first reply, even after a kill"
+    with scenarios {
+  with_server(() => {
+    (ann, op, region) = (customer("ann"), operator("op"), column(0, [0, 1, 2]))
+    path = "/orders/{place(ann, region, span_days: 1).text_at("id")}"
+    id = scenes.claim_strip(op, region).text_at("id")
+    (keyed, clear) = (op.with_header("idempotency-key", "r"), column(0, [2, 0, 2]))
+    first = scenes.report(keyed, id, clear)
+    expect first.status() == 200 and cells_at(first, "clear") == column(0, [2, 0])
+
+    scenarios.kill()
+    scenarios.start([])
+    again = scenes.report(keyed, id, clear)
+    expect again.status() == 200 and again.body == first.body
+    unkeyed = scenes.report(op, id, clear)
+    expect unkeyed.status() == 409 and unkeyed.text_at("error") == "already_reported"
+
+    order = ann.get(path)
+    expect order.int_at("pictures.size") == 1
+    expect cells_at(order, "pictures.0.cells") == column(0, [0, 2])
+    expect cells_at(order, "missing") == column(0, [1])
+  })
+}
+
+test "a satellite's name has 1 to 100 bytes, and an image's 1 to 500" with scenarios {
+  with_server(() => {
+    (op, region) = (operator("op"), column(0, [0, 1, 2]))
+    _ = place(customer("ann"), region, span_days: 1)
+    reach = region.map(cell => (cell, 0))
+    for satellite in ["", "s".repeat(101), "é".repeat(51)] {
+      expect claim_under_cloud(op, reach, satellite: satellite).status() == 400
+    }
+
+    claimed = claim_under_cloud(op, reach, satellite: "é".repeat(50))
+    expect claimed.status() == 201
+    id = claimed.text_at("id")
+    for image in ["", "s".repeat(501), "é".repeat(251)] {
+      expect scenes.report(op, id, region, image).status() == 400
+      expect op.get("/passes/{id}").text_at("status") == "waiting"
+    }
+
+    expect scenes.report(op, id, region, "é".repeat(250)).status() == 200
+  })
+}
+
+fn listed_ids(page: scenarios.Reply) -> List<Text> {
+  List.filled_by(page.int_at("passes.size"), at => page.text_at("passes.{at}.id"))
+}
+
+test "passes are listed as they were claimed, 50 to a page or up to 200 if asked" with scenarios {
+  with_server(() => {
+    (op, cell) = (operator("op"), Cell { x: 5, y: 5 })
+    _ = place(customer("ann"), [cell], span_days: 1)
+    ids = List.filled_by(51, _ => claim_under_cloud(op, [(cell, 60)]).text_at("id"))
+    first = op.get("/passes")
+    expect listed_ids(first) == ids[..50]
+    second = op.get("/passes?from={first.text_at("next")}")
+    expect listed_ids(second) == ids[50..] and not second.contains(`"next"`)
+
+    expect listed_ids(op.get("/passes?limit=200")) == ids
+    for limit in [0, 201] { expect op.get("/passes?limit={limit}").status() == 400 }
+  })
+}
+
 test "a pass that expects cloud doesn't keep a clear one away" with scenarios {
   with_server(() => {
     (ann, a, b, cell) = (customer("ann"), operator("a"), operator("b"), Cell { x: 1, y: 1 })

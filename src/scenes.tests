@@ -67,9 +67,10 @@ pub fn claim_under_cloud(
   reach: [(Cell, Int)],
   max_length: Int = 1_000,
   at: Moment? = none,
+  satellite: Str = "Heron",
 ) -> Reply {
   forecasts = reach.map(((cell, cloud)) => Forecast { x: cell.x, y: cell.y, cloud })
-  body = json.object().put("satellite", "Heron").put("at", at).put("max_length", max_length)
+  body = json.object().put("satellite", satellite).put("at", at).put("max_length", max_length)
   client.post("/passes", body.put("heading", "north_south").put("reach", forecasts).finish())
 }
 
