@@ -1,5 +1,5 @@
 // One customer's order, and the clear pictures that it collects until they make a mosaic.
-part bundle, moving, partial
+part order/ageing, order/bundle, order/dates, order/moving, order/partial, order/restart
 
 import error
 import server/store
@@ -21,38 +21,6 @@ pub data Terms {
 }
 
 pub fn Terms.span(self) -> Duration { 24h * @span_days }
-
-// How far ahead an order's start or end may be set.
-const max_lead_time = 366 * 24h
-
-// The start of the year 0000 in UTC. RFC 3339 has no way to show an earlier time.
-const earliest_start = Moment.from_seconds(-62_167_219_200)
-
-// Returns why an order can't be placed with these dates, if it can't.
-pub fn Terms.date_problem(self) -> error.Sentence? {
-  if @starts_at is some(start) {
-    if start < earliest_start { return "starts_at can't be before the year 0000 in UTC" }
-    if start > @placed_at + max_lead_time { return "starts_at has to be within 366 days" }
-  }
-
-  @end_problem(try @ends_at, @placed_at)
-}
-
-// Returns why an order can't now be given this end, if it can't.
-fn Terms.end_problem(self, end: Moment, now: Moment) -> error.Sentence? {
-  if end > now + max_lead_time { return "ends_at has to be within 366 days" }
-  if end <= max(now, @opens_at()) { return "ends_at has to be later than both now and starts_at" }
-  none
-}
-
-fn Terms.opens_at(self) -> Moment { max(@placed_at, @starts_at else @placed_at) }
-
-// Whether a pass or a picture of this date is in the order's window.
-pub fn Terms.includes(self, date: Moment) -> Bool {
-  claim result == is_in_window(date, self)
-
-  @opens_at() <= date <= (@ends_at else date)
-}
 
 // The cells that one pass saw clear. `image` is the operator's name for where the pixels are.
 pub data Picture { pass_id: Text, satellite: Text, image: Text, taken_at: Moment, cells: Set<Cell> }
@@ -78,89 +46,6 @@ pub type Order {
   claim is_partial_mosaic(@best_partial, @terms)
 
 pub Order is store.Row, Equal
-
-// The server reads every order as it starts. Testing the claims above as they're written would
-// compare each picture with every other, so an order is read as this, and tested in linear time.
-pub data SavedOrder {
-  terms: Terms,
-  pictures: List<Picture> = [],
-  retired_count: Int = 0,
-  completed_at: Moment? = none,
-  best_partial: List<Picture> = [],
-  expired_at: Moment? = none,
-}
-
-pub Order is StandIn {
-  fn stand_in(self) -> SavedOrder {
-    Order { terms, pictures, retired_count, completed_at, best_partial, expired_at } = self
-    SavedOrder { terms, pictures, retired_count, completed_at, best_partial, expired_at }
-  }
-
-  fn from_stand_in(take saved: SavedOrder) -> Order? {
-    SavedOrder { terms, pictures, retired_count, completed_at, best_partial, expired_at } =
-      take saved
-    if not terms.allows_all(pictures) or not terms.allows_all(best_partial) { return none }
-    if not fit_together(best_partial, terms) { return none }
-    if completed_at is not none and not makes_mosaic(pictures, terms) { return none }
-    Order { terms, pictures, retired_count, completed_at, best_partial, expired_at }
-  }
-}
-
-// No order that the server could have saved is refused, or read as another.
-pub proof fn reads_back(order: Order) {
-  claim identical(Order.from_stand_in(order.stand_in()), some(order))
-}
-
-fn Terms.allows_all(self, pictures: [Picture]) -> Bool {
-  has_no_pass_twice(pictures) and pictures.all(picture => @allows(picture))
-}
-
-fn has_no_pass_twice(pictures: [Picture]) -> Bool {
-  claim result == counts_each_once(pictures)
-
-  var seen = Set<Text>()
-  for at, picture in pictures {
-    invariant every id: Text {
-      seen.has(id) == any i in 0..at { pictures[i].pass_id == id }
-    }
-
-    if seen.has(picture.pass_id) { return false }
-    seen.add(picture.pass_id)
-  }
-
-  true
-}
-
-fn Terms.allows(self, picture: Picture) -> Bool {
-  claim result == belongs(picture, self)
-
-  @includes(picture.taken_at) and not picture.cells.is_empty() and @region.has_all(picture.cells)
-}
-
-fn makes_mosaic(pictures: [Picture], terms: Terms) -> Bool {
-  proved require every picture in pictures { belongs(picture, terms) }
-  claim result == is_mosaic(pictures, terms)
-
-  fit_together(pictures, terms) and terms.left_out_of(pictures).is_empty()
-}
-
-fn fit_together(pictures: [Picture], terms: Terms) -> Bool {
-  proved require every picture in pictures { belongs(picture, terms) }
-  claim result == (overlap_nowhere(pictures, terms) and are_within_span(pictures, terms))
-
-  var covered = Set<Cell>()
-  for at, picture in pictures {
-    invariant every cell: Cell {
-      source_count(pictures[..at], cell) == if covered.has(cell) { 1 } else { 0 }
-    }
-
-    if covered.has_any(picture.cells) { return false }
-    covered.add_all(picture.cells)
-  }
-
-  end = end_of(pictures) else return true
-  pictures.all(picture => terms.fits(picture, end))
-}
 
 fn end_of(pictures: [Picture]) -> Moment? { pictures.map(picture => picture.taken_at).max() }
 
@@ -404,119 +289,6 @@ fn sources(pictures: [Picture], terms: Terms, end: Moment) -> List<Picture> {
   chosen
 }
 
-// A picture outlasts the span by as long as a report may take, since a pass that flew within the
-// span could still finish a mosaic with it.
-fn Terms.picture_life(self) -> Duration { @span() + pass.report_window }
-
-pub fn Terms.is_past(self, picture: Picture, now: Moment) -> Bool {
-  claim result == is_too_old(picture, now, self)
-
-  now - picture.taken_at >= @picture_life()
-}
-
-pub fn Order.next_retirement(self) -> Moment? {
-  // Later times are clamped to the last Moment, so that one is left out.
-  claim every now: Moment {
-    if now < now + 1us {
-      (result is some(due) and due <= now) == @has_old_picture(now)
-    }
-  }
-
-  if not @is_open() { return none }
-  oldest = try @pictures.map(picture => picture.taken_at).min()
-  oldest + @terms.picture_life()
-}
-
-// Drops an open order's pictures that have grown too old.
-pub fn Order.retire(edit self, now: Moment) {
-  claim identical(self, Order { ..old self, pictures: @pictures, retired_count: @retired_count })
-  claim if not @is_open() { identical(self, old self) }
-  claim if @is_open() {
-    identical(@pictures, (old @pictures).filter(picture => not is_too_old(picture, now, @terms)))
-  }
-
-  claim @retired_count + @pictures.size == old @retired_count + old @pictures.size
-
-  // No picture is lost that could share a mosaic with one that may yet be reported.
-  claim every picture in old @pictures {
-    every flown: pass.Pass {
-      if now < flown.report_by() and flown.at - picture.taken_at <= @terms.span() {
-        any kept in @pictures { identical(kept, picture) }
-      }
-    }
-  }
-
-  if not @is_open() { return }
-  held_count = @pictures.size
-  @pictures.retain(picture => not @terms.is_past(picture, now))
-  @retired_count += held_count - @pictures.size
-}
-
-// An order outlasts its window by as long as a report may take, since a pass that flew in time
-// could still finish it.
-fn Terms.expires_at(self) -> Moment? { @ends_at.map(end => end + pass.report_window) }
-
-// Returns when the order next has a picture to retire, or expires.
-pub fn Order.next_due(self) -> Moment? {
-  claim every now: Moment {
-    if now < now + 1us {
-      (result is some(due) and due <= now)
-        == (@has_old_picture(now) or (@is_open() and is_over(@terms, now)))
-    }
-  }
-
-  if not @is_open() { return none }
-  expires_at = @terms.expires_at() else return @next_retirement()
-  min(@next_retirement() else expires_at, expires_at)
-}
-
-pub fn Order.is_due(self, now: Moment) -> Bool { @next_due() is some(due) and due <= now }
-
-// Retires an open order's old pictures, and ends it if its time has run out.
-pub fn Order.age(edit self, now: Moment) {
-  claim identical(@terms, old @terms)
-  claim if (old self).keeps_partial() { identical(@best_partial, old @best_partial) }
-  claim every source in @best_partial { (old self).remembers(source) }
-  claim @completed_at == old @completed_at and @keeps_best(old self)
-  claim (old self).is_stuck() or not @is_stuck()
-  claim every held in @pictures { (old self).holds(held) }
-  claim if not (old self).is_open() { identical(self, old self) }
-  claim if (old self).is_open() { @is_open() == not is_over(@terms, now) }
-  claim if (old self).is_open() and not @is_open() {
-    @expired_at == @terms.ends_at.map(end => end + 24h)
-  }
-
-  claim if @is_open() {
-    identical(@pictures, (old @pictures).filter(picture => not is_too_old(picture, now, @terms)))
-      and @retired_count + @pictures.size == old @retired_count + old @pictures.size
-  }
-
-  // Nothing is retired that would have made a better partial mosaic, even if there's no end yet.
-  claim if (old self).is_open() and (old self).has_best() and not (old self).has_lost_pictures() {
-    every end: Moment { @shortfall() <= (old self).gap_count(end) }
-  }
-
-  // No order expires while a pass that flew in its window may still report.
-  claim every flown: pass.Pass {
-    if (old self).is_open() and is_in_window(flown.at, @terms) and now < flown.report_by() {
-      @is_open()
-    }
-  }
-
-  if @is_open() and not @keeps_partial() and not @has_lost_pictures() {
-    @best_partial = best_mosaic(@pictures, @terms)
-  }
-
-  if @is_open() and @terms.expires_at() is some(expires_at) and expires_at <= now {
-    // It ends just as it would have on time, however late this is.
-    @retire(expires_at)
-    @pictures = []
-    @expired_at = expires_at
-  } else {
-    @retire(now)
-  }
-}
-
 pub spec fn Order.wants(self, picture: Picture) -> Bool {
   @is_open()
     and is_news(picture, @pictures, @terms)
@@ -631,10 +403,6 @@ pub spec fn Order.gap_count(self, end: Moment) -> Int {
   @terms.region.keys().count(cell => @lacks(cell, end))
 }
 
-pub spec fn Order.has_old_picture(self, now: Moment) -> Bool {
-  @is_open() and any picture in @pictures { is_too_old(picture, now, @terms) }
-}
-
 // Whether the order has all that it had for any mosaic that a report could still finish.
 pub spec fn Order.keeps_ground(self, before: Order, now: Moment) -> Bool {
   not @is_open() or every cell: Cell {
@@ -646,24 +414,10 @@ pub spec fn Order.keeps_ground(self, before: Order, now: Moment) -> Bool {
   }
 }
 
-pub spec fn is_over(terms: Terms, now: Moment) -> Bool {
-  terms.ends_at is some(end) and now >= end + 24h
-}
-
-spec fn is_too_old(picture: Picture, now: Moment, terms: Terms) -> Bool {
-  now.micros() - picture.taken_at.micros() >= span_micros(terms) + 86_400_000_000
-}
-
 spec fn counts_each_once(pictures: [Picture]) -> Bool {
   every j in 0..pictures.size {
     every i in 0..j { pictures[i].pass_id != pictures[j].pass_id }
   }
-}
-
-pub spec fn is_in_window(date: Moment, terms: Terms) -> Bool {
-  date >= terms.placed_at
-    and not (terms.starts_at is some(start) and date < start)
-    and not (terms.ends_at is some(end) and date > end)
 }
 
 // The picture was taken in the order's window, and has some of its ground and no other.
