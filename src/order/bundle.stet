@@ -53,15 +53,6 @@ fn sort_newest_first(edit pictures: List<Picture>) {
   pictures.sort_with((a, b) => (a.taken_at, a.pass_id[..]) > (b.taken_at, b.pass_id[..]))
 }
 
-fn thin_all(edit pictures: List<Picture>, terms: Terms) {
-  proved require every picture in pictures { belongs(picture, terms) }
-  claim every picture in pictures { belongs(picture, terms) }
-  claim counts_each_once(pictures) and is_thinned(pictures, old pictures, terms)
-
-  if not has_no_pass_twice(pictures) { panic("no two passes have the same id") }
-  thin(edit pictures, terms.region, terms)
-}
-
 // Credits an open order with pictures that it doesn't hold. There may be thousands, and crediting
 // each in turn would take too long for one change.
 pub fn Order.credit_all(edit self, take bundle: Bundle, now: Moment) {
