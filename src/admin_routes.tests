@@ -1,5 +1,6 @@
 import server/scenarios { anonymous, as_user }
-import ./scenes { admin, column, join, place, with_server }
+import ./samples { column }
+import ./scenes { admin, join, place, with_server }
 
 test "a member can order only once an admin has made them a customer" with scenarios {
   with_server(() => {

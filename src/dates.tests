@@ -4,9 +4,9 @@ import tasks
 import time
 import server/scenarios { Reply, TestClient, kill, start, wait }
 import ./grid { Cell }
+import ./samples { column }
 import ./scenes {
-  cells_at, claim_strip, column, customer, log_in, moment_at, move_end, operator, report,
-  with_server,
+  cells_at, claim_strip, customer, log_in, moment_at, move_end, operator, report, with_server,
 }
 
 // A scene begins an hour before hour 0.

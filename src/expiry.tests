@@ -1,5 +1,6 @@
 import server/scenarios { day, kill, minute, start, wait }
-import ./scenes { cells_at, claim_strip, column, customer, operator, place, report, with_server }
+import ./samples { column }
+import ./scenes { cells_at, claim_strip, customer, operator, place, report, with_server }
 
 test "a pass that's never reported gives up its cells after a day, even across a restart"
     with scenarios {

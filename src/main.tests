@@ -3,7 +3,8 @@ import tasks
 import server/access_test { Customer }
 import server/request_search
 import server/scenarios { day, wait }
-import ./scenes { column, log_in, place, customer, with_server }
+import ./samples { column }
+import ./scenes { log_in, place, customer, with_server }
 
 // Each customer orders a column of their own, so that their operator always finds work.
 fn set_up_customer(name: Str) -> Customer {

@@ -8,9 +8,10 @@ import server/store
 import ./access { Role }
 import ./grid { Cell }
 import ./main
-import ./order { Order, Picture, Terms }
+import ./order { Order, Picture }
 import ./pass { Pass }
-import ./scenes { cells_at, claim_strip, column, log_in, operator, report }
+import ./samples { column, order_for }
+import ./scenes { cells_at, claim_strip, log_in, operator, report }
 import ./state { RowKey }
 
 // Each delivery used to list the orders that it had yet to reach.
@@ -61,11 +62,6 @@ fn with_old_data(role: Role, fill: concurrent fn(edit Unruled, Str), scene: fn()
   )
 }
 
-fn Unruled.add_order(edit self, cells: [Cell]) {
-  terms = Terms { region: Set.of(cells), span_days: 3, priority: 1, placed_at: Clock.now() }
-  @orders.insert(("ann", "1"), Order(terms))
-}
-
 fn promised(cell: Cell) -> Pass {
   Pass { satellite: "s", at: Clock.now(), strip: [cell], targets: [cell] }
 }
@@ -76,7 +72,7 @@ test "a saved pass keeps its promises" with scenarios {
   with_old_data(
     :operator,
     (state, a) => {
-      state.add_order([cell])
+      state.orders.insert(("ann", "1"), order_for([cell], placed_at: Clock.now()))
       state.passes.insert((a, "old"), promised(cell))
     },
     () => {
@@ -93,7 +89,7 @@ test "a saved pass keeps its promises" with scenarios {
 const region: List<Cell> = column(0, [0, 1, 2, 3])
 
 fn fill_past_quota(edit state: Unruled, operator_id: Str) {
-  state.add_order(region)
+  state.orders.insert(("ann", "1"), order_for(region, placed_at: Clock.now()))
   for y, id in ["reported", "deleted", "lapsed"] {
     state.passes.insert((operator_id, id), promised(region[y]))
   }
@@ -131,7 +127,7 @@ test "an operator who's already over the quota of cells can do all but claim" wi
 }
 
 fn fill_almost_to_quota(edit state: Unruled, operator_id: Str) {
-  state.add_order(region)
+  state.orders.insert(("ann", "1"), order_for(region, placed_at: Clock.now()))
   strip = column(1, List.filled_by(1_000, y => y))
   longest = Pass { satellite: "s", at: Clock.now(), strip, targets: [] }
   for number in 0..4_999 { state.passes.insert((operator_id, "{number}"), longest) }
@@ -201,7 +197,7 @@ test "a picture that an earlier version kept counts in no quota, and a move stil
 fn fill_with_undated(edit state: Unruled, customer_id: Str) {
   now = Clock.now()
   for (id, rows) in [("open", column(0, [0])), ("complete", copy region)] {
-    var order = Order(Terms { region: Set.of(region), span_days: 3, priority: 1, placed_at: now })
+    var order = order_for(region, placed_at: now)
     cells = Set.of(rows)
     order.credit(Picture { pass_id: "p", satellite: "s", image: "i", taken_at: now, cells }, now)
     state.orders.insert((customer_id, id), order)
@@ -225,8 +221,8 @@ test "saved orders without dates show none, and never expire" with scenarios {
 
 fn fill_with_early_start(edit state: Unruled, customer_id: Str) {
   starts_at = Moment.from_seconds(-62_167_219_200) - hour
-  terms = Terms { region: Set.of(region), span_days: 1, priority: 1, placed_at: Clock.now() }
-  state.orders.insert((customer_id, "early"), Order(Terms { ..terms, starts_at }))
+  order = order_for(region, span_days: 1, placed_at: Clock.now(), starts_at: starts_at)
+  state.orders.insert((customer_id, "early"), order)
 }
 
 test "a saved order that starts before the year 0000 is still served" with scenarios {
@@ -269,9 +265,9 @@ const wide_region: List<Cell> = column(0, List.filled_by(50, y => y))
 
 // One change can't credit this many. A report reaches the first of them last.
 fn fill_with_ending(edit state: Unruled, customer_id: Str) {
-  (placed_at, ends_at) = (Clock.now(), Clock.now().round_down(hour) + 2 * hour)
-  terms = Terms { region: Set.of(wide_region), span_days: 1, priority: 1, placed_at, ends_at }
-  for number in 0..10_000 { state.orders.insert((customer_id, "{number}"), Order(terms)) }
+  ends_at = Clock.now().round_down(hour) + 2 * hour
+  order = order_for(wide_region, span_days: 1, placed_at: Clock.now(), ends_at: ends_at)
+  for number in 0..10_000 { state.orders.insert((customer_id, "{number}"), order) }
 }
 
 fn count_orders(client: scenarios.TestClient, status: Str) -> Int {
@@ -333,8 +329,7 @@ fn fill_with_deliveries(edit state: Unruled, customer_id: Str) {
   })
 
   for number in 0..3 {
-    terms = Terms { region: Set.of(region[..2]), span_days: 1, priority: 1, placed_at: now }
-    var order = Order(terms)
+    var order = order_for(region[..2], span_days: 1, placed_at: now)
     for picture in pictures[..number] { order.credit(picture, now) }
     state.orders.insert((customer_id, "{number}"), order)
   }

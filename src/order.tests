@@ -1,15 +1,14 @@
 import bytes
 import json
 import time
+import ./samples { column, order_for }
 
 fn at_hour(hour: Int) -> Moment { Moment.epoch() + 1h * hour }
 
-fn cells(rows: [Int]) -> Set<Cell> { Set.of(rows.map(y => Cell { x: 0, y })) }
+fn cells(rows: [Int]) -> Set<Cell> { Set.of(column(0, rows)) }
 
 // An order for three cells within two days, which is placed at hour 0.
-fn new_order() -> Order {
-  Order(Terms { region: cells([0, 1, 2]), span_days: 2, priority: 1, placed_at: at_hour(0) })
-}
+fn undated_order() -> Order { order_for(column(0, [0, 1, 2]), span_days: 2) }
 
 fn Order.receive(edit self, pass_id: Str, taken_at: Moment, rows: [Int]) {
   @credit(Picture { pass_id, satellite: "s", image: "i", taken_at, cells: cells(rows) }, taken_at)
@@ -22,7 +21,7 @@ fn rows_by_pass(pictures: [Picture]) -> List<(Text, List<Int>)> {
 }
 
 test "an order is complete once every cell is clear, and takes each from its newest picture" {
-  var order = new_order()
+  var order = undated_order()
   order.receive("a", at_hour(1), [0])
   order.receive("b", at_hour(2), [0, 1, 7])
   expect order.is_open() and order.gaps(at_hour(2)) == cells([2])
@@ -33,14 +32,14 @@ test "an order is complete once every cell is clear, and takes each from its new
 }
 
 test "dates may be the whole span apart, and no more" (is_late: Bool) {
-  var order = new_order()
+  var order = undated_order()
   order.receive("a", at_hour(0), [0, 1])
   order.receive("b", at_hour(48) + if is_late { 1us } else { 0s }, [2])
   expect order.is_open() == is_late
 }
 
 test "a late report completes a mosaic from pictures that have since been retaken" {
-  var order = new_order()
+  var order = undated_order()
   order.receive("a", at_hour(0), [0, 1])
   order.receive("c", at_hour(50), [0])
   order.receive("b", at_hour(47), [2])
@@ -48,7 +47,7 @@ test "a late report completes a mosaic from pictures that have since been retake
 }
 
 test "ground that's retaken every hour keeps only a few pictures" {
-  var order = new_order()
+  var order = undated_order()
   for hour in 0..500 {
     order.retire(at_hour(hour))
     order.receive("{hour}", at_hour(hour), [0, 1])
@@ -57,13 +56,13 @@ test "ground that's retaken every hour keeps only a few pictures" {
 }
 
 test "ground that's reported newest first keeps only its first and last pictures" {
-  var order = new_order()
+  var order = undated_order()
   for hour in reverse 0..24 { order.receive("{hour}", at_hour(hour), [0, 1]) }
   expect order.sources() == [("23", [0, 1]), ("0", [0, 1])]
 }
 
 test "a late picture isn't kept if it lies between two others within the span" (is_wide: Bool) {
-  var order = new_order()
+  var order = undated_order()
   order.receive("a", at_hour(0), [0])
   order.receive("c", at_hour(48) + if is_wide { 1us } else { 0s }, [0])
   order.receive("b", at_hour(30), [0, 1])
@@ -71,7 +70,7 @@ test "a late picture isn't kept if it lies between two others within the span" (
 }
 
 test "a picture counts once, and not if it's elsewhere or older than the order" {
-  var order = new_order()
+  var order = undated_order()
   order.receive("a", at_hour(1), [0])
   order.receive("a", at_hour(1), [0, 1, 2])
   order.receive("elsewhere", at_hour(1), [9])
@@ -80,7 +79,7 @@ test "a picture counts once, and not if it's elsewhere or older than the order" 
 }
 
 test "a picture counts at either end of the window, and not outside it" {
-  var order = Order(Terms { ..new_order().terms, starts_at: at_hour(5), ends_at: at_hour(9) })
+  var order = Order(Terms { ..undated_order().terms, starts_at: at_hour(5), ends_at: at_hour(9) })
   order.receive("early", at_hour(5) - 1us, [0, 1, 2])
   order.receive("late", at_hour(9) + 1us, [0, 1, 2])
   order.receive("first", at_hour(5), [0])
@@ -89,20 +88,20 @@ test "a picture counts at either end of the window, and not outside it" {
 }
 
 test "a window that starts in the past still runs from the order's placing" {
-  var order = Order(Terms { ..new_order().terms, starts_at: at_hour(-5) })
+  var order = Order(Terms { ..undated_order().terms, starts_at: at_hour(-5) })
   order.receive("early", at_hour(0) - 1us, [0, 1, 2])
   expect order.pictures.is_empty()
 }
 
 test "a finished mosaic doesn't change" {
-  var order = new_order()
+  var order = undated_order()
   order.receive("a", at_hour(1), [0, 1, 2])
   order.receive("b", at_hour(2), [0, 1, 2])
   expect order.completed_at == at_hour(1) and order.sources() == [("a", [0, 1, 2])]
 }
 
 test "pictures are retired one by one, a day after their span" {
-  var order = new_order()
+  var order = undated_order()
   order.receive("a", at_hour(0), [0])
   order.receive("b", at_hour(5), [1])
   expect order.next_retirement() == at_hour(72)
@@ -115,7 +114,7 @@ test "pictures are retired one by one, a day after their span" {
 }
 
 test "dates may be 366 days ahead, and the end has to come after the start" {
-  terms = new_order().terms
+  terms = undated_order().terms
   last = at_hour(366 * 24)
   expect Terms { ..terms, starts_at: last }.date_problem() is none
   expect Terms { ..terms, starts_at: last + 1us }.date_problem() is not none
@@ -131,7 +130,7 @@ type Day = Int where 0 <= it <= 7
 test "an order completes just when one picture can be picked for each cell within the span" (
   shots: List<(Day, Row)>,
 ) {
-  var order = new_order(), days: [List<Int>; 4] = [[], [], [], []]
+  var order = undated_order(), days: [List<Int>; 4] = [[], [], [], []]
   for number, (day, row) in shots {
     order.receive("{number}", at_hour(24 * day), [row])
     days[row].push(day)
@@ -149,7 +148,7 @@ test "an order completes just when one picture can be picked for each cell withi
 
 // An order for four cells within two days, which ends long after these tests do.
 fn dated_order() -> Order {
-  Order(Terms { ..new_order().terms, region: cells([0, 1, 2, 3]), ends_at: at_hour(8_000) })
+  order_for(column(0, [0, 1, 2, 3]), span_days: 2, ends_at: at_hour(8_000))
 }
 
 fn Order.best(self) -> List<(Text, List<Int>)> { rows_by_pass(@best_partial) }
@@ -194,7 +193,7 @@ test "a late picture can make an earlier span the best" {
 }
 
 test "a finished order keeps no partial mosaic, nor a young one with no end" {
-  var undated = new_order(), finished = dated_order()
+  var undated = undated_order(), finished = dated_order()
   undated.receive("a", at_hour(0), [0])
   finished.receive("a", at_hour(0), [0])
   finished.receive("b", at_hour(1), [1, 2, 3])
@@ -292,7 +291,7 @@ test "an order that's given an end has as good a partial mosaic as if it had alw
   is_in_order: Bool,
 ) {
   shots = if is_in_order { drawn.sorted_by(shot => shot.0) } else { copy drawn }
-  var order = Order(Terms { ..new_order().terms, region: cells([0, 1, 2, 3, 4]) })
+  var order = Order(Terms { ..undated_order().terms, region: cells([0, 1, 2, 3, 4]) })
   for number, (day, row) in shots {
     if number == moved_after { order.move_end(at_hour(999), at_hour(0)) }
     if is_in_order and order.has_due_picture(at_hour(24 * day)) { order.age(at_hour(24 * day)) }
@@ -395,7 +394,7 @@ test "the largest mosaics are quick to read back" {
     Picture { pass_id: "{y}", satellite: "s", image: "i", taken_at: at_hour(1), cells: cells([y]) }
   })
 
-  terms = Terms { ..new_order().terms, region: cells(rows) }
+  terms = Terms { ..undated_order().terms, region: cells(rows) }
   cell = saved(Order { terms, pictures, completed_at: at_hour(1) })
   for _ in 0..500 { expect bytes.read_row<Order>(cell)?.pictures.size == 2_500 }
 }
@@ -413,7 +412,7 @@ test "an order may have just the dates that are allowed and can be shown" (
 ) {
   local = time.parse("{year.zero_pad(4)}-{each("01-01T00:00", "12-31T23:59")}:00Z")
     else panic("that's a time")
-  (date, terms) = (local - 1m * offset, new_order().terms)
+  (date, terms) = (local - 1m * offset, undated_order().terms)
   is_good = is_shown_as_rfc_3339(date) and date <= at_hour(366 * 24)
   expect (Terms { ..terms, starts_at: date }.date_problem() is none) == is_good
   expect (Terms { ..terms, ends_at: date }.date_problem() is none)

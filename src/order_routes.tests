@@ -1,5 +1,6 @@
 import server/scenarios { day }
-import ./scenes { cells_at, column, customer, moment_at, with_server }
+import ./samples { column }
+import ./scenes { cells_at, customer, moment_at, with_server }
 
 test "an order keeps its terms, and counts a repeated cell once" with scenarios {
   with_server(() => {

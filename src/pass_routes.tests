@@ -1,6 +1,7 @@
 import tasks
 import server/scenarios { hour, minute }
-import ./scenes { cells_at, claim_under_cloud, column, customer, operator, place, with_server }
+import ./samples { column }
+import ./scenes { cells_at, claim_under_cloud, customer, operator, place, with_server }
 
 test "a pass gets a strip along its heading, within its length limit" with scenarios {
   with_server(() => {

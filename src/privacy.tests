@@ -1,7 +1,8 @@
 // Each scene runs with a secret and without it, and the outsiders then try every route in both.
 import server/scenarios { anonymous }
 import server/two_worlds
-import ./scenes { admin, claim_strip, column, customer, operator, place, report, with_server }
+import ./samples { column }
+import ./scenes { admin, claim_strip, customer, operator, place, report, with_server }
 
 // A claim is left out, since it's meant to show which ground is wanted and not yet promised.
 const telling = ["POST /passes"]

@@ -30,9 +30,6 @@ pub fn log_in(name: Str) -> TestClient {
     .with_login(anonymous().post("/login", "name={name}&password={name}+password", :form))
 }
 
-// Returns these rows of one column of the grid.
-pub fn column(x: Int, rows: [Int]) -> List<Cell> { rows.map(y => Cell { x, y }) }
-
 pub fn place(
   client: TestClient,
   cells: [Cell],

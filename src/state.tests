@@ -1,17 +1,15 @@
 // These tests break each rule in `State.rules` on purpose. The routes never do, so nothing else
 // would notice if a rule were weakened or removed.
 import ./grid { Cell }
-import ./order { Picture, Terms }
+import ./order { Picture }
 import ./pass { Report }
+import ./samples { column, order_for }
 
-fn small_order(span_days: Int = 3) -> Order {
-  region = Set.of([Cell { x: 0, y: 0 }, Cell { x: 0, y: 1 }])
-  Order(Terms { region, span_days, priority: 1, placed_at: Moment.epoch() })
-}
+const small_region: List<Cell> = column(0, [0, 1])
 
 fn with_anns_order() -> State {
   var state = State {}
-  state.orders.insert(("ann", "1"), small_order())
+  state.orders.insert(("ann", "1"), order_for(small_region))
   state
 }
 
@@ -32,8 +30,9 @@ test "only its customer can place, alter or remove an order" {
   before = with_anns_order()
   expect is_allowed(before, "ann", state => state.orders.remove(("ann", "1")))
   expect not is_allowed(before, "bo", state => state.orders.remove(("ann", "1")))
-  expect not is_allowed(before, "bo", state => state.orders.put(("ann", "1"), small_order(9)))
-  expect not is_allowed(before, "bo", state => state.orders.put(("ann", "2"), small_order()))
+  (altered, added) = (order_for(small_region, span_days: 9), order_for(small_region))
+  expect not is_allowed(before, "bo", state => state.orders.put(("ann", "1"), altered))
+  expect not is_allowed(before, "bo", state => state.orders.put(("ann", "2"), added))
 }
 
 fn small_pass(y: Int = 0) -> Pass {
@@ -63,18 +62,19 @@ test "a pass can lapse without its operator, but not early" {
 }
 
 test "a finished mosaic never changes" {
-  var before = with_anns_order(), finished = small_order()
+  var before = with_anns_order(), finished = order_for(small_region)
   (taken_at, cells) = (Moment.epoch(), finished.terms.region)
   finished.credit(Picture { pass_id: "1", satellite: "s", image: "i", taken_at, cells }, taken_at)
   expect is_allowed(before, "op", state => state.orders.put(("ann", "1"), finished))
 
   before.orders.put(("ann", "1"), finished)
-  expect not is_allowed(before, "ann", state => state.orders.put(("ann", "1"), small_order()))
+  reopened = order_for(small_region)
+  expect not is_allowed(before, "ann", state => state.orders.put(("ann", "1"), reopened))
   expect is_allowed(before, "ann", state => state.orders.remove(("ann", "1")))
 }
 
 test "an expired order never changes, and isn't open in a quota" {
-  ending = Order(Terms { ..small_order().terms, ends_at: Moment.epoch() + 1h })
+  ending = order_for(small_region, ends_at: Moment.epoch() + 1h)
   var before = State {}, expired = copy ending
   expired.age(Moment.epoch() + 25h)
   before.orders.insert(("ann", "1"), expired)
@@ -112,7 +112,7 @@ test "a removed member's rows are deleted, and nobody else's are" (
   var state = State {}, tx = saved_state.fake_tx("ann", Moment.epoch())
   add_orders(edit state, "ann", order_count, 1)
   for y in 0..pass_count { state.passes.insert(("ann", "{y}"), small_pass(y)) }
-  state.orders.insert(("bo", "2"), small_order())
+  state.orders.insert(("bo", "2"), order_for(small_region))
   state.passes.insert(("bo", "4"), small_pass(pass_count))
 
   var has_more = true
@@ -159,8 +159,7 @@ test "how soon a removed operator's promises end depends only on how many there 
 }
 
 fn add_orders(edit state: State, owner: Str, count: Int, cell_count: Int) {
-  region = Set.of(List.filled_by(cell_count, y => Cell { x: 0, y }))
-  order = Order(Terms { region, span_days: 1, priority: 1, placed_at: Moment.epoch() })
+  order = order_for(List.filled_by(cell_count, y => Cell { x: 0, y }), span_days: 1)
   for number in 0..count { state.orders.insert((owner, "{cell_count}-{number}"), order) }
 }
 
@@ -268,9 +267,8 @@ test "an operator's quotas count just the passes of which anything is kept" (
 ) {
   // This order has missed every picture of row 1.
   var state = State {}
-  (region, now) = (Set.of([Cell { x: 1, y: 1 }]), Moment.epoch() + 2h)
-  terms = Terms { ..small_order().terms, region, ends_at: now - 1h }
-  state.orders.insert(("ann", "1"), Order(terms))
+  now = Moment.epoch() + 2h
+  state.orders.insert(("ann", "1"), order_for(column(1, [1]), ends_at: now - 1h))
 
   for number, flight in flights {
     key: RowKey = (flight.operator_id(), "{number}")
