@@ -1,81 +1,6 @@
+import ./dispatch/steps { claim_over, next_strip, save_order }
 import ./order { Order }
 import ./samples { column, order_for }
-
-fn State.add(edit self, id: Str, take order: Order) { @orders.insert(("ann", id), order) }
-
-// Claims a strip over the first ten rows of some columns, each of which has its own forecast.
-fn State.claim_over(edit self, id: Str, clouds_by_column: [Int], max_length: Int) -> Pass? {
-  var clouds = Map<Cell, pass.Percent>()
-  for x, cloud in clouds_by_column {
-    for y in 0..10 { clouds[Cell { x, y }] = cloud }
-  }
-
-  at = Moment.epoch()
-  assign(edit self, ("op", id), Opportunity {
-    satellite: "s",
-    at,
-    heading: :north_south,
-    max_length,
-    clouds,
-  })
-}
-
-fn spots(cells: [Cell]) -> List<(Int, Int)> { cells.map(cell => (Int(cell.x), Int(cell.y))) }
-
-fn State.next_strip(edit self, clouds_by_column: [Int], max_length: Int) -> List<(Int, Int)> {
-  planned = @claim_over("{@passes.size()}", clouds_by_column, max_length) else return []
-  spots(planned.strip)
-}
-
-test "a strip goes where it serves the most orders" {
-  var state = State {}
-  state.add("a", order_for(column(0, [0, 1, 2, 3])))
-  state.add("b", order_for(column(1, [0, 1, 2, 3])))
-  state.add("c", order_for(column(1, [2, 3, 4, 5])))
-  expect state.next_strip([0, 0], 2) == [(1, 2), (1, 3)]
-}
-
-test "priority is weighed against the forecast" {
-  var state = State {}
-  state.add("a", order_for(column(0, [0])))
-  state.add("b", order_for(column(1, [0]), priority: 3))
-  (cloud, x) = each((60, 1), (70, 0))
-  expect state.next_strip([0, cloud], 5) == [(x, 0)]
-}
-
-test "finishing one order beats a small part of another" {
-  var state = State {}
-  state.add("a", order_for(column(0, [0, 1, 2, 3, 4, 5])))
-  state.add("b", order_for(column(1, [7])))
-  expect state.next_strip([0, 0], 3) == [(1, 7)]
-}
-
-test "shares are rounded down, so an order that divides evenly beats one that doesn't" {
-  (rows, x) = each(([0, 1, 2, 3], 0), ([0, 1, 2], 1))
-  var state = State {}
-  state.add("a", order_for(column(0, rows)))
-  state.add("b", order_for(column(1, [0])))
-  expect state.next_strip([0, 0], 5)[0] == (x, 0)
-}
-
-test "a pass gets nothing if what's wanted is out of reach or sure to be cloudy" {
-  var state = State {}
-  state.add("a", order_for(column(0, [0])))
-  state.add("b", order_for(column(5, [0])))
-  expect state.claim_over("p", [100, 0], 5) is none and state.passes.size() == 0
-}
-
-test "a strip may cross another's cells, but isn't promised them" {
-  var state = State {}
-  state.add("a", order_for(column(0, [1])))
-  expect state.next_strip([0], 5) == [(0, 1)]
-  expect state.next_strip([0], 5) == []
-
-  state.add("b", order_for(column(0, [0, 1, 2])))
-  second = state.claim_over("second", [0], 5) else panic("two cells are on offer")
-  expect spots(second.strip) == [(0, 0), (0, 1), (0, 2)]
-  expect spots(second.targets) == [(0, 0), (0, 2)]
-}
 
 fn clear_rows(rows: [Int]) -> Report { Report { image: "i", clear: Set.of(column(0, rows)) } }
 
@@ -85,10 +10,10 @@ fn State.deliver_more(edit self) { deliver(edit self, Moment.epoch(), budget: 1)
 
 test "a large report is credited in parts, and its cells aren't offered meanwhile" {
   var state = State {}
-  for id in ["a", "b", "c", "d"] { state.add(id, order_for(column(0, [0]))) }
-  _ = state.claim_over("p", [0], 1)
+  for id in ["a", "b", "c", "d"] { save_order(edit state, id, order_for(column(0, [0]))) }
+  _ = claim_over(edit state, "p", [0], 1)
   _ = settle(edit state, ("op", "p"), clear_rows([0]), Moment.epoch(), budget: 1)
-  expect state.open_count() == 3 and state.next_strip([0], 1) == []
+  expect state.open_count() == 3 and next_strip(edit state, [0], 1) == []
 
   state.orders.remove(("ann", "b"))
   state.passes.remove(("op", "p"))
@@ -101,10 +26,10 @@ test "a large report is credited in parts, and its cells aren't offered meanwhil
 
 test "a picture isn't retired while the one that finishes its mosaic is on the way" {
   var state = State {}
-  for id in ["a", "b"] { state.add(id, order_for(column(0, [0, 1]))) }
-  _ = state.claim_over("first", [0], 2)
+  for id in ["a", "b"] { save_order(edit state, id, order_for(column(0, [0, 1]))) }
+  _ = claim_over(edit state, "first", [0], 2)
   _ = settle(edit state, ("op", "first"), clear_rows([0]), Moment.epoch())
-  _ = state.claim_over("second", [0], 2)
+  _ = claim_over(edit state, "second", [0], 2)
   _ = settle(edit state, ("op", "second"), clear_rows([1]), Moment.epoch(), budget: 1)
   expect state.open_count() == 1
 
@@ -117,10 +42,10 @@ test "a picture isn't retired while the one that finishes its mosaic is on the w
 
 test "a picture that's still on the way after a long outage is retired only once" {
   var state = State {}
-  for id in ["a", "b"] { state.add(id, order_for(column(0, [0, 1, 2]))) }
-  _ = state.claim_over("first", [0], 3)
+  for id in ["a", "b"] { save_order(edit state, id, order_for(column(0, [0, 1, 2]))) }
+  _ = claim_over(edit state, "first", [0], 3)
   _ = settle(edit state, ("op", "first"), clear_rows([0]), Moment.epoch())
-  _ = state.claim_over("second", [0], 3)
+  _ = claim_over(edit state, "second", [0], 3)
   _ = settle(edit state, ("op", "second"), clear_rows([1]), Moment.epoch(), budget: 1)
 
   later = Moment.epoch() + 100h
@@ -134,7 +59,11 @@ test "an order doesn't expire before it's credited with the reports that are on 
   var state = State {}
   ends_at = Moment.epoch() + 1h
   for id in ["a", "b", "c"] {
-    state.add(id, order_for(column(0, if id == "a" { [0, 1] } else { [0] }), ends_at: ends_at))
+    save_order(
+      edit state,
+      id,
+      order_for(column(0, if id == "a" { [0, 1] } else { [0] }), ends_at: ends_at),
+    )
   }
 
   state.see([0], budget: 1)
@@ -156,7 +85,11 @@ type Step = report(Row) | report_late(Row) | deliver | wait_two_days
 fn outcomes(steps: [Step], ends_at: Moment?, budget: Int) -> List<(Bool, Bool, Set<Cell>)> {
   var state = State {}, now = Moment.epoch()
   for id in ["a", "b", "c"] {
-    state.add(id, order_for(column(0, if id == "b" { [1, 2] } else { [0, 1] }), ends_at: ends_at))
+    save_order(
+      edit state,
+      id,
+      order_for(column(0, if id == "b" { [1, 2] } else { [0, 1] }), ends_at: ends_at),
+    )
   }
 
   for number, step in steps {
@@ -210,7 +143,7 @@ fn State.see(edit self, rows: [Int], budget: Int = usual_budget) {
 test "large orders are credited in parts, even by a picture that replaces all of theirs" {
   var state = State {}
   rows = List.filled_by(50, y => y)
-  for id in ["a", "b", "c", "d"] { state.add(id, order_for(column(0, rows))) }
+  for id in ["a", "b", "c", "d"] { save_order(edit state, id, order_for(column(0, rows))) }
   for y in 1..49 { state.see([y]) }
 
   state.see(rows, budget: 10_000)
@@ -232,7 +165,7 @@ test "a change reads and writes at most one order more than its budget" (
 ) {
   var state = State {}
   rows = List.filled_by(16, y => y)
-  for id in 0..20 { state.add("{id}", order_for(column(0, rows))) }
+  for id in 0..20 { save_order(edit state, "{id}", order_for(column(0, rows))) }
   for y in earlier { state.see([y]) }
 
   before = state.orders.all().values()
@@ -247,8 +180,8 @@ test "a change reads and writes at most one order more than its budget" (
 
 test "a small report is credited at once, even behind a backlog" {
   var state = State {}
-  for id in 0..20 { state.add("{id}", order_for(column(0, [0, 1]))) }
-  state.add("small", order_for(column(0, [5])))
+  for id in 0..20 { save_order(edit state, "{id}", order_for(column(0, [0, 1]))) }
+  save_order(edit state, "small", order_for(column(0, [5])))
   state.see([0], budget: 2_000)
   waiting_count = state.line.size()
 
@@ -261,7 +194,7 @@ test "an order that's in line and moves its end gets each picture once" {
   var state = State {}
   for id in ["a", "b", "c", "d"] {
     ends_at = Moment.epoch() + if id == "b" { 1h } else { 9h }
-    state.add(id, order_for(column(0, [0, 1, 2]), ends_at: ends_at))
+    save_order(edit state, id, order_for(column(0, [0, 1, 2]), ends_at: ends_at))
   }
 
   // The second picture comes after b's end, so b gets it by moving.
@@ -292,7 +225,10 @@ test "a backlog doesn't grow with the number of reports, even if the job never r
   report_count: ReportCount,
 ) {
   var state = State {}
-  for id in 0..order_count { state.add("{id}", order_for(column(0, [0, 1, 2]))) }
+  for id in 0..order_count {
+    save_order(edit state, "{id}", order_for(column(0, [0, 1, 2])))
+  }
+
   for number in 0..report_count {
     state.see([number % 2], budget: 1)
     expect state.deliveries.size() <= order_count and state.place_count() <= order_count

@@ -5,6 +5,7 @@ import server/http { Created, Reply, Request, Response }
 import server/verbs { Verbs }
 import ./access { Operator }
 import ./dispatch
+import ./dispatch/pricing
 import ./grid { Cell, Coordinate, Heading }
 import ./paging { Paging }
 import ./pass { Opportunity, Pass, Percent, Report }
@@ -84,7 +85,7 @@ fn claim_strip(operator: Operator, request: Request, new: NewPass) -> Response {
     id = tx.new_id()
     NewPass { satellite, heading, max_length, .. } = new
     opportunity = Opportunity { satellite, at, heading, max_length, clouds }
-    match dispatch.assign(edit state, (tx.user_id, id), opportunity) {
+    match pricing.assign(edit state, (tx.user_id, id), opportunity) {
       some(assigned) => Created(view(id, assigned)).respond()
       none => http.empty(204)
     }
