@@ -3,7 +3,8 @@ import server/http
 import server/jobs
 import server/rules
 import server/saved_state { Tx }
-import ./dispatch
+import ./dispatch/ageing
+import ./dispatch/reports
 import ./state { database, RowKey, State }
 
 pub fn add_jobs(edit router: http.Router<Text>) {
@@ -32,7 +33,7 @@ pub fn upgrade_deliveries() {
   for pass_id in old_ids {
     database.change(rules.no_caller(), (state, tx) => {
       tx.allow_when_full()
-      dispatch.upgrade_delivery(edit state, pass_id)
+      reports.upgrade_delivery(edit state, pass_id)
     })
   }
 }
@@ -40,11 +41,11 @@ pub fn upgrade_deliveries() {
 fn age_order(edit state: State, edit tx: Tx, key: RowKey) {
   is_due = state.orders.read(key, order => order.is_due(tx.now))
   if is_due != true { panic("an order isn't aged before it's due") }
-  dispatch.age_order(edit state, key, tx.now)
+  ageing.age_order(edit state, key, tx.now)
 }
 
 fn go_on_delivering(edit state: State, edit tx: Tx, pass_id: Str) {
-  dispatch.deliver(edit state, tx.now)
+  reports.deliver(edit state, tx.now)
   _ = state.deliveries.update(pass_id, delivery => delivery.due_at += 1ms)
 }
 

@@ -4,7 +4,7 @@ import json { Json }
 import server/http { Created, Reply, Request, Response }
 import server/verbs { Verbs }
 import ./access { Customer }
-import ./dispatch
+import ./dispatch/moves
 import ./grid { Cell }
 import ./order { Order, Picture, Priority, SpanDays, Terms }
 import ./paging { Paging }
@@ -167,7 +167,7 @@ data NewEnd is Json { ends_at: Moment }
 fn move_end(customer: Customer, request: Request, id: Str, new: http.Later<NewEnd>) -> Response {
   database.write(request, customer.member, (state, tx) => {
     if not state.orders.has((tx.user_id, id)) { fail error.not_found() }
-    moved = dispatch.move_end(edit state, (tx.user_id, id), new.read().ends_at, tx.now)
+    moved = moves.move_end(edit state, (tx.user_id, id), new.read().ends_at, tx.now)
     http.json_of(200, view(id, moved, tx.now))
   })
 }

@@ -4,8 +4,9 @@ import json { Json }
 import server/http { Created, Reply, Request, Response }
 import server/verbs { Verbs }
 import ./access { Operator }
-import ./dispatch
 import ./dispatch/pricing
+import ./dispatch/reports
+import ./dispatch/spares
 import ./grid { Cell, Coordinate, Heading }
 import ./paging { Paging }
 import ./pass { Opportunity, Pass, Percent, Report }
@@ -98,7 +99,7 @@ data NewReport is Json { image: Image, clear: List<Cell> }
 fn send_report(operator: Operator, request: Request, id: Str, new: NewReport) -> Response {
   report = Report { image: new.image, clear: Set.of(new.clear) }
   database.write(request, operator.member, (state, tx) => {
-    http.json_of(200, view(id, dispatch.settle(edit state, (tx.user_id, id), report, tx.now)))
+    http.json_of(200, view(id, reports.settle(edit state, (tx.user_id, id), report, tx.now)))
   })
 }
 
@@ -137,7 +138,7 @@ fn remove(operator: Operator, request: Request, id: Str) -> Response {
   database.write(request, operator.member, (state, tx) => {
     if not state.passes.has((tx.user_id, id)) { fail error.not_found() }
     tx.allow_when_full()  // Its picture may be kept, but that's smaller than the pass.
-    dispatch.remove_pass(edit state, (tx.user_id, id), tx.now)
+    spares.remove_pass(edit state, (tx.user_id, id), tx.now)
     http.empty(204)
   })
 }

@@ -1,7 +1,7 @@
 // The stored data, and the rules that every change to it has to pass.
 import server/saved_state { Tx }
 import server/store
-import ./dispatch
+import ./dispatch/spares
 import ./grid { Cell }
 import ./history
 import ./order { Order, Picture }
@@ -143,7 +143,7 @@ pub fn State.remove_member(edit self, edit tx: Tx, _member_id: Str) -> Bool {
       if @spares.row(pass_id) is some(spare) { history.is_true_spare(pass_id, spare, old self) }
     }
 
-    dispatch.remove_pass(edit self, key, tx.now)
+    spares.remove_pass(edit self, key, tx.now)
   }
 
   orders.size == max_removed or not passes.is_empty()

@@ -1,5 +1,6 @@
 // These tests break each rule in `State.rules` on purpose. The routes never do, so nothing else
 // would notice if a rule were weakened or removed.
+import ./dispatch/reports
 import ./grid { Cell }
 import ./order { Picture }
 import ./pass { Report }
@@ -276,10 +277,10 @@ test "an operator's quotas count just the passes of which anything is kept" (
     state.passes.insert(key, claimed)
     if flight.clear is some(count) {
       clear = Set.of(claimed.strip.first_items(count))
-      _ = dispatch.settle(edit state, key, Report { image: "i", clear }, now)
+      _ = reports.settle(edit state, key, Report { image: "i", clear }, now)
     }
 
-    if flight.is_deleted { dispatch.remove_pass(edit state, key, now) }
+    if flight.is_deleted { spares.remove_pass(edit state, key, now) }
   }
 
   for operator_id in ["op", "rival"] {

@@ -1,9 +1,9 @@
 // What each cell is worth to a pass, and so which strip it's given.
-import /src/grid { Cell }
-import /src/order { Order }
-import /src/pass { Opportunity, Pass }
-import /src/state { RowKey, State }
-import /src/strip { Worth }
+import ../grid { Cell }
+import ../order { Order }
+import ../pass { Opportunity, Pass }
+import ../state { RowKey, State }
+import ../strip { Worth }
 
 // What finishing an order of priority 1 is worth. It's large so that little is lost by rounding
 // when it's shared among cells.

@@ -1,4 +1,4 @@
-import /src/samples { column, order_for }
+import ../samples { column, order_for }
 import ./steps { claim_over, next_strip, save_order, spots }
 
 test "a strip goes where it serves the most orders" {

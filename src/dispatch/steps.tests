@@ -1,9 +1,11 @@
 // The steps that this folder's tests take on a State, with no server. Every order is Ann's.
-import /src/grid { Cell }
-import /src/order { Order }
-import /src/pass { Opportunity, Pass }
-import /src/state { State }
+import ../grid { Cell }
+import ../order { Order }
+import ../pass { Opportunity, Pass, Report }
+import ../samples { column }
+import ../state { State }
 import ./pricing
+import ./reports
 
 pub fn save_order(edit state: State, id: Str, take order: Order) {
   state.orders.insert(("ann", id), order)
@@ -33,3 +35,17 @@ pub fn next_strip(edit state: State, clouds_by_column: [Int], max_length: Int) -
     claim_over(edit state, "{state.passes.size()}", clouds_by_column, max_length) else return []
   spots(planned.strip)
 }
+
+pub fn clear_rows(rows: [Int]) -> Report { Report { image: "i", clear: Set.of(column(0, rows)) } }
+
+// Saves a pass that flew over these rows at the start, and reports them all clear.
+pub fn see(edit state: State, rows: [Int], budget: Int = reports.usual_budget) {
+  key = ("op", "{state.passes.size()}")
+  (cells, at) = (column(0, rows), Moment.epoch())
+  state.passes.insert(key, Pass { satellite: "s", at, strip: cells, targets: cells })
+  _ = reports.settle(edit state, key, clear_rows(rows), at, budget)
+}
+
+pub fn deliver_more(edit state: State) { reports.deliver(edit state, Moment.epoch(), budget: 1) }
+
+pub fn open_count(state: State) -> Int { state.orders.count_by(it => it.is_open, true) }

@@ -1,13 +1,13 @@
-// Where passes meet orders. This is the only code that looks at every customer's orders.
+// Saving a pass's report, and crediting its picture to the orders that want it.
 import error
-import ./grid { Cell }
-import ./history { is_on_the_way, is_saved, is_served }
-import ./order { Bundle, Order, Picture, Terms, credited_twice, is_over, is_part_of }
-import ./pass { Pass, Report }
-import ./state { Delivery, RowKey, Spare, State }
+import ../grid { Cell }
+import ../history { is_on_the_way, is_served }
+import ../order { Bundle, Order, Picture, credited_twice, is_part_of }
+import ../pass { Pass, Report }
+import ../state { Delivery, RowKey, State }
 
 // How many bytes of orders one change rewrites, which takes a tenth of a second or so.
-const usual_budget = 10_000_000
+internal const usual_budget = 10_000_000
 
 // Credits the clear cells to every open order that wants them, whether or not the strip was chosen
 // for it. The pass stops waiting, so its cloudy cells are on offer again.
@@ -59,7 +59,7 @@ pub fn settle(
   flown
 }
 
-fn picture_of(pass_id: Str, flown: Pass, report: Report) -> Picture {
+internal fn picture_of(pass_id: Str, flown: Pass, report: Report) -> Picture {
   Picture {
     pass_id,
     satellite: flown.satellite,
@@ -190,53 +190,8 @@ fn picture_bytes(pictures: [Picture]) -> Int {
   pictures.sum(picture => 700 + 8 * picture.cells.size)
 }
 
-// Retires an order's old pictures, or ends it if its time has run out, but first credits it with
-// any pictures that are on the way.
-pub fn age_order(edit state: State, key: RowKey, now: Moment) {
-  claim identical(state.passes, old state.passes)
-  claim state.orders.differs_only_at(old state.orders, key)
-  claim state.orders.row(key) is some(order)
-    and (old state.orders).row(key) is some(before)
-    and not order.has_old_picture(now)
-    and order.keeps_ground(before, now)
-    and identical(order.terms, before.terms)
-    and (before.is_open() or identical(order, before))
-    and (before.is_stuck() or not order.is_stuck())
-    and order.keeps_best(before)
-    and every held in order.pictures { before.holds(held) or is_on_the_way(held, old state) }
-    and every held in order.best_partial {
-      before.remembers(held) or is_on_the_way(held, old state)
-    }
-
-  // Thousands of orders may be due at once, so what each one writes mustn't grow with the backlog.
-  claim identical(state.deliveries, old state.deliveries)
-
-  claim if (old state.orders).row(key) is some(before) and before.is_due(now) {
-    history.drops_no_delivery(old state, state, now)
-  }
-
-  claim history.expires_no_order_early(old state, state, now)
-
-  var order = state.orders.get(key) else panic("an order that's due is there")
-  spec before = order
-  if state.line.get(key) is some(since) { catch_up(edit order, state, since, now) }
-  spec caught_up = order
-  order.age(now)
-  prove order.keeps_best(before)
-  prove if caught_up.is_open() and not order.is_open() {
-    history.had_every_chance(order, before, state, key)
-  } by {
-    ends_with_all_it_could_have(order, caught_up, before, state, key)
-  }
-
-  state.orders.put(key, order)
-
-  // After a long outage those pictures may be retired too, and mustn't be credited a second time.
-  state.line.remove(key)
-}
-
 // Credits an order with the picture of each delivery whose number is `since` or more.
-fn catch_up(edit order: Order, state: State, since: Int, now: Moment) {
+internal fn catch_up(edit order: Order, state: State, since: Int, now: Moment) {
   claim has_caught_up(order, old order, state, since)
 
   if not order.is_open() { return }
@@ -294,103 +249,6 @@ fn orders_served(state: State, picture: Picture) -> List<RowKey> {
   }
 
   keys
-}
-
-// Moves an order's end, and credits it with any pictures that this brings into its window.
-pub fn move_end(edit state: State, key: RowKey, end: Moment, now: Moment) -> Order {
-  claim succeeds == ((old state.orders).row(key) is some(before) and before.can_take(end, now))
-  claim if fails { identical(state, old state) }
-  claim identical(state, State { ..old state, orders: state.orders })
-  claim if succeeds {
-    state.orders.differs_only_at(old state.orders, key)
-      and identical(state.orders.row(key), some(result))
-      and (old state.orders).row(key) is some(before)
-      and identical(result.terms, Terms { ..before.terms, ends_at: end })
-      and result.expired_at is none
-      and result.keeps_ground(before, now)
-      and result.keeps_best(before)
-      and (before.is_stuck() or not result.is_stuck())
-      and every held in result.pictures { before.holds(held) or is_saved(held, old state) }
-      and every held in result.best_partial { before.remembers(held) or is_saved(held, old state) }
-  }
-
-  var order = error.found(state.orders.get(key))
-  old_end = order.terms.ends_at
-  order.move_end(end, now)
-  if old_end is some(since) {
-    order.credit_all(pictures_since(state, since, order.terms), now)
-  }
-
-  state.orders.put(key, order)
-  order
-}
-
-// Returns an order's parts of the reported pictures that were taken after `since`.
-fn pictures_since(state: State, since: Moment, terms: Terms) -> Bundle {
-  claim result.suits(terms) and every part in result.parts { is_saved(part, state) }
-
-  var missed = Bundle()
-  for row in state.passes.all_by(it => it.pictured_at).after(since) {
-    :reported(report) = row.value().status else panic("only reported passes are in that index")
-    missed.add(picture_of(row.key().1, row.value(), report), terms)
-  }
-
-  for row in state.spares.all() {
-    invariant missed.suits(terms) and every part in missed.parts { is_saved(part, state) }
-
-    picture = row.value().picture
-    if picture.taken_at > since { missed.add(picture, terms) }
-  }
-
-  missed
-}
-
-// Deletes a pass, but keeps its picture if an order could still get that by moving its end.
-pub fn remove_pass(edit state: State, key: RowKey, now: Moment) {
-  claim identical(state, State { ..old state, passes: state.passes, spares: state.spares })
-  claim state.passes.row(key) is none and state.passes.differs_only_at(old state.passes, key)
-  claim state.spares.differs_only_at(old state.spares, key.1)
-  claim identical(state.spares, old state.spares)
-    or (state.spares.row(key.1) is some(spare) and history.is_true_spare(key.1, spare, old state))
-
-  // No order loses a picture that it still has time to get.
-  claim if (old state.passes).row(key) is some(flown) and flown.status is :reported(report) {
-    picture = picture_of(key.1, flown, report)
-    every order_key: RowKey {
-      if state.orders.row(order_key) is some(order)
-          and order.came_too_late(picture)
-          and not is_over(order.terms, now) {
-        identical(state.spares.row(key.1)?.picture, some(picture))
-      }
-    }
-  }
-
-  flown = state.passes.get(key) else panic("a pass that's to be removed is there")
-  if flown.status is :reported(report) {
-    picture = picture_of(key.1, flown, report)
-    if now < picture.last_chance() and is_missed(state, picture) {
-      state.spares.put(key.1, Spare { picture, operator_id: key.0, strip_size: flown.strip.size })
-    }
-  }
-
-  state.passes.remove(key)
-}
-
-fn is_missed(state: State, picture: Picture) -> Bool {
-  claim result == any key: RowKey {
-    state.orders.row(key) is some(order) and order.came_too_late(picture)
-  }
-
-  for row in state.orders.all_with_key(it => it.is_open, true) {
-    invariant every key: RowKey {
-      _rest.rows_left().has(key)
-        or not (state.orders.row(key) is some(order) and order.came_too_late(picture))
-    }
-
-    if row.read(order => order.has_missed(picture)) { return true }
-  }
-
-  false
 }
 
 // Whether the order is as `before`, but for being credited with pictures that are on the way.
@@ -484,36 +342,4 @@ proof fn are_still_awaited(bundle: Bundle, earlier: Bundle, order: Order, state:
     and order.wants(added.picture)
     and every part in bundle.parts { is_part_of(part, added.picture) or earlier.holds(part) }
   claim are_awaited(bundle.parts, order, state)
-}
-
-proof fn ends_with_all_it_could_have(
-  ended: Order,
-  caught_up: Order,
-  before: Order,
-  state: State,
-  key: RowKey,
-) {
-  require caught_up.is_open(), caught_up.keeps_best(before), before.terms.ends_at is not none
-  require before.is_stuck() or not caught_up.is_stuck()
-  require identical(caught_up.terms, before.terms), ended.shortfall() == caught_up.shortfall()
-  require every cell: Cell {
-    every end: Moment {
-      if caught_up.lacks(cell, end) { history.stays_a_gap(cell, end, before, state, key) }
-    }
-  }
-
-  claim history.had_every_chance(ended, before, state, key)
-
-  cells = before.terms.region.keys()
-  prove every end: Moment {
-    caught_up.gap_count(end)
-      <= cells.count(cell => history.stays_a_gap(cell, end, before, state, key))
-  }
-
-  prove every end: Moment {
-    (before.is_stuck() or cells.is_empty() or caught_up.gap_count(end) > 0)
-      and (not before.has_best() or ended.shortfall() <= caught_up.gap_count(end))
-  } by {
-    order.no_span_does_better(caught_up, end)
-  }
 }

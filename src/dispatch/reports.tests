@@ -1,79 +1,21 @@
-import ./dispatch/steps { claim_over, next_strip, save_order }
-import ./order { Order }
-import ./samples { column, order_for }
-
-fn clear_rows(rows: [Int]) -> Report { Report { image: "i", clear: Set.of(column(0, rows)) } }
-
-fn State.open_count(self) -> Int { @orders.count_by(it => it.is_open, true) }
-
-fn State.deliver_more(edit self) { deliver(edit self, Moment.epoch(), budget: 1) }
+import ../samples { column, order_for }
+import ./ageing { age_order }
+import ./steps { claim_over, clear_rows, deliver_more, next_strip, open_count, save_order, see }
 
 test "a large report is credited in parts, and its cells aren't offered meanwhile" {
   var state = State {}
   for id in ["a", "b", "c", "d"] { save_order(edit state, id, order_for(column(0, [0]))) }
   _ = claim_over(edit state, "p", [0], 1)
   _ = settle(edit state, ("op", "p"), clear_rows([0]), Moment.epoch(), budget: 1)
-  expect state.open_count() == 3 and next_strip(edit state, [0], 1) == []
+  expect open_count(state) == 3 and next_strip(edit state, [0], 1) == []
 
   state.orders.remove(("ann", "b"))
   state.passes.remove(("op", "p"))
-  state.deliver_more()
-  expect state.open_count() == 1
+  deliver_more(edit state)
+  expect open_count(state) == 1
 
-  state.deliver_more()
-  expect state.open_count() == 0 and state.deliveries.size() == 0
-}
-
-test "a picture isn't retired while the one that finishes its mosaic is on the way" {
-  var state = State {}
-  for id in ["a", "b"] { save_order(edit state, id, order_for(column(0, [0, 1]))) }
-  _ = claim_over(edit state, "first", [0], 2)
-  _ = settle(edit state, ("op", "first"), clear_rows([0]), Moment.epoch())
-  _ = claim_over(edit state, "second", [0], 2)
-  _ = settle(edit state, ("op", "second"), clear_rows([1]), Moment.epoch(), budget: 1)
-  expect state.open_count() == 1
-
-  age_order(edit state, ("ann", "a"), Moment.epoch() + 100h)
-  expect state.open_count() == 0
-
-  state.deliver_more()
-  expect state.orders.all().values().all(order => order.pictures.size == 2)
-}
-
-test "a picture that's still on the way after a long outage is retired only once" {
-  var state = State {}
-  for id in ["a", "b"] { save_order(edit state, id, order_for(column(0, [0, 1, 2]))) }
-  _ = claim_over(edit state, "first", [0], 3)
-  _ = settle(edit state, ("op", "first"), clear_rows([0]), Moment.epoch())
-  _ = claim_over(edit state, "second", [0], 3)
-  _ = settle(edit state, ("op", "second"), clear_rows([1]), Moment.epoch(), budget: 1)
-
-  later = Moment.epoch() + 100h
-  for id in ["a", "b"] { age_order(edit state, ("ann", id), later) }
-  state.deliver_more()
-  age_order(edit state, ("ann", "a"), later)
-  expect state.orders.all().values().map(order => order.retired_count) == [2, 2]
-}
-
-test "an order doesn't expire before it's credited with the reports that are on the way" {
-  var state = State {}
-  ends_at = Moment.epoch() + 1h
-  for id in ["a", "b", "c"] {
-    save_order(
-      edit state,
-      id,
-      order_for(column(0, if id == "a" { [0, 1] } else { [0] }), ends_at: ends_at),
-    )
-  }
-
-  state.see([0], budget: 1)
-  for id in ["a", "b"] { age_order(edit state, ("ann", id), ends_at + 24h) }
-  ended = state.orders.all().values()
-  expect ended.map(order => order.expired_at) == [ends_at + 24h, none, none]
-  expect ended[0].best_partial.size == 1 and state.open_count() == 0
-
-  for _ in 0..2 { state.deliver_more() }
-  expect state.orders.all().values() == ended and state.deliveries.size() == 0
+  deliver_more(edit state)
+  expect open_count(state) == 0 and state.deliveries.size() == 0
 }
 
 type Row = Int where 0 <= it <= 2
@@ -132,22 +74,14 @@ test "the same orders are finished whether reports are credited at once or in pa
   }
 }
 
-// Saves a pass that flew over these rows at the start, and reports them all clear.
-fn State.see(edit self, rows: [Int], budget: Int = usual_budget) {
-  key = ("op", "{@passes.size()}")
-  (cells, at) = (column(0, rows), Moment.epoch())
-  @passes.insert(key, Pass { satellite: "s", at, strip: cells, targets: cells })
-  _ = settle(edit self, key, clear_rows(rows), at, budget)
-}
-
 test "large orders are credited in parts, even by a picture that replaces all of theirs" {
   var state = State {}
   rows = List.filled_by(50, y => y)
   for id in ["a", "b", "c", "d"] { save_order(edit state, id, order_for(column(0, rows))) }
-  for y in 1..49 { state.see([y]) }
+  for y in 1..49 { see(edit state, [y]) }
 
-  state.see(rows, budget: 10_000)
-  expect state.open_count() == 3
+  see(edit state, rows, budget: 10_000)
+  expect open_count(state) == 3
 }
 
 type SmallBudget = Int where 1 <= it <= 20_000
@@ -166,10 +100,10 @@ test "a change reads and writes at most one order more than its budget" (
   var state = State {}
   rows = List.filled_by(16, y => y)
   for id in 0..20 { save_order(edit state, "{id}", order_for(column(0, rows))) }
-  for y in earlier { state.see([y]) }
+  for y in earlier { see(edit state, [y]) }
 
   before = state.orders.all().values()
-  state.see(rows.filter(y => not cloudy.has(y)), budget)
+  see(edit state, rows.filter(y => not cloudy.has(y)), budget)
   after = state.orders.all().values()
   changed = List.filled_by(20, at => at).filter(at => before[at] != after[at])
   for orders in [before, after] {
@@ -182,34 +116,12 @@ test "a small report is credited at once, even behind a backlog" {
   var state = State {}
   for id in 0..20 { save_order(edit state, "{id}", order_for(column(0, [0, 1]))) }
   save_order(edit state, "small", order_for(column(0, [5])))
-  state.see([0], budget: 2_000)
+  see(edit state, [0], budget: 2_000)
   waiting_count = state.line.size()
 
-  state.see([5], budget: 2_000)
-  expect state.open_count() == 20 and state.deliveries.all().keys() == ["0"]
+  see(edit state, [5], budget: 2_000)
+  expect open_count(state) == 20 and state.deliveries.all().keys() == ["0"]
   expect waiting_count > 0 and state.line.size() == waiting_count
-}
-
-test "an order that's in line and moves its end gets each picture once" {
-  var state = State {}
-  for id in ["a", "b", "c", "d"] {
-    ends_at = Moment.epoch() + if id == "b" { 1h } else { 9h }
-    save_order(edit state, id, order_for(column(0, [0, 1, 2]), ends_at: ends_at))
-  }
-
-  // The second picture comes after b's end, so b gets it by moving.
-  state.see([0], budget: 1)
-  key = ("op", "1")
-  (cells, now) = ([Cell { x: 0, y: 1 }], Moment.epoch() + 2h)
-  state.passes.insert(key, Pass { satellite: "s", at: now, strip: cells, targets: [] })
-  _ = settle(edit state, key, clear_rows([1]), now, budget: 1)
-  expect state.line.has(("ann", "b"))
-  _ = move_end(edit state, ("ann", "b"), now + 1h, now)
-
-  deliver(edit state, now)
-  for order in state.orders.all().values() {
-    expect order.pictures.map(picture => copy picture.pass_id) == ["1", "0"]
-  }
 }
 
 type OrderCount = Int where 1 <= it <= 30
@@ -230,7 +142,7 @@ test "a backlog doesn't grow with the number of reports, even if the job never r
   }
 
   for number in 0..report_count {
-    state.see([number % 2], budget: 1)
+    see(edit state, [number % 2], budget: 1)
     expect state.deliveries.size() <= order_count and state.place_count() <= order_count
   }
 }
