@@ -1,10 +1,9 @@
 // The changes that the server makes by itself, when their time comes.
 import server/http
 import server/jobs
-import server/rules
 import server/saved_state { Tx }
 import ./dispatch/ageing
-import ./dispatch/reports
+import ./dispatch/line
 import ./state { database, RowKey, State }
 
 pub fn add_jobs(edit router: http.Router<Text>) {
@@ -25,19 +24,6 @@ pub fn add_jobs(edit router: http.Router<Text>) {
   })
 }
 
-// Brings up to date the deliveries that an earlier version saved, before any job looks at them.
-pub fn upgrade_deliveries() {
-  saved = database.state().deliveries.all()
-  old_ids =
-    saved.filter_map(row => if row.value().order_keys.is_empty() { none } else { row.key() })
-  for pass_id in old_ids {
-    database.change(rules.no_caller(), (state, tx) => {
-      tx.allow_when_full()
-      reports.upgrade_delivery(edit state, pass_id)
-    })
-  }
-}
-
 fn age_order(edit state: State, edit tx: Tx, key: RowKey) {
   is_due = state.orders.read(key, order => order.is_due(tx.now))
   if is_due != true { panic("an order isn't aged before it's due") }
@@ -45,7 +31,7 @@ fn age_order(edit state: State, edit tx: Tx, key: RowKey) {
 }
 
 fn go_on_delivering(edit state: State, edit tx: Tx, pass_id: Str) {
-  reports.deliver(edit state, tx.now)
+  line.deliver(edit state, tx.now)
   _ = state.deliveries.update(pass_id, delivery => delivery.due_at += 1ms)
 }
 

@@ -12,6 +12,7 @@ import server/saved_state
 import ./access { Role }
 import ./accounts
 import ./admin_routes
+import ./dispatch/old_deliveries
 import ./expiry
 import ./order_routes
 import ./pass_routes
@@ -47,7 +48,7 @@ fn main() {
   http_config.validate(host)
   with saved_state.Store = database.open() {
     members.add_admin_from_env("ADMIN_NAME", "ADMIN_PASSWORD", database, role: Role.admin.rank)
-    expiry.upgrade_deliveries()
+    old_deliveries.upgrade_all()
     cores.each(config.core_count(port), _ => {
       http.serve(
         host,

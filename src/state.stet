@@ -60,7 +60,7 @@ pub data Delivery {
   picture: Picture,
   number: Int = 0,
   due_at: Moment,
-  order_keys: List<RowKey> = [],  // An earlier version listed the orders here, and had no line.
+  order_keys: List<RowKey> = [],  // Only old data has any. See dispatch/old_deliveries.stet.
 }
 
 pub data DeliveryIndexes { due: store.Due }

@@ -2,7 +2,7 @@
 import ../history { is_on_the_way }
 import ../order { Order }
 import ../state { RowKey, State }
-import ./reports
+import ./line
 import ../grid { Cell }
 
 // Retires an order's old pictures, or ends it if its time has run out, but first credits it with
@@ -34,7 +34,7 @@ pub fn age_order(edit state: State, key: RowKey, now: Moment) {
 
   var order = state.orders.get(key) else panic("an order that's due is there")
   spec before = order
-  if state.line.get(key) is some(since) { reports.catch_up(edit order, state, since, now) }
+  if state.line.get(key) is some(since) { line.catch_up(edit order, state, since, now) }
   spec caught_up = order
   order.age(now)
   prove order.keeps_best(before)

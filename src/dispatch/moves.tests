@@ -1,7 +1,8 @@
 import ../grid { Cell }
 import ../pass { Pass }
 import ../samples { column, order_for }
-import ./reports { deliver, settle }
+import ./line { deliver }
+import ./reports { settle }
 import ./steps { clear_rows, save_order, see }
 
 test "an order that's in line and moves its end gets each picture once" {

@@ -4,8 +4,10 @@ import ../order { Order }
 import ../pass { Opportunity, Pass, Report }
 import ../samples { column }
 import ../state { State }
+import ./line
 import ./pricing
 import ./reports
+import ./workload
 
 pub fn save_order(edit state: State, id: Str, take order: Order) {
   state.orders.insert(("ann", id), order)
@@ -39,13 +41,13 @@ pub fn next_strip(edit state: State, clouds_by_column: [Int], max_length: Int) -
 pub fn clear_rows(rows: [Int]) -> Report { Report { image: "i", clear: Set.of(column(0, rows)) } }
 
 // Saves a pass that flew over these rows at the start, and reports them all clear.
-pub fn see(edit state: State, rows: [Int], budget: Int = reports.usual_budget) {
+pub fn see(edit state: State, rows: [Int], budget: Int = workload.usual_budget) {
   key = ("op", "{state.passes.size()}")
   (cells, at) = (column(0, rows), Moment.epoch())
   state.passes.insert(key, Pass { satellite: "s", at, strip: cells, targets: cells })
   _ = reports.settle(edit state, key, clear_rows(rows), at, budget)
 }
 
-pub fn deliver_more(edit state: State) { reports.deliver(edit state, Moment.epoch(), budget: 1) }
+pub fn deliver_more(edit state: State) { line.deliver(edit state, Moment.epoch(), budget: 1) }
 
 pub fn open_count(state: State) -> Int { state.orders.count_by(it => it.is_open, true) }
