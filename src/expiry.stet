@@ -32,6 +32,9 @@ fn age_order(edit state: State, edit tx: Tx, key: RowKey) {
 
 fn go_on_delivering(edit state: State, edit tx: Tx, pass_id: Str) {
   line.deliver(edit state, tx.now)
+
+  // `when_due` saves nothing of a step that leaves its row due at the same time. This gives an
+  // unfinished delivery another time, which is so soon that the next batch doesn't wait for it.
   _ = state.deliveries.update(pass_id, delivery => delivery.due_at += 1ms)
 }
 

@@ -124,7 +124,11 @@ const max_removed = 8
 // those as have this many entries.
 const max_removed_entries = 8_000
 
-fn entry_count(waiting: Pass) -> Int { 4 + waiting.targets.size }
+// Such a pass has its own row, and an entry in each of `has_promises`, `strip_cells` and `expires`.
+const entries_per_pass = 4
+
+// It also has an entry in `promised` for each target.
+fn entry_count(waiting: Pass) -> Int { entries_per_pass + waiting.targets.size }
 
 // Deletes some of a removed member's rows, and returns whether there may be more. The library calls
 // it as that member. A picture that they've reported is still delivered, or kept as a spare.

@@ -58,7 +58,11 @@ def report(operator, claimed, clear, label=None, image="i" * 500):
 
 
 def wait_for_credit(customer, path, claimed):
-    """Waits for the order at this path, which as the oldest is the last to be credited."""
+    """Waits until the order at this path has the pass's picture, and returns the order.
+
+    Given the first customer's first order, this waits for all that joined the line along with it,
+    since that one is credited last. See `from_the_front` in src/dispatch/line.stet.
+    """
     for _ in range(1200):
         order = call(customer, "GET", path)
         pictures = order.get("sources") or order["pictures"]

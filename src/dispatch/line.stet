@@ -3,7 +3,7 @@ import ../grid { Cell }
 import ../history { is_on_the_way }
 import ../order { Bundle, Order, Picture, is_part_of }
 import ../state { Delivery, RowKey, State }
-import ./workload { rough_bytes, usual_budget }
+import ./workload { rough_bytes, turn_cost, usual_budget }
 
 internal fn add_delivery(edit state: State, keys: [RowKey], take picture: Picture, now: Moment) {
   state.delivery_count += 1
@@ -39,7 +39,7 @@ pub fn deliver(edit state: State, now: Moment, budget: Int = usual_budget) {
   claim budget <= 0 or state.line.size() < max(old state.line.size(), 1)
 
   var spent = 0
-  for at, (key, _) in state.line.all().reversed().to_list().sorted_by(((_, since)) => since) {
+  for at, (key, _) in from_the_front(state) {
     invariant every other: RowKey { has_had_turn_or_waits(state, old state, other) }
     invariant state.line.size() == old state.line.size() - at and (at > 0 or spent == 0)
 
@@ -52,11 +52,7 @@ pub fn deliver(edit state: State, now: Moment, budget: Int = usual_budget) {
     if not order.is_open() { continue }
     bytes_before = rough_bytes(order)
     catch_up(edit order, state, since, now)
-
-    // An order may shrink, since a finished one keeps only its sources. Each further picture takes
-    // about as long as writing the order's cells.
-    spent += max(bytes_before, rough_bytes(order))
-      + max(state.deliveries.size() - 1, 0) * (200 + 8 * order.terms.region.size)
+    spent += turn_cost(order, bytes_before, state.deliveries.size())
     state.orders.put(key, order)
   }
 
@@ -75,6 +71,14 @@ spec fn has_had_turn_or_waits(state: State, before: State, key: RowKey) -> Bool 
         state.orders.row(key) is some(order) and has_caught_up(order, earlier, before, since)
       none => state.orders.row(key) is none
     }
+}
+
+// Returns the line, with the orders that have waited longest first. The sort is stable, so those
+// that joined for one report go from the last key to the first. No rule needs that, but it lets a
+// test watch one order in place of thousands: when the first by key has the report, so have the
+// rest. `wait_for_credit` in test/client.py does so.
+fn from_the_front(state: State) -> List<(RowKey, Int)> {
+  state.line.all().reversed().to_list().sorted_by(((_, since)) => since)
 }
 
 fn end_finished_deliveries(edit state: State) {

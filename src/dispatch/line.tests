@@ -20,6 +20,15 @@ test "a large report is credited in parts, and its cells aren't offered meanwhil
   expect open_count(state) == 0 and state.deliveries.size() == 0
 }
 
+test "the orders that have waited longest go first, and of equal ones the last by key" {
+  var state = State {}
+  for id, since in Map.of_pairs([("a", 2), ("b", 1), ("c", 2), ("d", 1)]) {
+    state.line.put(("ann", id), since)
+  }
+
+  expect from_the_front(state).map(((key, _)) => copy key.1) == ["d", "b", "c", "a"]
+}
+
 type Row = Int where 0 <= it <= 2
 type Step = report(Row) | report_late(Row) | deliver | wait_two_days
 

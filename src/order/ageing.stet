@@ -1,6 +1,10 @@
 // What time does to an order: its old pictures are retired, and it expires a day after its end.
 part of order
 
+// How long after a pass its report may come. Claims use this and code uses `pass.report_window`, so
+// that a slip in either fails a proof.
+const time_to_report = 24h
+
 // A picture outlasts the span by as long as a report may take, since a pass that flew within the
 // span could still finish a mosaic with it.
 fn Terms.picture_life(self) -> Duration { @span() + pass.report_window }
@@ -12,7 +16,7 @@ pub fn Terms.is_past(self, picture: Picture, now: Moment) -> Bool {
 }
 
 spec fn is_too_old(picture: Picture, now: Moment, terms: Terms) -> Bool {
-  now.micros() - picture.taken_at.micros() >= span_micros(terms) + 86_400_000_000
+  now.micros() - picture.taken_at.micros() >= span_micros(terms) + time_to_report.micros()
 }
 
 pub fn Order.next_retirement(self) -> Moment? {
@@ -62,7 +66,7 @@ pub fn Order.retire(edit self, now: Moment) {
 fn Terms.expires_at(self) -> Moment? { @ends_at.map(end => end + pass.report_window) }
 
 pub spec fn is_over(terms: Terms, now: Moment) -> Bool {
-  terms.ends_at is some(end) and now >= end + 24h
+  terms.ends_at is some(end) and now >= end + time_to_report
 }
 
 // Returns when the order next has a picture to retire, or expires.
@@ -92,7 +96,7 @@ pub fn Order.age(edit self, now: Moment) {
   claim if not (old self).is_open() { identical(self, old self) }
   claim if (old self).is_open() { @is_open() == not is_over(@terms, now) }
   claim if (old self).is_open() and not @is_open() {
-    @expired_at == @terms.ends_at.map(end => end + 24h)
+    @expired_at == @terms.ends_at.map(end => end + time_to_report)
   }
 
   claim if @is_open() {

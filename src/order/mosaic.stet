@@ -13,6 +13,8 @@ spec fn has_fresh(pictures: [Picture], cell: Cell, end: Moment, terms: Terms) ->
   any picture in pictures { picture.cells.has(cell) and is_fresh(picture, end, terms) }
 }
 
+// The number is a day of 24 hours, in microseconds. Order's own claims use this, so Stet takes even
+// giving it a name as a change to a saved type.
 spec fn span_micros(terms: Terms) -> Int { terms.span_days * 86_400_000_000 }
 
 fn end_of(pictures: [Picture]) -> Moment? { pictures.map(picture => picture.taken_at).max() }

@@ -57,7 +57,7 @@ pub spec fn Order.has_gained(self, before: Order, picture: Picture) -> Bool {
 pub spec fn Order.keeps_gain(self, before: Order, picture: Picture, now: Moment) -> Bool {
   not @is_open() or every cell: Cell {
     every end: Moment {
-      if now.micros() - end.micros() < 86_400_000_000 {
+      if now.micros() - end.micros() < time_to_report.micros() {
         not (@lacks(cell, end) and before.could_fill(cell, end, picture))
       }
     }
@@ -72,7 +72,7 @@ pub spec fn Order.could_fill(self, cell: Cell, end: Moment, picture: Picture) ->
 pub spec fn Order.keeps_ground(self, before: Order, now: Moment) -> Bool {
   not @is_open() or every cell: Cell {
     every end: Moment {
-      if now.micros() - end.micros() < 86_400_000_000 and @lacks(cell, end) {
+      if now.micros() - end.micros() < time_to_report.micros() and @lacks(cell, end) {
         before.lacks(cell, end)
       }
     }
