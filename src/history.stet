@@ -200,7 +200,7 @@ pub spec fn drops_no_delivery(before: State, after: State, now: Moment) -> Bool 
   }
 }
 
-pub spec fn is_in_line(state: State, key: RowKey, delivery: Delivery) -> Bool {
+spec fn is_in_line(state: State, key: RowKey, delivery: Delivery) -> Bool {
   state.line.row(key) is some(since) and since <= delivery.number
 }
 

@@ -13,7 +13,7 @@ import ./access { Role }
 import ./accounts
 import ./admin_routes
 import ./dispatch/old_deliveries
-import ./expiry
+import ./schedule
 import ./order_routes
 import ./pass_routes
 import ./privacy
@@ -24,7 +24,7 @@ fn add_routes(edit router: http.Router<Text>) {
   admin_routes.add_routes(edit router)
   order_routes.add_routes(edit router)
   pass_routes.add_routes(edit router)
-  expiry.add_jobs(edit router)
+  schedule.add_jobs(edit router)
   router.health("/healthz", () => true)
 }
 

@@ -4,7 +4,7 @@ import ./grid { Cell, Heading }
 import ./strip { MaxLength, Offer, Worth }
 
 // A claim keeps its cells from other passes, so it can't be made far ahead.
-pub const max_lead_time = 24h
+pub const max_claim_lead = 24h
 
 // How long after a pass its report may come.
 pub const report_window = 24h
@@ -135,7 +135,7 @@ pub fn Pass.has_promises(self) -> Bool { @status is :waiting and not @targets.is
 pub fn Pass.report_by(self) -> Moment { @at + report_window }
 
 // Returns when the pass lapses if it's still waiting, and otherwise when it's forgotten.
-pub fn Pass.expires_at(self) -> Moment {
+pub fn Pass.next_due(self) -> Moment {
   // It keeps its cells for as long as it may report, and no longer.
   claim if @status is :waiting { result == @at + 24h }
   claim if @status is not :waiting { result == @at + 720h }
@@ -143,8 +143,8 @@ pub fn Pass.expires_at(self) -> Moment {
   if @status is :waiting { @report_by() } else { @at + kept_for }
 }
 
-// Returns what's left of the pass once it has expired.
-pub fn Pass.expired(self) -> Pass? {
+// Returns what's left of the pass once it's due. That's none if it's forgotten.
+pub fn Pass.aged(self) -> Pass? {
   claim if result is some(left) {
     every cell: Cell { not left.is_promised(cell) }
   }

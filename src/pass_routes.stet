@@ -79,7 +79,7 @@ fn claim_strip(operator: Operator, request: Request, new: NewPass) -> Response {
 
   database.write(request, operator.member, (state, tx) => {
     at = new.at else tx.now
-    if not (tx.now <= at <= tx.now + pass.max_lead_time) {
+    if not (tx.now <= at <= tx.now + pass.max_claim_lead) {
       fail error.bad_request("the pass has to be within the next 24 hours", code: "bad_time")
     }
 

@@ -29,7 +29,7 @@ pub data PassIndexes {
   has_promises: store.Index<Text>,  // by operator
   strip_cells: store.Index<Text>,   // by operator
   pictured_at: store.Index<Moment>,
-  expires: store.Due,
+  ages: store.Due,
 }
 
 pub PassIndexes is store.Indexes<RowKey, Pass> {
@@ -44,7 +44,7 @@ pub PassIndexes is store.Indexes<RowKey, Pass> {
     }
 
     @strip_cells.add_amount(key.0, pass.strip.size)
-    @expires.add(pass.expires_at())
+    @ages.add(pass.next_due())
     if pass.status is :reported(_) { @pictured_at.add(pass.at) }
     if not pass.has_promises() { return }
     @has_promises.add(key.0)
@@ -80,13 +80,13 @@ pub Spare is store.Row {
 
 pub data SpareIndexes {
   strip_cells: store.Index<Text>,  // by operator
-  expires: store.Due,
+  forgotten: store.Due,
 }
 
 pub SpareIndexes is store.Indexes<Text, Spare> {
   fn add_keys(edit self, _pass_id: Text, spare: Spare) {
     if spare.operator_id is some(id) { @strip_cells.add_amount(id, spare.strip_size) }
-    @expires.add(spare.picture.last_chance())
+    @forgotten.add(spare.picture.last_chance())
   }
 }
 
@@ -124,7 +124,7 @@ const max_removed = 8
 // those as have this many entries.
 const max_removed_entries = 8_000
 
-// Such a pass has its own row, and an entry in each of `has_promises`, `strip_cells` and `expires`.
+// Such a pass has its own row, and an entry in each of `has_promises`, `strip_cells` and `ages`.
 const entries_per_pass = 4
 
 // It also has an entry in `promised` for each target.
@@ -184,7 +184,7 @@ pub State is saved_state.Stored {
 
     only_own_passes = passes.all_changes(before.passes, ((owner, _), old_pass, new_pass) => {
       owner == tx.user_id
-        or (old_pass is some(due) and due.expires_at() <= tx.now and new_pass == due.expired())
+        or (old_pass is some(due) and due.next_due() <= tx.now and new_pass == due.aged())
     })
 
     kept_only_own_passes =

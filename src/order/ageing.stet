@@ -9,7 +9,7 @@ const time_to_report = 24h
 // span could still finish a mosaic with it.
 fn Terms.picture_life(self) -> Duration { @span() + pass.report_window }
 
-pub fn Terms.is_past(self, picture: Picture, now: Moment) -> Bool {
+fn Terms.is_past(self, picture: Picture, now: Moment) -> Bool {
   claim result == is_too_old(picture, now, self)
 
   now - picture.taken_at >= @picture_life()
@@ -19,7 +19,7 @@ spec fn is_too_old(picture: Picture, now: Moment, terms: Terms) -> Bool {
   now.micros() - picture.taken_at.micros() >= span_micros(terms) + time_to_report.micros()
 }
 
-pub fn Order.next_retirement(self) -> Moment? {
+fn Order.next_retirement(self) -> Moment? {
   // Later times are clamped to the last Moment, so that one is left out.
   claim every now: Moment {
     if now < now + 1us {

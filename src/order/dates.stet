@@ -2,7 +2,7 @@
 part of order
 
 // How far ahead an order's start or end may be set.
-const max_lead_time = 366 * 24h
+const max_order_lead = 366 * 24h
 
 // The start of the year 0000 in UTC. RFC 3339 has no way to show an earlier time.
 const earliest_start = Moment.from_seconds(-62_167_219_200)
@@ -11,7 +11,7 @@ const earliest_start = Moment.from_seconds(-62_167_219_200)
 pub fn Terms.date_problem(self) -> error.Sentence? {
   if @starts_at is some(start) {
     if start < earliest_start { return "starts_at can't be before the year 0000 in UTC" }
-    if start > @placed_at + max_lead_time { return "starts_at has to be within 366 days" }
+    if start > @placed_at + max_order_lead { return "starts_at has to be within 366 days" }
   }
 
   @end_problem(try @ends_at, @placed_at)
@@ -19,7 +19,7 @@ pub fn Terms.date_problem(self) -> error.Sentence? {
 
 // Returns why an order can't now be given this end, if it can't.
 fn Terms.end_problem(self, end: Moment, now: Moment) -> error.Sentence? {
-  if end > now + max_lead_time { return "ends_at has to be within 366 days" }
+  if end > now + max_order_lead { return "ends_at has to be within 366 days" }
   if end <= max(now, @opens_at()) { return "ends_at has to be later than both now and starts_at" }
   none
 }

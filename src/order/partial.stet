@@ -23,12 +23,10 @@ pub fn Terms.left_out_of(self, pictures: [Picture]) -> Set<Cell> {
 
 // Whether an open order's partial mosaic is brought up to date with each new picture. Until it is,
 // the order's own pictures are enough to work it out.
-pub fn Order.keeps_partial(self) -> Bool {
-  @terms.ends_at is not none or not @best_partial.is_empty()
-}
+fn Order.keeps_partial(self) -> Bool { @terms.ends_at is not none or not @best_partial.is_empty() }
 
 // An earlier version kept nothing of the pictures that it retired from an order with no end.
-pub fn Order.has_lost_pictures(self) -> Bool { @retired_count > 0 and not @keeps_partial() }
+fn Order.has_lost_pictures(self) -> Bool { @retired_count > 0 and not @keeps_partial() }
 
 fn best_mosaic(pictures: [Picture], terms: Terms) -> List<Picture> {
   proved require counts_each_once(pictures)

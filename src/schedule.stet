@@ -8,11 +8,11 @@ import ./state { database, RowKey, State }
 
 pub fn add_jobs(edit router: http.Router<Text>) {
   router.background(() => {
-    jobs.when_due(database, s => s.passes.times(it => it.expires), expire_pass)
+    jobs.when_due(database, s => s.passes.times(it => it.ages), lapse_or_forget_pass)
   })
 
   router.background(() => {
-    jobs.when_due(database, s => s.orders.times(it => it.ages), age_order)
+    jobs.when_due(database, s => s.orders.times(it => it.ages), age_due_order)
   })
 
   router.background(() => {
@@ -20,11 +20,11 @@ pub fn add_jobs(edit router: http.Router<Text>) {
   })
 
   router.background(() => {
-    jobs.when_due(database, s => s.spares.times(it => it.expires), forget_spare)
+    jobs.when_due(database, s => s.spares.times(it => it.forgotten), forget_spare)
   })
 }
 
-fn age_order(edit state: State, edit tx: Tx, key: RowKey) {
+fn age_due_order(edit state: State, edit tx: Tx, key: RowKey) {
   is_due = state.orders.read(key, order => order.is_due(tx.now))
   if is_due != true { panic("an order isn't aged before it's due") }
   ageing.age_order(edit state, key, tx.now)
@@ -38,10 +38,10 @@ fn go_on_delivering(edit state: State, edit tx: Tx, pass_id: Str) {
   _ = state.deliveries.update(pass_id, delivery => delivery.due_at += 1ms)
 }
 
-fn expire_pass(edit state: State, edit tx: Tx, key: RowKey) {
+fn lapse_or_forget_pass(edit state: State, edit tx: Tx, key: RowKey) {
   due = state.passes.get(key) else panic("a pass that's due is there")
-  if tx.now < due.expires_at() { panic("a pass isn't due before it expires") }
-  match due.expired() {
+  if tx.now < due.next_due() { panic("a pass isn't aged before it's due") }
+  match due.aged() {
     some(lapsed) => state.passes.put(key, lapsed)
     none => state.passes.remove(key)
   }
