@@ -105,26 +105,13 @@ spec fn is_reported_by(key: RowKey, picture: Picture, before: State, after: Stat
     and every cell in picture.cells { report.clear.has(cell) and claimed.strip.has(cell) }
 }
 
-// No open order loses a picture that it could still need, or is left open once it has a mosaic.
+// No order loses what it could still need. Nor is a new one behind what its pictures could make.
 pub spec fn sets_no_order_back(before: State, after: State, now: Moment) -> Bool {
   every key: RowKey {
     if after.orders.row(key) is some(order) {
       match before.orders.row(key) {
-        some(earlier) =>
-          order.keeps_ground(earlier, now) and (earlier.is_stuck() or not order.is_stuck())
-        none => not order.is_stuck()
-      }
-    }
-  }
-}
-
-// No order's partial mosaic shrinks, or has fewer cells than its pictures could give it.
-pub spec fn keeps_best_mosaics(before: State, after: State) -> Bool {
-  every key: RowKey {
-    if after.orders.row(key) is some(order) {
-      match before.orders.row(key) {
-        some(earlier) => order.keeps_best(earlier)
-        none => order.has_best()
+        some(earlier) => order.loses_nothing(earlier, :finishable_at(now))
+        none => not order.is_stuck() and order.has_best()
       }
     }
   }
@@ -190,11 +177,11 @@ pub spec fn drops_no_delivery(before: State, after: State, now: Moment) -> Bool 
         (after.deliveries.row(pass_id) is some(rest)
             and identical(rest.picture, delivery.picture)
             and is_in_line(after, key, rest))
-          or is_credited(after, before, key, delivery.picture)
+          or is_reached(after, before, key, delivery.picture)
           or (before.orders.row(key) is some(earlier)
             and earlier.is_due(now)
             and after.orders.row(key) is some(order)
-            and order.keeps_gain(earlier, delivery.picture, now))
+            and order.has_gained(earlier, delivery.picture, :finishable_at(now)))
       }
     }
   }
@@ -206,18 +193,19 @@ spec fn is_in_line(state: State, key: RowKey, delivery: Delivery) -> Bool {
 
 // Whether an order has been credited with the picture, or is untouched and in line for it.
 pub spec fn is_served(state: State, before: State, key: RowKey, picture: Picture) -> Bool {
-  is_credited(state, before, key, picture)
+  is_reached(state, before, key, picture)
     or (identical(state.orders.row(key), before.orders.row(key))
       and state.deliveries.row(picture.pass_id) is some(delivery)
       and identical(delivery.picture, picture)
       and is_in_line(state, key, delivery))
 }
 
-spec fn is_credited(state: State, before: State, key: RowKey, picture: Picture) -> Bool {
+// Whether the order, if there is one, has been credited with all that it could use of the picture.
+spec fn is_reached(state: State, before: State, key: RowKey, picture: Picture) -> Bool {
   match before.orders.row(key) {
     some(earlier) => state.orders.row(key) is some(order)
-      and order.goes_on_from(earlier)
-      and order.has_gained(earlier, picture)
+      and order.is_only_credited(earlier, held => is_reported(held, before, state))
+      and order.has_gained(earlier, picture, :of_any_date)
     none => state.orders.row(key) is none
   }
 }

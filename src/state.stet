@@ -221,7 +221,6 @@ pub State is saved_state.Stored {
       proved require history.saves_only_true_reports(before, after)
       proved require history.moves_only_ends(before, after, tx.now)
       proved require history.sets_no_order_back(before, after, tx.now)
-      proved require history.keeps_best_mosaics(before, after)
       proved require history.expires_no_order_early(before, after, tx.now)
       proved require history.serves_every_order(before, after)
       proved require history.drops_no_delivery(before, after, tx.now)

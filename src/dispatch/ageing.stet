@@ -13,15 +13,9 @@ pub fn age_order(edit state: State, key: RowKey, now: Moment) {
   claim state.orders.row(key) is some(order)
     and (old state.orders).row(key) is some(before)
     and not order.has_old_picture(now)
-    and order.keeps_ground(before, now)
     and identical(order.terms, before.terms)
-    and (before.is_open() or identical(order, before))
-    and (before.is_stuck() or not order.is_stuck())
-    and order.keeps_best(before)
-    and every held in order.pictures { before.holds(held) or is_on_the_way(held, old state) }
-    and every held in order.best_partial {
-      before.remembers(held) or is_on_the_way(held, old state)
-    }
+    and order.loses_nothing(before, :finishable_at(now))
+    and order.invents_nothing(before, held => is_on_the_way(held, old state))
 
   // Thousands of orders may be due at once, so what each one writes mustn't grow with the backlog.
   claim identical(state.deliveries, old state.deliveries)

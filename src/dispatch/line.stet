@@ -116,22 +116,14 @@ internal fn catch_up(edit order: Order, state: State, since: Int, now: Moment) {
 
   // So a lone report does just what it would to an order that didn't have to wait.
   if bundle.parts is [only] { order.credit(only, now) } else { order.credit_all(bundle, now) }
-  prove order.goes_on_from(old order)
-  prove has_gone_on(order, old order, state)
+  prove order.is_only_credited(old order, held => is_on_the_way(held, state))
 }
 
-// Whether the order is as `before`, but for being credited with pictures that are on the way.
-spec fn has_gone_on(order: Order, before: Order, state: State) -> Bool {
-  order.goes_on_from(before)
-    and every held in order.pictures { before.holds(held) or is_on_the_way(held, state) }
-    and every held in order.best_partial { before.remembers(held) or is_on_the_way(held, state) }
-}
-
-// Whether it has also gained all that it could from the deliveries from `since` on.
+// Whether the order has been credited from the deliveries, and has all it could from `since` on.
 spec fn has_caught_up(order: Order, before: Order, state: State, since: Int) -> Bool {
-  has_gone_on(order, before, state) and every pass_id: Text {
+  order.is_only_credited(before, held => is_on_the_way(held, state)) and every pass_id: Text {
     if state.deliveries.row(pass_id) is some(delivery) and delivery.number >= since {
-      order.has_gained(before, delivery.picture)
+      order.has_gained(before, delivery.picture, :of_any_date)
     }
   }
 }

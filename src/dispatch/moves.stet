@@ -16,11 +16,8 @@ pub fn move_end(edit state: State, key: RowKey, end: Moment, now: Moment) -> Ord
       and (old state.orders).row(key) is some(before)
       and identical(result.terms, Terms { ..before.terms, ends_at: end })
       and result.expired_at is none
-      and result.keeps_ground(before, now)
-      and result.keeps_best(before)
-      and (before.is_stuck() or not result.is_stuck())
-      and every held in result.pictures { before.holds(held) or is_saved(held, old state) }
-      and every held in result.best_partial { before.remembers(held) or is_saved(held, old state) }
+      and result.loses_nothing(before, :finishable_at(now))
+      and result.invents_nothing(before, held => is_saved(held, old state))
   }
 
   var order = error.found(state.orders.get(key))

@@ -1,7 +1,7 @@
 // Saving a pass's report, and crediting its picture to the orders that want it.
 import error
 import ../history { is_served }
-import ../order { Picture, credited_twice }
+import ../order { Order, Picture, is_part_of }
 import ../pass { Pass, Report }
 import ../state { RowKey, State }
 import ./line
@@ -36,7 +36,6 @@ pub fn settle(
   claim history.invents_no_picture(old state, state)
   claim history.drops_no_delivery(old state, state, now)
   claim identical(state.spares, old state.spares)
-  claim every order_key: RowKey { only_gains(state, old state, order_key) }
 
   var flown = error.found(state.passes.get(key))
   if flown.refusal(report, now) is some(refusal) { fail refusal.to_error() }
@@ -55,13 +54,6 @@ pub fn settle(
   }
 
   flown
-}
-
-spec fn only_gains(state: State, before: State, key: RowKey) -> Bool {
-  match before.orders.row(key) {
-    some(earlier) => state.orders.row(key) is some(order) and order.goes_on_from(earlier)
-    none => state.orders.row(key) is none
-  }
 }
 
 internal fn picture_of(pass_id: Str, flown: Pass, report: Report) -> Picture {
@@ -96,29 +88,43 @@ fn orders_served(state: State, picture: Picture) -> List<RowKey> {
 
 fn credit_each(edit state: State, keys: [RowKey], picture: Picture, now: Moment) {
   claim identical(state, State { ..old state, orders: state.orders })
-  claim are_credited(state, old state, keys, picture)
+  claim reaches_just(keys, picture, state, old state)
 
   for at, key in keys {
-    invariant are_credited(state, old state, keys[..at], picture)
+    invariant reaches_just(keys[..at], picture, state, old state)
 
     _ = state.orders.update(key, order => {
       spec earlier = order
       order.credit(picture, now)
-      prove if (old state.orders).row(key) is some(first) { order.is_credited(first, picture) } by {
-        if (old state.orders).row(key) is some(first) {
-          credited_twice(order, earlier, first, picture)
-        }
-      }
+      proof credited_twice(order, earlier, (old state.orders).row(key) else earlier, picture)
     })
   }
 }
 
-spec fn are_credited(state: State, before: State, keys: [RowKey], picture: Picture) -> Bool {
+// Whether those of these orders that wanted the picture have had it, and no other has changed.
+spec fn reaches_just(keys: [RowKey], picture: Picture, state: State, before: State) -> Bool {
   every key: RowKey {
-    if keys.has(key) and before.orders.row(key) is some(earlier) {
-      state.orders.row(key) is some(order) and order.is_credited(earlier, picture)
+    if keys.has(key) and before.orders.row(key) is some(earlier) and earlier.wants(picture) {
+      state.orders.row(key) is some(order)
+        and order.is_only_credited(earlier, held => is_part_of(held, picture))
+        and order.has_gained(earlier, picture, :of_any_date)
     } else {
       identical(state.orders.row(key), before.orders.row(key))
     }
+  }
+}
+
+// A key may be listed twice, which does no harm.
+proof fn credited_twice(order: Order, earlier: Order, first: Order, picture: Picture) {
+  require order.is_only_credited(earlier, held => is_part_of(held, picture))
+  require earlier.is_only_credited(first, held => is_part_of(held, picture))
+  claim order.is_only_credited(first, held => is_part_of(held, picture))
+
+  prove every part: Picture {
+    if earlier.holds(part) { is_part_of(part, picture) or first.holds(part) }
+  }
+
+  prove every part: Picture {
+    if earlier.remembers(part) { is_part_of(part, picture) or first.remembers(part) }
   }
 }

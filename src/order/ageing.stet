@@ -87,13 +87,9 @@ pub fn Order.is_due(self, now: Moment) -> Bool { @next_due() is some(due) and du
 
 // Retires an open order's old pictures, and ends it if its time has run out.
 pub fn Order.age(edit self, now: Moment) {
-  claim identical(@terms, old @terms)
+  claim identical(@terms, old @terms) and @completed_at == old @completed_at
+  claim @loses_nothing(old self, :finishable_at(now)) and @invents_nothing(old self, _ => false)
   claim if (old self).keeps_partial() { identical(@best_partial, old @best_partial) }
-  claim every source in @best_partial { (old self).remembers(source) }
-  claim @completed_at == old @completed_at and @keeps_best(old self)
-  claim (old self).is_stuck() or not @is_stuck()
-  claim every held in @pictures { (old self).holds(held) }
-  claim if not (old self).is_open() { identical(self, old self) }
   claim if (old self).is_open() { @is_open() == not is_over(@terms, now) }
   claim if (old self).is_open() and not @is_open() {
     @expired_at == @terms.ends_at.map(end => end + time_to_report)

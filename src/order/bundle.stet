@@ -57,16 +57,11 @@ fn sort_newest_first(edit pictures: List<Picture>) {
 // each in turn would take too long for one change.
 pub fn Order.credit_all(edit self, take bundle: Bundle, now: Moment) {
   proved require @is_open() and bundle.suits(@terms)
-  claim identical(@terms, old @terms) and @retired_count == old @retired_count
-  claim @expired_at is none and @keeps_best(old self)
-  claim (old self).is_stuck() or not @is_stuck()
-  claim every held in @pictures { (old self).holds(held) or (old bundle).holds(held) }
-  claim every held in @best_partial { (old self).remembers(held) or (old bundle).holds(held) }
+  claim @is_only_credited(old self, held => (old bundle).holds(held))
   claim if @is_open() {
     every cell: Cell {
       every end: Moment {
-        @lacks(cell, end)
-          == ((old self).lacks(cell, end) and not (old bundle).fills(cell, end, @terms))
+        not (@lacks(cell, end) and (old bundle).fills(cell, end, @terms))
       }
     }
   }

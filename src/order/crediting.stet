@@ -22,7 +22,9 @@ spec fn is_news(picture: Picture, held: [Picture], terms: Terms) -> Bool {
 
 // Credits the order with its part of a picture, and completes it if that makes a mosaic.
 pub fn Order.credit(edit self, picture: Picture, now: Moment) {
-  claim @is_credited(old self, picture)
+  claim if not (old self).wants(picture) { identical(self, old self) }
+  claim @is_only_credited(old self, held => is_part_of(held, picture))
+  claim @has_gained(old self, picture, :of_any_date)
 
   if not @can_use(picture) { return }
   part = Picture { ..picture, cells: @terms.region.intersection(picture.cells) }
@@ -64,24 +66,4 @@ pub fn Order.credit(edit self, picture: Picture, now: Moment) {
 fn insert_by_date(edit pictures: List<Picture>, take picture: Picture) {
   place = pictures.find_where(held => held.taken_at <= picture.taken_at) else pictures.size
   pictures.insert(place, picture)
-}
-
-// Crediting a picture again does no harm.
-pub proof fn credited_twice(order: Order, earlier: Order, first: Order, picture: Picture) {
-  require order.is_credited(earlier, picture)
-  require identical(earlier, first) or earlier.is_credited(first, picture)
-  claim order.is_credited(first, picture)
-
-  if not identical(earlier, first) and earlier.wants(picture) {
-    prove first.wants(picture)
-    prove every part: Picture {
-      if earlier.holds(part) { is_part_of(part, picture) or first.holds(part) }
-    }
-
-    prove every part: Picture {
-      if earlier.remembers(part) { is_part_of(part, picture) or first.remembers(part) }
-    }
-
-    prove order.keeps_best(first)
-  }
 }

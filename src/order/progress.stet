@@ -1,65 +1,41 @@
-// The words in which claims compare an order with what it was before a change.
+// The words in which claims compare an order with what it was `before` a change. There are three
+// things to say: it loses nothing, it invents nothing, and it has gained what a picture could give.
 part of order
 
-// Whether this is the order `before`, once it has been credited with a picture.
-pub spec fn Order.is_credited(self, before: Order, picture: Picture) -> Bool {
-  if not before.wants(picture) { return identical(self, before) }
+// Which mosaics are meant. Retiring a picture gives up those that no report could still finish.
+pub type Mosaics = of_any_date | finishable_at(Moment)
 
-  // No cell is credited that wasn't seen clear.
-  was_seen = every held in @pictures { is_part_of(held, picture) or before.holds(held) }
-
-  is_partial_seen = every source in @best_partial {
-    is_part_of(source, picture) or before.remembers(source)
+spec fn Mosaics.may_end_at(self, end: Moment) -> Bool {
+  match self {
+    :of_any_date => true
+    :finishable_at(now) => now.micros() - end.micros() < time_to_report.micros()
   }
-
-  // Until it's complete, an order loses nothing that it had, and gains what it can use.
-  has_gained = not @is_open() or every cell: Cell {
-    every end: Moment {
-      @lacks(cell, end)
-        == (before.lacks(cell, end)
-          and not (picture.cells.has(cell) and is_fresh(picture, end, @terms)))
-    }
-  }
-
-  identical(@terms, before.terms)
-    and @retired_count == before.retired_count
-    and @expired_at is none
-    and was_seen
-    and is_partial_seen
-    and @keeps_best(before)
-    and has_gained
-    and (before.is_stuck() or not @is_stuck())
 }
 
-// Whether this is the order `before`, which may have been credited but has lost nothing.
-pub spec fn Order.goes_on_from(self, before: Order) -> Bool {
-  identical(@terms, before.terms)
-    and @retired_count == before.retired_count
-    and @expired_at == before.expired_at
-    and (before.is_open() or identical(self, before))
+// A finished order is unchanged. An open one isn't left open with a whole mosaic, keeps its best
+// partial one, and has no new gap in any of these mosaics.
+pub spec fn Order.loses_nothing(self, before: Order, mosaics: Mosaics) -> Bool {
+  (before.is_open() or identical(self, before))
     and (before.is_stuck() or not @is_stuck())
     and @keeps_best(before)
     and (not @is_open() or every cell: Cell {
-      every end: Moment { not @lacks(cell, end) or before.lacks(cell, end) }
+      every end: Moment {
+        if mosaics.may_end_at(end) and @lacks(cell, end) { before.lacks(cell, end) }
+      }
     })
 }
 
-// Whether the order lacks nothing that the picture could have given it, as it was `before`.
-pub spec fn Order.has_gained(self, before: Order, picture: Picture) -> Bool {
-  not @is_open() or every cell: Cell {
-    every end: Moment {
-      not (@lacks(cell, end) and before.could_fill(cell, end, picture))
-    }
-  }
+// Each of the order's pictures, and of its partial mosaic's, is one that it had or that `is_given`.
+pub spec fn Order.invents_nothing(self, before: Order, is_given: fn(Picture) -> Bool) -> Bool {
+  every held in @pictures { before.holds(held) or is_given(held) }
+    and every source in @best_partial { before.remembers(source) or is_given(source) }
 }
 
-// The same, for just the mosaics that a report could still finish.
-pub spec fn Order.keeps_gain(self, before: Order, picture: Picture, now: Moment) -> Bool {
+// These mosaics have no gap left that the picture could have filled.
+pub spec fn Order.has_gained(self, before: Order, picture: Picture, mosaics: Mosaics) -> Bool {
   not @is_open() or every cell: Cell {
     every end: Moment {
-      if now.micros() - end.micros() < time_to_report.micros() {
-        not (@lacks(cell, end) and before.could_fill(cell, end, picture))
-      }
+      if mosaics.may_end_at(end) and @lacks(cell, end) { not before.could_fill(cell, end, picture) }
     }
   }
 }
@@ -68,13 +44,11 @@ pub spec fn Order.could_fill(self, cell: Cell, end: Moment, picture: Picture) ->
   @wants(picture) and picture.cells.has(cell) and is_fresh(picture, end, @terms)
 }
 
-// Whether the order has all that it had for any mosaic that a report could still finish.
-pub spec fn Order.keeps_ground(self, before: Order, now: Moment) -> Bool {
-  not @is_open() or every cell: Cell {
-    every end: Moment {
-      if now.micros() - end.micros() < time_to_report.micros() and @lacks(cell, end) {
-        before.lacks(cell, end)
-      }
-    }
-  }
+// Nothing has happened to the order but crediting, if that, and only with pictures that are given.
+pub spec fn Order.is_only_credited(self, before: Order, is_given: fn(Picture) -> Bool) -> Bool {
+  identical(@terms, before.terms)
+    and @retired_count == before.retired_count
+    and @expired_at == before.expired_at
+    and @loses_nothing(before, :of_any_date)
+    and @invents_nothing(before, is_given)
 }
