@@ -1,9 +1,5 @@
-"""What the slow scripts share. Importing it builds the server, and moves to an empty folder.
-
-Set PROGRAM to use a build that's already there.
-"""
+"""What the slow scripts share, beyond test/client.py. Importing this lets them import that."""
 import atexit
-import datetime
 import os
 import pathlib
 import shutil
@@ -14,8 +10,8 @@ import tempfile
 import time
 
 PROJECT = pathlib.Path(__file__).resolve().parent.parent
-FOLDER = pathlib.Path(tempfile.mkdtemp())
-atexit.register(shutil.rmtree, FOLDER)
+sys.path.append(str(PROJECT / "test"))
+from client import Service, call, claim, forecast, place
 
 # A script can't wait for days, so it runs a copy of the server whose date can be set ahead.
 MAIN_WITH_CLOCK = """
@@ -34,62 +30,44 @@ fn main() {
 """
 
 
-def build():
-    shutil.copytree(PROJECT / "src", FOLDER / "src")
-    shutil.copy(PROJECT / "package.stet", FOLDER)
-    main = FOLDER / "src/main.stet"
+def prepare(moves_clock=False):
+    """Moves to an empty folder and sets PROGRAM and PORT, as `stet test` does for those in test/.
+
+    It builds the server, unless PROGRAM already names a build. A script that moves the clock always
+    gets a build of its own, since an ordinary one ignores HOURS_AHEAD.
+    """
+    given = None if moves_clock else os.environ.get("PROGRAM")
+    program = given and os.path.abspath(given)
+    folder = pathlib.Path(tempfile.mkdtemp())
+    atexit.register(shutil.rmtree, folder)
+    os.chdir(folder)
+    os.environ["PROGRAM"] = program or build_in(folder)
+    with socket.create_server(("127.0.0.1", 0)) as unused:
+        os.environ["PORT"] = str(unused.getsockname()[1])
+
+
+def build_in(folder):
+    shutil.copytree(PROJECT / "src", folder / "src")
+    shutil.copy(PROJECT / "package.stet", folder)
+    main = folder / "src/main.stet"
     main.write_text(main.read_text().replace("fn main()", "fn real_main()") + MAIN_WITH_CLOCK)
-    subprocess.run(["stet", "build"], check=True)
-    return str(FOLDER / "tmp/main")
+    subprocess.run(["stet", "build"], check=True, cwd=folder)
+    return str(folder / "tmp/main")
 
 
-os.chdir(FOLDER)
-os.environ["PROGRAM"] = os.environ.get("PROGRAM") or build()
-with socket.create_server(("127.0.0.1", 0)) as unused:
-    os.environ["PORT"] = str(unused.getsockname()[1])
+class ServiceWithMembers(Service):
+    """A service that starts with six customers and two operators."""
 
-sys.path.append(str(PROJECT / "test"))
-import client
-from client import call
-
-
-def column(x, count):
-    return [{"x": x, "y": y} for y in range(count)]
-
-
-def ahead(**length):
-    return (datetime.datetime.now(datetime.timezone.utc) + datetime.timedelta(**length)).isoformat()
-
-
-class Service:
-    """An empty service, with six customers and two operators."""
-
-    def __init__(self, **settings):
-        shutil.rmtree("data", ignore_errors=True)
-        client.log.seek(0)
-        client.log.truncate()
-        self.server = client.start(**settings)
-
-    def __enter__(self):
-        self.admin = client.log_in_admin()
-        self.customers = [client.member(self.admin, f"customer{n}", "customer") for n in range(6)]
-        self.operator = client.member(self.admin, "operator", "operator")
-        self.rival = client.member(self.admin, "rival", "operator")
-        return self
-
-    def __exit__(self, *_):
-        self.server.kill()
-        self.server.wait()
-
-    def restart(self, **settings):
-        self.__exit__()
-        self.server = client.start(**settings)
+    def set_up(self):
+        super().set_up()
+        self.customers = [self.member(f"customer{n}", "customer") for n in range(6)]
+        self.operator = self.member("operator", "operator")
+        self.rival = self.member("rival", "operator")
 
     def place(self, cells, count=1, **dates):
         """Returns each order's customer and path. A lone order is the last customer's."""
-        body = {"cells": cells, "span_days": 1, **dates}
         owners = [self.customers[n % 5 if count > 1 else 5] for n in range(count)]
-        return [(o, f"/orders/{call(o, 'POST', '/orders', body, 201)['id']}") for o in owners]
+        return [(owner, place(owner, cells, span_days=1, **dates)) for owner in owners]
 
     def count_open(self):
         count = 0
@@ -101,17 +79,13 @@ class Service:
         return count
 
     def is_on_offer(self, cell):
-        body = {"satellite": "Heron", "max_length": 1000, "reach": [cell | {"cloud": 0}]}
-        claimed = call(self.rival, "POST", "/passes", body, (201, 204))
+        claimed = claim(self.rival, forecast([cell], 0), (201, 204))
         return claimed is not None and claimed["targets"] == [cell]
-
-    def has_logged(self, words):
-        return words in pathlib.Path("server.log").read_text()
 
 
 def claim_all(operator, cells, count, cloud=60):
-    reach = [cell | {"cloud": cloud} for cell in cells]
-    return [{"id": client.claim(operator, reach)["id"]} for _ in range(count)]
+    reach = forecast(cells, cloud)
+    return [{"id": claim(operator, reach)["id"]} for _ in range(count)]
 
 
 def wait_until(is_done, limit, label, began=None):

@@ -6,8 +6,8 @@ Catching up mustn't take longer than crediting those reports does with no outage
 import datetime
 import time
 
-from harness import Service, ahead, claim_all, column, wait_until
-from client import call, report
+from harness import ServiceWithMembers, claim_all, prepare, wait_until
+from client import ahead, call, column, report
 
 REGION = column(0, 50)
 
@@ -39,15 +39,16 @@ def is_retired(order):
     return order["status"] == "open" and order["pictures"] == [] and order["missing"] == REGION
 
 
+prepare(moves_clock=True)
 for hours, has_end, has_caught_up in [(26, True, is_expired), (50, False, is_retired)]:
-    with Service() as service:
+    with ServiceWithMembers() as service:
         _, began = send_reports(service, {"ends_at": ahead(hours=1)} if has_end else {})
         usual = wait_until(lambda: service.is_on_offer(REGION[1]), 600, "with no outage", began)
 
-    with Service() as service:
+    with ServiceWithMembers() as service:
         orders, _ = send_reports(service, {"ends_at": ahead(hours=1)} if has_end else {})
         began = time.monotonic()
-        service.restart(HOURS_AHEAD=str(hours))
+        service.kill_and_start(HOURS_AHEAD=str(hours))
         wait_until(lambda: service.is_on_offer(REGION[1]), usual, f"after {hours} hours", began)
         for customer, path in orders:
             while not has_caught_up(call(customer, "GET", path)):

@@ -2,8 +2,8 @@
 """Removes an operator who has a promise and many passes, while the service is full of orders."""
 import time
 
-from harness import Service, claim_all, column, wait_until
-from client import call, report
+from harness import ServiceWithMembers, claim_all, prepare, wait_until
+from client import PASSWORD, call, column, report
 
 PROMISED = {"x": 1, "y": 0}
 
@@ -29,11 +29,12 @@ def remove(service):
 
 
 def leave(service):
-    call(service.operator, "DELETE", "/me", {"password": "a long password"}, 204)
+    call(service.operator, "DELETE", "/me", {"password": PASSWORD}, 204)
 
 
+prepare()
 for pass_count, picture_count, go in [(20_000, 0, remove), (20_000, 0, leave), (800, 96, remove)]:
-    with Service() as service:
+    with ServiceWithMembers() as service:
         fill(service, pass_count, picture_count)
         assert not service.is_on_offer(PROMISED)
         began = time.monotonic()

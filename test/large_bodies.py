@@ -4,31 +4,19 @@
 Each number has all of its digits, and each name is made of characters that have to be escaped.
 The forecast is the cloudiest at which the whole strip is promised, so the reply is the largest too.
 """
-from client import call, log_in_admin, member, start
+from client import Service, call, claim, forecast, place, report
 
 CELLS = [{"x": 999_999 - n // 1000, "y": 999_999 - n % 1000} for n in range(50_000)]
-ORDER = {"cells": CELLS[:2500], "span_days": 30, "priority": 10}
-CLAIM = {
-    "satellite": "\x01" * 100,
-    "heading": "north_south",
-    "max_length": 1000,
-    "reach": [cell | {"cloud": 50} for cell in CELLS],
-}
+REACH = forecast(CELLS, 50)
+SATELLITE, IMAGE = "\x01" * 100, "\x01" * 500
 
-server = start()
-try:
-    admin = log_in_admin()
-    operator, customer = member(admin, "operator", "operator"), member(admin, "ann", "customer")
+with Service() as service:
+    operator, customer = service.member("operator", "operator"), service.member("ann", "customer")
     for indent in [None, "\t", 2, 4, 8]:
-        order = call(customer, "POST", "/orders", ORDER, 201, indent=indent)
-        claimed = call(operator, "POST", "/passes", CLAIM, 201, indent=indent)
+        path = place(customer, CELLS[:2500], span_days=30, priority=10, indent=indent)
+        claimed = claim(operator, REACH, satellite=SATELLITE, heading="north_south", indent=indent)
         assert len(claimed["targets"]) == 1000
-        body = {"image": "\x01" * 500, "clear": claimed["strip"]}
-        call(operator, "POST", f"/passes/{claimed['id']}/report", body, indent=indent)
+        report(operator, claimed, claimed["strip"], image=IMAGE, indent=indent)
 
-        path = f"/orders/{order['id']}"
         assert len(call(customer, "GET", path)["missing"]) == 1500
         call(customer, "DELETE", path, status=204)
-finally:
-    server.kill()
-    server.wait()

@@ -8,13 +8,11 @@ changes like these.
 import statistics
 import time
 
-from client import call, claim, log_in_admin, member, report, start, wait_for_credit
-
-REGION = [{"x": n // 1000, "y": n % 1000} for n in range(2500)]
+from client import LARGEST_REGION, Service, call, claim, forecast, place, report, wait_for_credit
 
 
 def claim_cells(first, count):
-    return claim(operator, [cell | {"cloud": 0} for cell in REGION[first : first + count]])
+    return claim(operator, forecast(LARGEST_REGION[first : first + count], 0))
 
 
 def time_report(claimed):
@@ -23,12 +21,9 @@ def time_report(claimed):
     return time.monotonic() - began
 
 
-server = start()
-try:
-    admin = log_in_admin()
-    operator, customer = member(admin, "operator", "operator"), member(admin, "ann", "customer")
-    body = {"cells": REGION, "span_days": 1}
-    paths = [f"/orders/{call(customer, 'POST', '/orders', body, 201)['id']}" for _ in range(15)]
+with Service() as service:
+    operator, customer = service.member("operator", "operator"), service.member("ann", "customer")
+    paths = [place(customer, LARGEST_REGION, span_days=1) for _ in range(15)]
 
     *late, last = [claim_cells(first, 100) for first in range(2000, 2500, 100)]
     prompt_times = []
@@ -50,13 +45,8 @@ try:
         order = call(customer, "GET", path)
         assert len(order["pictures"]) == 1004 and order["missing"] == last["strip"]
 
-    report(operator, last, last["strip"], "a late report that finishes the mosaics")
-    server.kill()
-    server.wait()
-    server = start()
+    report(operator, last, last["strip"], label="a late report that finishes the mosaics")
+    service.kill_and_start()
     wait_for_credit(customer, paths[0], last)
     for path in paths:
         assert len(call(customer, "GET", path)["sources"]) == 1005
-finally:
-    server.kill()
-    server.wait()
